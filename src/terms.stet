@@ -1,0 +1,18 @@
+// The handbook's basic values, and the limits on them.
+
+pub const max_article_bytes = 256 << 10
+
+// The name of an article or a topic. It has no spaces, so a sync's reply needn't quote it.
+pub type Name = Text where is_name(it), "must be 1 to 48 of a-z, 0-9 and -"
+
+fn is_name(text: Str) -> Bool {
+  1 <= text.size <= 48 and text.bytes.all(byte => byte is 'a'..='z' | '0'..='9' | '-')
+}
+
+pub type ArticleText = Text where it.size <= max_article_bytes
+
+// An article's versions count from 1. Version 0 stands for having no copy of it.
+pub type Version = Int where 0 <= it <= 999_999_999
+
+expect is_name("fan-motor-2") and is_name("a".repeat(48))
+expect not is_name(each("", "Fan", "fan motor", "fan\n", "año", "a".repeat(49)))
