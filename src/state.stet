@@ -5,8 +5,13 @@ import ./terms { ArticleText, Name, Version }
 
 pub data Revision { author_id: Text, topic: Name, text: ArticleText }
 
-// Every version is kept, since a member may come back holding any of them.
-pub type State { pub revisions: store.Table<(Text, Int), Revision, store.OnDisk> = store.Table() }
+pub data Invitation { moderator_id: Text, expires: Moment }
+
+pub type State {
+  // Every version is kept, since a member may come back holding any of them.
+  pub revisions: store.Table<(Text, Int), Revision, store.OnDisk> = store.Table(),
+  pub invitations: store.Table<[u8; 32], Invitation> = store.Table(),  // by their codes' hashes
+}
 
 pub State is store.Tables
 
@@ -17,7 +22,7 @@ pub State is saved_state.Stored {
 
   fn rules(before: State, after: State, edit tx: Tx) {
     // A new table won't compile until it's listed here.
-    State { revisions } = after
+    State { revisions, invitations: _ } = after
 
     history_is_fixed = revisions.all_old_rows(before.revisions, _ => false)
     tx.guard_rule("a saved version never changes", history_is_fixed)

@@ -2,6 +2,10 @@
 
 pub const max_article_bytes = 256 << 10
 
+// An ordinary member's role is 0. The admin is a moderator who outranks the others.
+pub const moderator_role = 1
+pub const admin_role = 2
+
 // The name of an article or a topic. It has no spaces, so a sync's reply needn't quote it.
 pub type Name = Text where is_name(it), "must be 1 to 48 of a-z, 0-9 and -"
 

@@ -5,9 +5,12 @@ import subprocess
 import urllib.error
 import urllib.request
 
+ADMIN = {"name": "admin", "password": "a long password"}
+
 
 def start():
-    server = subprocess.Popen([os.environ["PROGRAM"]], stdout=subprocess.PIPE)
+    settings = {**os.environ, "ADMIN_NAME": ADMIN["name"], "ADMIN_PASSWORD": ADMIN["password"]}
+    server = subprocess.Popen([os.environ["PROGRAM"]], stdout=subprocess.PIPE, env=settings)
     assert server.stdout.readline(), "the server didn't start"
     return server
 
@@ -30,3 +33,12 @@ def ok(method, path, token=None, body=None):
     status, reply = call(method, path, token, body)
     assert status < 300, (method, path, status, reply)
     return json.loads(reply) if reply else None
+
+
+def log_in_admin():
+    return ok("POST", "/login", body=ADMIN)["token"]
+
+
+def sign_up(name):
+    invitation = ok("POST", "/invitations", log_in_admin())
+    return ok("POST", "/join", body={"name": name, "password": "a long password", **invitation})["token"]

@@ -4,7 +4,7 @@ import club
 
 server = club.start()
 try:
-    ana = club.ok("POST", "/join", body={"name": "ana", "password": "a long password"})["token"]
+    ana = club.sign_up("ana")
     article = {"base": 0, "topic": "fans", "text": "\x01" * (256 << 10)}
     assert club.ok("PUT", "/articles/motor", ana, article) == {"version": 1}
 

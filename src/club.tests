@@ -1,0 +1,32 @@
+// Helpers for scenes: a running server, and members who edit its handbook.
+import json
+import server/scenarios { Reply, TestClient, anonymous, as_user }
+
+pub const settings: List<Text> = ["ADMIN_NAME=admin", "ADMIN_PASSWORD=admin password"]
+
+pub fn log_in(name: Str) -> TestClient {
+  as_user(name)
+    .with_login(anonymous().post("/login", "name={name}&password={name}+password", :form))
+}
+
+pub fn invite(moderator: TestClient) -> Text {
+  moderator.post("/invitations", "").text_at("invitation")
+}
+
+pub fn join(name: Str, invitation: Str) -> Reply {
+  login = json.object().put("name", name).put("password", "{name} password")
+  anonymous().post("/join", login.put("invitation", invitation).finish())
+}
+
+pub fn sign_up(name: Str) -> TestClient {
+  as_user(name).with_login(join(name, invite(log_in("admin"))))
+}
+
+pub fn set_standing(moderator: TestClient, name: Str, standing: Str) -> Int {
+  moderator.put("/members/{name}", json.object().put("standing", standing).finish()).status()
+}
+
+pub fn save(member: TestClient, name: Str, base: Int, text: Str, topic: Str = "fans") -> Reply {
+  body = json.object().put("base", base).put("topic", topic).put("text", text).finish()
+  member.put("/articles/{name}", body)
+}
