@@ -2,29 +2,79 @@
 import error
 import json { Json }
 import server/http { Request, Response, SignedIn }
+import server/rate
 import server/verbs { Verbs }
-import ./state { database, Revision }
-import ./terms { ArticleText, Name, Version }
+import ./state { database, Article, Revision, State }
+import ./terms { ArticleText, Name, Version, max_articles }
+
+// Every version is kept, so this limits how fast one member can fill the disk.
+const edit_rate = rate.Rate { name: "edits", n: max_articles, per: 24h }
 
 pub fn add_routes(edit router: http.Router<Text>) {
+  router.read("GET /articles/:name", show)
+
   // JSON can take six bytes for each byte of an article.
   router.with(http.Options { max_body: 2_000_000 }, group => {
     group.write("PUT /articles/:name", save)
   })
 }
 
+data Wanted is http.Query { version: Version? }
+data Shown is Json { version: Version, topic: Name, author: Text, text: ArticleText }
+
+fn show(_: SignedIn<Text>, request: Request, name: Name, wanted: Wanted) -> Shown {
+  (version, revision, text) = database.read(request, state => {
+    found = wanted.version else state.latest(name)
+    (found, error.found(state.revisions.get((name, found))), state.text(name, found))
+  })
+
+  author = database.members().get(revision.author_id) else panic("members are never removed")
+  Shown { version, topic: revision.topic, author: author.name, text }
+}
+
 data Submission is Json { base: Version, topic: Name, text: ArticleText }
 data Saved is Json { version: Version }
 
 fn save(caller: SignedIn<Text>, request: Request, name: Name, sent: Submission) -> Response {
+  rate.enforce(edit_rate, caller.id)
   database.write(request, caller, (state, tx) => {
-    latest = state.revisions.count_under(name)
-    if sent.base != latest {
-      fail error.conflict("The article has changed.", code: "conflict")
+    draft = Draft { author_id: tx.user_id, base: sent.base, topic: sent.topic, text: sent.text }
+    match submit(edit state, name, draft) {
+      :saved(version) => http.json_of(200, Saved { version })
+      :conflict => fail error.conflict("The article has changed.", code: "conflict")
     }
-
-    revision = Revision { author_id: tx.user_id, topic: sent.topic, text: sent.text }
-    state.revisions.insert((name, latest + 1), revision)
-    http.json_of(200, Saved { version: latest + 1 })
   })
+}
+
+// What a member wants an article to say, and the version that they started from.
+data Draft { author_id: Text, base: Version, topic: Name, text: ArticleText }
+
+type Outcome = saved(Version) | conflict
+
+fn submit(edit state: State, name: Name, draft: Draft) -> Outcome {
+  latest = state.latest(name)
+  if draft.base < latest and is_already_saved(state, name, draft) { return :saved(draft.base + 1) }
+  if draft.base != latest { return :conflict }
+
+  if latest == 0 and state.articles.size() >= max_articles {
+    fail error.conflict("The handbook has no room for another article.", code: "handbook_full")
+  }
+
+  version = Version.of(latest + 1)
+    else fail error.conflict("The article has no room for another version.", code: "article_full")
+  sequence = state.revisions.size()
+  revision = Revision { author_id: draft.author_id, topic: draft.topic, sequence }
+  state.revisions.insert((name, version), revision)
+  state.texts.insert((name, version), draft.text)
+  state.articles.put(name, Article { latest: version })
+  :saved(version)
+}
+
+// A member whose connection dropped before the reply sends the same edit again, perhaps weeks
+// later. That's no conflict.
+fn is_already_saved(state: State, name: Name, draft: Draft) -> Bool {
+  next = state.revision(name, draft.base + 1)
+  next.author_id == draft.author_id
+    and next.topic == draft.topic
+    and state.text(name, draft.base + 1) == draft.text
 }

@@ -73,6 +73,49 @@ test "of edits to one version at the same time, only one is saved" with scenario
   })
 }
 
+test "each version can be read, with its author and topic" with scenarios {
+  with_server(() => {
+    (ana, beto) = (sign_up("ana"), sign_up("beto"))
+    _ = save(ana, "motor", 0, "Oil it.")
+    _ = save(beto, "motor", 1, "Oil it well.", topic: "pumps")
+
+    expect ana.get("/articles/motor").body
+      == `{"version":2,"topic":"pumps","author":"beto","text":"Oil it well."}`
+    expect ana.get("/articles/motor?version=1").body
+      == `{"version":1,"topic":"fans","author":"ana","text":"Oil it."}`
+    for missing in ["motor?version=0", "motor?version=3", "radio", "Motor"] {
+      expect ana.get("/articles/{missing}").status() == 404
+    }
+  })
+}
+
+test "whatever fails, an acknowledged edit is kept and a retry doesn't save it twice"
+    with scenarios {
+  with_server(() => {
+    ana = sign_up("ana")
+    replies = simulate(() => tasks.map_index(2, i => save(ana, "a{i}", 0, "Text {i}")))
+    for i, reply in replies {
+      if reply.end is :status(200) { expect ana.get("/articles/a{i}").status() == 200 }
+      expect save(ana, "a{i}", 0, "Text {i}").int_at("version") == 1
+      saved = ana.get("/articles/a{i}")
+      expect saved.int_at("version") == 1 and saved.text_at("text") == "Text {i}"
+    }
+  })
+}
+
+test "an edit is a repeat only if its author, topic and text are the same" with scenarios {
+  with_server(() => {
+    (ana, beto) = (sign_up("ana"), sign_up("beto"))
+    _ = save(ana, "motor", 0, "Oil it.")
+    _ = save(beto, "motor", 1, "Oil it well.")
+
+    expect save(ana, "motor", 0, "Oil it.").int_at("version") == 1
+    expect save(beto, "motor", 0, "Oil it.").status() == 409
+    expect save(ana, "motor", 0, "Oil it.", topic: "pumps").status() == 409
+    expect save(ana, "motor", 0, "Oil it!").status() == 409
+  })
+}
+
 // ## Every route
 
 fn set_up_club(name: Str) -> Customer {

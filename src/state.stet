@@ -3,13 +3,19 @@ import server/saved_state { Tx }
 import server/store
 import ./terms { ArticleText, Name, Version }
 
-pub data Revision { author_id: Text, topic: Name, text: ArticleText }
+pub data Article { latest: Version }
+
+// `sequence` orders the edits of the whole handbook. A time wouldn't, as clocks tie and step back.
+pub data Revision { author_id: Text, topic: Name, sequence: Int }
 
 pub data Invitation { moderator_id: Text, expires: Moment }
 
+// Every version is kept, since a member may come back holding any of them. Revisions and their
+// texts have the same keys: an article's name and a version.
 pub type State {
-  // Every version is kept, since a member may come back holding any of them.
-  pub revisions: store.Table<(Text, Int), Revision, store.OnDisk> = store.Table(),
+  pub articles: store.Table<Name, Article> = store.Table(),
+  pub revisions: store.Table<(Name, Version), Revision> = store.Table(),
+  pub texts: store.Table<(Name, Version), ArticleText, store.OnDisk> = store.Table(),
   pub invitations: store.Table<[u8; 32], Invitation> = store.Table(),  // by their codes' hashes
 }
 
@@ -17,18 +23,44 @@ pub State is store.Tables
 
 pub const database = saved_state.Database<State>.new()
 
+// Returns 0 if there's no such article.
+pub fn State.latest(self, name: Name) -> Version { @articles.get(name)?.latest else 0 }
+
+pub fn State.revision(self, name: Name, version: Version) -> Revision {
+  @revisions.get((name, version)) else panic("each version up to the latest has a revision")
+}
+
+// Version 0, which is what there was before the article, is empty.
+pub fn State.text(self, name: Name, version: Version) -> ArticleText {
+  if version == 0 { return "" }
+  @texts.get((name, version)) else panic("each version up to the latest has a text")
+}
+
 pub State is saved_state.Stored {
   keeps_members = true
 
   fn rules(before: State, after: State, edit tx: Tx) {
     // A new table won't compile until it's listed here.
-    State { revisions, invitations: _ } = after
+    State { articles, revisions, texts, invitations: _ } = after
 
     history_is_fixed = revisions.all_old_rows(before.revisions, _ => false)
-    tx.guard_rule("a saved version never changes", history_is_fixed)
+      and texts.all_old_rows(before.texts, _ => false)
+    kept_history = tx.keeps_rule("a saved version never changes", history_is_fixed)
+    proved require kept_history
+
+    no_gaps = articles.all_changes(before.articles, (name, was, now) => {
+      now is some(article)
+        and article.latest == (was?.latest else 0) + 1
+        and revisions.has((name, article.latest))
+        and texts.has((name, article.latest))
+    })
+
+    kept_no_gaps = tx.keeps_rule("an article moves on by one saved version at a time", no_gaps)
+    proved require kept_no_gaps
 
     true_author =
       revisions.all_new_values(before.revisions, row => row.author_id, id => id == tx.user_id)
-    tx.guard_rule("a version names the member who saved it", true_author)
+    kept_author = tx.keeps_rule("a version names the member who saved it", true_author)
+    proved require kept_author
   }
 }

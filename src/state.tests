@@ -1,14 +1,16 @@
 // These tests break each rule in `State.rules` on purpose. The routes never do, so nothing else
 // would notice if a rule were weakened.
 
-fn revision_by(author_id: Str) -> Revision {
-  Revision { author_id, topic: "fans", text: "Oil it." }
+fn put_version(edit state: State, version: Version, author_id: Str) {
+  state.articles.put("motor", Article { latest: version })
+  state.revisions.put(("motor", version), Revision { author_id, topic: "fans", sequence: version })
+  state.texts.put(("motor", version), "Oil it.")
 }
 
 // Returns whether the rules let `user_id` make this edit, after Ana has saved one version.
 fn is_allowed(user_id: Str, make_edit: fn(edit State)) -> Bool {
   var before = State {}
-  before.revisions.put(("motor", 1), revision_by("ana"))
+  put_version(edit before, 1, "ana")
   var after = copy before, tx = saved_state.fake_tx(user_id, Moment.epoch())
   make_edit(edit after)
   saved_state.run_rules(before, after, edit tx)
@@ -17,10 +19,17 @@ fn is_allowed(user_id: Str, make_edit: fn(edit State)) -> Bool {
 
 test "a saved version never changes" {
   expect not is_allowed("ana", state => state.revisions.remove(("motor", 1)))
-  expect not is_allowed("beto", state => state.revisions.put(("motor", 1), revision_by("beto")))
+  expect not is_allowed("ana", state => state.texts.put(("motor", 1), "Kick it."))
+  expect not is_allowed("beto", state => put_version(edit state, 1, "beto"))
+}
+
+test "an article moves on by one saved version at a time" {
+  expect not is_allowed("ana", state => put_version(edit state, 3, "ana"))
+  expect not is_allowed("ana", state => state.articles.remove("motor"))
+  expect not is_allowed("ana", state => state.articles.put("motor", Article { latest: 2 }))
 }
 
 test "a version names the member who saved it" {
-  expect is_allowed("beto", state => state.revisions.put(("motor", 2), revision_by("beto")))
-  expect not is_allowed("beto", state => state.revisions.put(("motor", 2), revision_by("ana")))
+  expect is_allowed("beto", state => put_version(edit state, 2, "beto"))
+  expect not is_allowed("beto", state => put_version(edit state, 2, "ana"))
 }

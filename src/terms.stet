@@ -1,5 +1,6 @@
 // The handbook's basic values, and the limits on them.
 
+pub const max_articles = 5_000
 pub const max_article_bytes = 256 << 10
 
 // An ordinary member's role is 0. The admin is a moderator who outranks the others.

@@ -11,7 +11,7 @@ try:
     server.kill()
     server.wait()
     server = club.start()
-    assert club.ok("PUT", "/articles/motor", ana, {**article, "base": 1}) == {"version": 2}
+    assert club.ok("GET", "/articles/motor", ana)["text"] == article["text"]
 
     server.terminate()
     assert server.wait(10) == 0
