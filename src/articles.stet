@@ -4,6 +4,7 @@ import json { Json }
 import server/http { Request, Response, SignedIn }
 import server/rate
 import server/verbs { Verbs }
+import ./patches { Hunk }
 import ./state { database, Article, Revision, State }
 import ./terms { ArticleText, Name, Version, max_articles }
 
@@ -32,14 +33,16 @@ fn show(_: SignedIn<Text>, request: Request, name: Name, wanted: Wanted) -> Show
   Shown { version, topic: revision.topic, author: author.name, text }
 }
 
-data Submission is Json { base: Version, topic: Name, text: ArticleText }
+// An edit has either the whole `text` or a `patch` to the base. It keeps the base's topic, unless
+// it names one.
+data Submission is Json { base: Version, topic: Name?, text: ArticleText?, patch: List<Hunk>? }
+
 data Saved is Json { version: Version }
 
 fn save(caller: SignedIn<Text>, request: Request, name: Name, sent: Submission) -> Response {
   rate.enforce(edit_rate, caller.id)
   database.write(request, caller, (state, tx) => {
-    draft = Draft { author_id: tx.user_id, base: sent.base, topic: sent.topic, text: sent.text }
-    match submit(edit state, name, draft) {
+    match submit(edit state, name, draft_of(state, name, tx.user_id, sent)) {
       :saved(version) => http.json_of(200, Saved { version })
       :conflict => fail error.conflict("The article has changed.", code: "conflict")
     }
@@ -48,6 +51,31 @@ fn save(caller: SignedIn<Text>, request: Request, name: Name, sent: Submission) 
 
 // What a member wants an article to say, and the version that they started from.
 data Draft { author_id: Text, base: Version, topic: Name, text: ArticleText }
+
+fn draft_of(state: State, name: Name, author_id: Str, sent: Submission) -> Draft {
+  if sent.base > state.latest(name) {
+    fail error.conflict("The article has no such version.", code: "unknown_base")
+  }
+
+  text = match (sent.text, sent.patch) {
+    (some(whole), none) => whole
+    (none, some(patch)) => patched(state.text(name, sent.base), patch)
+    else => fail error.bad_request("Send either a text or a patch.")
+  }
+
+  topic = sent.topic else state.revisions.get((name, sent.base))?.topic
+  Draft {
+    author_id,
+    base: sent.base,
+    topic: error.check_field("topic", topic, "is needed for a new article"),
+    text,
+  }
+}
+
+fn patched(base: Str, patch: [Hunk]) -> ArticleText {
+  text = error.check_field("patch", patches.apply(base, patch), "doesn't fit the base")
+  error.check_field("patch", ArticleText.of(text), "makes the article too long")
+}
 
 type Outcome = saved(Version) | conflict
 

@@ -35,8 +35,12 @@ fn changes_in(runs: [(diff.ChangeKind, Int)]) -> List<Change> {
 }
 
 // Replaces each change with the smaller ones that `split` finds between its two sides.
-fn refine(before: Str, after: Str, coarse: [Change], split: fn(Str, Str) -> List<Change>)
-    -> List<Change> {
+fn refine(
+  before: Str,
+  after: Str,
+  coarse: [Change],
+  split: fn(Str, Str) -> List<Change>,
+) -> List<Change> {
   var fine = List<Change>(), growth = 0
   for change in coarse {
     old_side = before[change.at..change.at + change.dropped]

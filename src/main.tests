@@ -116,6 +116,39 @@ test "an edit is a repeat only if its author, topic and text are the same" with 
   })
 }
 
+test "an edit can be a patch, and keeps its topic unless it names one" with scenarios {
+  with_server(() => {
+    ana = sign_up("ana")
+    _ = save(ana, "motor", 0, "Oil it.")
+    for _ in 0..2 {
+      expect ana.put("/articles/motor", `{"base":1,"patch":[[6,0," well"]]}`).int_at("version") == 2
+    }
+
+    saved = ana.get("/articles/motor")
+    expect saved.text_at("text") == "Oil it well." and saved.text_at("topic") == "fans"
+  })
+}
+
+test "an edit that makes no sense is refused, and saves nothing" with scenarios {
+  with_server(() => {
+    ana = sign_up("ana")
+    _ = save(ana, "motor", 0, "a".repeat(256 << 10))
+    for body in [
+      `{"base":1}`,
+      `{"base":1,"text":"a","patch":[]}`,
+      `{"base":1,"patch":[[262144,1,""]]}`,
+      `{"base":1,"patch":[[-1,1,""]]}`,
+      `{"base":1,"patch":[[0,0,"one too many"]]}`,
+    ] {
+      expect ana.put("/articles/motor", body).status() == 400
+    }
+
+    expect ana.put("/articles/radio", `{"base":0,"text":"a"}`).text_at("field") == "topic"
+    expect save(ana, "motor", 2, "Oil it.").text_at("error") == "unknown_base"
+    expect ana.get("/articles/motor").int_at("version") == 1
+  })
+}
+
 // ## Every route
 
 fn set_up_club(name: Str) -> Customer {
