@@ -1,0 +1,38 @@
+// The order in which a member's updates are served.
+import ./terms { Name, Version }
+
+// Why an update is sent, from the most important reason to the least.
+pub type Reason = urgent | conflict | wanted | routine
+
+// All the edits to one article that a member lacks. `rank` is its topic's place in the member's
+// list if it's `:wanted`, and otherwise 0. `waiting_since` is the first of those edits' sequence.
+pub data Update {
+  name: Name,
+  held: Version,
+  latest: Version,
+  reason: Reason,
+  rank: Size,
+  waiting_since: Int,
+}
+
+spec fn is_more_important(a: Update, b: Update) -> Bool {
+  match (a.reason, b.reason) {
+    (:urgent, :conflict | :wanted | :routine) => true
+    (:conflict, :wanted | :routine) => true
+    (:wanted, :routine) => true
+    else => a.reason == b.reason and a.rank < b.rank
+  }
+}
+
+spec fn may_go_before(a: Update, b: Update) -> Bool {
+  is_more_important(a, b) or (not is_more_important(b, a) and a.waiting_since <= b.waiting_since)
+}
+
+pub fn in_order(updates: [Update]) -> List<Update> {
+  claim is_permutation(result, updates)
+  claim every i in 0..result.size {
+    every j in i + 1..result.size { may_go_before(result[i], result[j]) }
+  }
+
+  updates.sorted_by(update => (Int(update.reason), update.rank, update.waiting_since))
+}
