@@ -1,6 +1,7 @@
 // Helpers for scenes: a running server, and members who edit its handbook.
 import json
 import server/scenarios { Reply, TestClient, anonymous, as_user }
+import ./device { Device, Received }
 
 pub const settings: List<Text> = ["ADMIN_NAME=admin", "ADMIN_PASSWORD=admin password"]
 
@@ -29,4 +30,15 @@ pub fn set_standing(moderator: TestClient, name: Str, standing: Str) -> Int {
 pub fn save(member: TestClient, name: Str, base: Int, text: Str, topic: Str = "fans") -> Reply {
   body = json.object().put("base", base).put("topic", topic).put("text", text).finish()
   member.put("/articles/{name}", body)
+}
+
+pub fn sync_device(member: TestClient, edit phone: Device, budget: Int) -> Received {
+  reply = member.post("/sync", phone.request(budget))
+  expect reply.status() == 200
+  phone.receive(reply.bytes(), budget)
+}
+
+// A text of numbered steps, each of which takes 20 bytes.
+pub fn steps(count: Int) -> Text {
+  List.filled_by(count, i => "Step {i.zero_pad(4)}: limpiá.\n").join("")
 }

@@ -2,6 +2,7 @@
 // describes its API, and NOTES.md lists the rules that must always hold.
 
 import cores
+import error
 import settings
 import system
 import server/auth
@@ -12,17 +13,27 @@ import server/saved_state
 import server/saved_state_disk
 import ./accounts
 import ./articles
+import ./budget
 import ./state { database }
+import ./sync
 import ./terms { admin_role, moderator_role }
 
 fn add_routes(edit router: http.Router<Text>) {
   accounts.add_routes(edit router)
   articles.add_routes(edit router)
+  sync.add_routes(edit router)
   router.health("/healthz", () => true)
 }
 
 fn sign_in(request: http.SignInRequest) -> auth.SignIn<Text> {
   members.identify_caller(request, database.members())
+}
+
+// A refusal has to fit the smallest budget too, and one may quote a field of any length.
+fn short_errors(request: http.Request, failure: error.Error) -> http.Response {
+  full = http.coded_errors(request, failure)
+  if full.bytes() is some(body) and body.size <= budget.min_budget { return full }
+  http.coded_errors(request, error.new(full.status))
 }
 
 // HOSTS lists the names that the server answers to, and DATA is the folder for its data.
@@ -47,7 +58,7 @@ fn main() {
         port,
         http_config,
         sign_in,
-        http.coded_errors,
+        short_errors,
         add_routes,
         store: database.upkeep(),
       )

@@ -3,7 +3,8 @@ import tasks
 import server/access_test { Customer }
 import server/request_search
 import server/scenarios { anonymous, day, kill, start, wait }
-import ./club { invite, join, log_in, save, set_standing, sign_up }
+import ./club { invite, join, log_in, save, set_standing, sign_up, steps, sync_device }
+import ./device { Device }
 
 fn with_server(scenario: fn()) { scenarios.run(main, settings: club.settings, scenario) }
 
@@ -146,6 +147,68 @@ test "an edit that makes no sense is refused, and saves nothing" with scenarios 
     expect ana.put("/articles/radio", `{"base":0,"text":"a"}`).text_at("field") == "topic"
     expect save(ana, "motor", 2, "Oil it.").text_at("error") == "unknown_base"
     expect ana.get("/articles/motor").int_at("version") == 1
+  })
+}
+
+// ## Syncing
+
+test "a sync sends a whole copy, then one patch for many edits, and then nothing" with scenarios {
+  with_server(() => {
+    ana = sign_up("ana")
+    var phone = Device {}
+    _ = save(ana, "motor", 0, steps(20))
+    expect sync_device(ana, edit phone, 1_000).summary() == "whole motor"
+
+    _ = save(ana, "motor", 1, "Vandalized")
+    _ = save(ana, "motor", 2, steps(21))
+    _ = save(ana, "motor", 3, steps(22), topic: "pumps")
+    expect sync_device(ana, edit phone, 256).summary() == "patch motor"
+    expect phone.copies.get("motor") == device.Copy { version: 4, topic: "pumps", text: steps(22) }
+    expect ana.post("/sync", phone.request(5_000_000)).bytes() == "end 0 1048576\n".bytes
+  })
+}
+
+test "wanted topics come first, and another edit doesn't cost an article its place" with scenarios {
+  with_server(() => {
+    ana = sign_up("ana")
+    for (name, topic) in [("z", "fans"), ("y", "fans"), ("x", "radios"), ("w", "pumps")] {
+      _ = save(ana, name, 0, "First", topic)
+    }
+
+    _ = save(ana, "z", 1, "Second")
+    var phone = Device { topics: ["pumps", "radios", "pumps", "unknown"] }
+    expect sync_device(ana, edit phone, 1_000).summary() == "whole w, whole x, whole z, whole y"
+  })
+}
+
+test "a version that the server never had is replaced by a whole copy" with scenarios {
+  with_server(() => {
+    ana = sign_up("ana")
+    _ = save(ana, "motor", 0, steps(20))
+    var phone = Device {}
+    for name in ["motor", "unknown"] {
+      phone.copies[name] = device.Copy { version: 7, topic: "fans", text: steps(19) }
+    }
+
+    expect sync_device(ana, edit phone, 1_000).summary() == "whole motor"
+  })
+}
+
+test "a refused sync fits the smallest budget" with scenarios {
+  with_server(() => {
+    ana = sign_up("ana")
+    expect anonymous().post("/sync", `{"budget":256}`).status() == 401
+    long = "é".repeat(2_000)
+    for body in [
+      `{}`,
+      `{"budget":255}`,
+      `{"budget":256,"held":{"motor":-1}}`,
+      `{"budget":256,"held":{"LONG":1}}`.replace("LONG", long),
+      `{"budget":256,"LONG":1}`.replace("LONG", long),
+    ] {
+      reply = ana.post("/sync", body)
+      expect reply.status() == 400 and reply.bytes().size <= 256
+    }
   })
 }
 

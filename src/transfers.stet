@@ -21,14 +21,14 @@ pub data Transfer {
 }
 
 // Whether a member who holds `base` ends up with just `target`.
-pub spec fn Transfer.delivers(self, base: Edition, target: Edition) -> Bool {
+pub spec fn Transfer.delivers(self, base: Edition?, target: Edition) -> Bool {
   @version == target.version
     and if @from == 0 {
       @payload == target.text.bytes
     } else {
-      @from == base.version and any patch: List<Hunk> {
+      base is some(held) and @from == held.version and any patch: List<Hunk> {
         json.spells(@payload, patch)
-          and patches.turns_into(base.text.bytes, patch, target.text.bytes)
+          and patches.turns_into(held.text.bytes, patch, target.text.bytes)
       }
     }
 }
@@ -53,16 +53,15 @@ pub fn as_patch(update: Update, base: Edition, target: Edition) -> Transfer {
 }
 
 // A tie goes to the whole copy, which doesn't depend on what the member holds.
-pub fn cheapest(update: Update, base: Edition, target: Edition) -> Transfer {
+pub fn cheapest(update: Update, base: Edition?, target: Edition) -> Transfer {
   claim result.delivers(base, target)
   claim result.frame_size() <= as_whole(update, target).frame_size()
-  claim if base.version > 0 {
-    result.frame_size() <= as_patch(update, base, target).frame_size()
+  claim if base is some(held) {
+    result.frame_size() <= as_patch(update, held, target).frame_size()
   }
 
   whole = as_whole(update, target)
-  if base.version == 0 { return whole }
-  patch = as_patch(update, base, target)
+  patch = as_patch(update, base else return whole, target)
   if patch.frame_size() < whole.frame_size() { patch } else { whole }
 }
 

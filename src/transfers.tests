@@ -2,7 +2,7 @@ fn frame_from(held: Version, base: Str, target: Str) -> Text {
   update = Update { name: "motor", held, latest: 3, reason: :routine, rank: 0, waiting_since: 0 }
   transfer = cheapest(
     update,
-    Edition { version: held, topic: "fans", text: base },
+    if held > 0 { some(Edition { version: held, topic: "fans", text: base }) } else { none },
     Edition { version: 3, topic: "fans", text: target },
   )
 

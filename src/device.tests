@@ -1,0 +1,75 @@
+// A member's device, written from README.md. It calls none of the server's code, and checks each
+// reply that it takes.
+import crc
+import json { Json }
+
+pub data Copy { version: Int, topic: Text, text: Text }
+
+pub data Device { copies: Map<Text, Copy> = Map(), topics: List<Text> = [] }
+
+data Request is Json { budget: Int, held: Map<Text, Int>, topics: List<Text> }
+
+pub fn Device.request(self, budget: Int) -> Text {
+  held = Map.of_pairs(@copies.map((name, kept) => (name, kept.version)))
+  json.encode(Request { budget, held, topics: @topics })
+}
+
+pub data Frame { kind: Text, name: Text, from: Int, version: Int, reason: Text }
+pub data Received { frames: List<Frame> = [], left: Int = 0 }
+
+// Each frame as "patch motor", for a test to compare.
+pub fn Received.summary(self) -> Text {
+  @frames.map(frame => "{frame.kind} {frame.name}").join(", ")
+}
+
+fn number(text: Str) -> Int { text.to_int() else panic("not a number") }
+
+pub fn Device.receive(edit self, body: [u8], budget: Int) -> Received {
+  expect body.size <= budget
+  var received = Received {}, at = 0
+  loop {
+    line = body[at..].cut('\n').0.utf8_lossy()
+    at += line.size + 1
+    match line.split(' ').list() {
+      ["end", left, accepted] => {
+        expect at == body.size and number(accepted) == min(budget, 1 << 20)
+        return Received { ..received, left: number(left) }
+      }
+      [kind, name, from, version, topic, reason, checksum, size] => {
+        frame = Frame { kind, name, from: number(from), version: number(version), reason }
+        payload = body[at..at + number(size)]
+        expect body[at + payload.size] == '\n'
+        at += payload.size + 1
+        @install(frame, topic, checksum, payload)
+        received.frames.push(frame)
+      }
+      else => panic("not a frame")
+    }
+  }
+}
+
+fn Device.install(edit self, frame: Frame, topic: Str, checksum: Str, payload: [u8]) {
+  expect frame.kind == (if frame.from == 0 { "whole" } else { "patch" })
+  var bytes = copy payload
+  if frame.from > 0 {
+    base = @copies.get(frame.name) else panic("a patch to an article that isn't held")
+    expect base.version == frame.from
+    bytes = patched(base.text.bytes, payload)
+  }
+
+  expect crc.crc32(0, bytes).hex(8) == checksum
+  text = bytes.into_text() else panic("not UTF-8")
+  @copies[frame.name] = Copy { version: frame.version, topic, text }
+}
+
+fn patched(base: [u8], patch: [u8]) -> List<u8> {
+  hunks = json.decode<List<(Int, Int, Text)>>(patch) catch _ { panic("not a patch") }
+  var out = List<u8>(), rest = base
+  for (keep, drop, insert) in hunks {
+    out.extend(rest[..keep])
+    out.extend(insert)
+    rest = rest[keep + drop..]
+  }
+
+  concat([out, rest])
+}
