@@ -5,16 +5,44 @@ import json { Json }
 
 pub data Copy { version: Int, topic: Text, text: Text }
 
-pub data Device { copies: Map<Text, Copy> = Map(), topics: List<Text> = [] }
+pub data Pieces { from: Int, version: Int, bytes: List<u8> }
 
-data Request is Json { budget: Int, held: Map<Text, Int>, topics: List<Text> }
+pub data Device {
+  copies: Map<Text, Copy> = Map(),
+  pieces: Map<Text, Pieces> = Map(),
+  topics: List<Text> = [],
+}
+
+data Partial { from: Int, version: Int, offset: Int }
+
+data Request is Json {
+  budget: Int,
+  held: Map<Text, Int>,
+  topics: List<Text>,
+  partial: Map<Text, Partial>,
+}
 
 pub fn Device.request(self, budget: Int) -> Text {
   held = Map.of_pairs(@copies.map((name, kept) => (name, kept.version)))
-  json.encode(Request { budget, held, topics: @topics })
+  partial = Map.of_pairs(@pieces.map((name, begun) => {
+    (name, Partial { from: begun.from, version: begun.version, offset: begun.bytes.size })
+  }))
+
+  json.encode(Request { budget, held, topics: @topics, partial })
 }
 
-pub data Frame { kind: Text, name: Text, from: Int, version: Int, reason: Text }
+pub data Frame {
+  kind: Text,
+  name: Text,
+  from: Int,
+  version: Int,
+  latest: Int,
+  reason: Text,
+  start: Int,
+  count: Int,
+  total: Int,
+}
+
 pub data Received { frames: List<Frame> = [], left: Int = 0 }
 
 // Each frame as "patch motor", for a test to compare.
@@ -35,17 +63,51 @@ pub fn Device.receive(edit self, body: [u8], budget: Int) -> Received {
         expect at == body.size and number(accepted) == min(budget, 1 << 20)
         return Received { ..received, left: number(left) }
       }
-      [kind, name, from, version, topic, reason, checksum, size] => {
-        frame = Frame { kind, name, from: number(from), version: number(version), reason }
-        payload = body[at..at + number(size)]
-        expect body[at + payload.size] == '\n'
-        at += payload.size + 1
-        @install(frame, topic, checksum, payload)
+      [kind, name, from, version, topic, reason, checksum, range, ..] => {
+        (start, count, total) = read_range(range)
+        frame = Frame {
+          kind,
+          name,
+          from: number(from),
+          version: number(version),
+          latest: number(line.split(' ').get(8) else version),
+          reason,
+          start,
+          count,
+          total,
+        }
+
+        expect body[at + count] == '\n'
+        if @collect(frame, body[at..at + count]) is some(payload) {
+          @install(frame, topic, checksum, payload)
+        }
+
+        at += count + 1
         received.frames.push(frame)
       }
       else => panic("not a frame")
     }
   }
+}
+
+fn read_range(range: Str) -> (Int, Int, Int) {
+  [start, count, total] =
+    range.replace("+", "/").split('/').list() else return (0, number(range), number(range))
+
+  (number(start), number(count), number(total))
+}
+
+// Returns the payload once it's complete.
+fn Device.collect(edit self, frame: Frame, bytes: [u8]) -> List<u8>? {
+  if frame.start == 0 {
+    @pieces[frame.name] = Pieces { from: frame.from, version: frame.version, bytes: [] }
+  }
+
+  edit begun = @pieces.get(frame.name) else panic("a piece of nothing")
+  expect (begun.from, begun.version, begun.bytes.size) == (frame.from, frame.version, frame.start)
+  begun.bytes.extend(bytes)
+  if begun.bytes.size < frame.total { return none }
+  @pieces.swap_remove(frame.name)?.bytes
 }
 
 fn Device.install(edit self, frame: Frame, topic: Str, checksum: Str, payload: [u8]) {

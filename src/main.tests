@@ -212,6 +212,79 @@ test "a refused sync fits the smallest budget" with scenarios {
   })
 }
 
+// ## Pieces
+
+test "a large article arrives in pieces, across a restart and lost replies" with scenarios {
+  with_server(() => {
+    ana = sign_up("ana")
+    _ = save(ana, "motor", 0, steps(50))
+    _ = save(ana, "small", 0, "")
+    var phone = Device {}
+    for _ in 0..5 {
+      _ = ana.post("/sync", phone.request(900))
+      received = sync_device(ana, edit phone, 256)
+      expect received.left == 2 and not phone.copies.has("small")
+      kill()
+      start([])
+    }
+
+    expect sync_device(ana, edit phone, 256).summary() == "whole motor, whole small"
+    expect phone.copies.get("motor")?.text == steps(50)
+  })
+}
+
+test "an article that's edited on the way is finished, and then patched" with scenarios {
+  with_server(() => {
+    ana = sign_up("ana")
+    _ = save(ana, "motor", 0, steps(50))
+    var phone = Device {}
+    _ = sync_device(ana, edit phone, 700)
+
+    _ = save(ana, "motor", 1, steps(51))
+    received = sync_device(ana, edit phone, 700)
+    expect received.frames.map(frame => (frame.from, frame.version, frame.latest))
+      == [(0, 1, 2), (1, 2, 2)]
+    expect received.left == 0 and phone.copies.get("motor")?.text == steps(51)
+  })
+}
+
+test "a large patch arrives in pieces, unless starting again has become cheaper" with scenarios {
+  with_server(() => {
+    ana = sign_up("ana")
+    _ = save(ana, "motor", 0, steps(50))
+    var phone = Device {}
+    _ = sync_device(ana, edit phone, 2_000)
+    _ = save(ana, "motor", 1, steps(90))
+    expect sync_device(ana, edit phone, 500).summary() == "patch motor"
+
+    var tablet = copy phone
+    expect sync_device(ana, edit tablet, 600).frames[0].start > 0
+    expect tablet.copies.get("motor")?.text == steps(90)
+
+    _ = save(ana, "motor", 2, steps(51))
+    expect sync_device(ana, edit phone, 256).frames.map(frame => (frame.version, frame.start))
+      == [(3, 0)]
+  })
+}
+
+test "a transfer that can't be resumed starts again" with scenarios {
+  with_server(() => {
+    ana = sign_up("ana")
+    for base in 0..3 { _ = save(ana, "motor", base, steps(50 + 10 * base)) }
+    fresh = ana.post("/sync", `{"budget":256,"held":{"motor":2}}`).bytes()
+    for partial in [
+      `{"from":1,"version":3,"offset":400}`,
+      `{"from":0,"version":2,"offset":1190}`,
+      `{"from":2,"version":4,"offset":10}`,
+      `{"from":0,"version":3,"offset":1400}`,
+      `{"from":2,"version":3,"offset":99999999999}`,
+    ] {
+      body = `{"budget":256,"held":{"motor":2},"partial":{"motor":IT}}`.replace("IT", partial)
+      expect ana.post("/sync", body).bytes() == fresh
+    }
+  })
+}
+
 // ## Every route
 
 fn set_up_club(name: Str) -> Customer {

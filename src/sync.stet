@@ -15,11 +15,15 @@ pub fn add_routes(edit router: http.Router<Text>) {
   })
 }
 
+// A transfer of which the member has the first `offset` bytes.
+data Partial { from: Version, version: Version, offset: Size }
+
 // What a member has and wants. The server remembers none of it, so a lost reply does no harm.
 data Wishes is Json {
   budget: Requested,
   held: Map<Name, Version> = Map(),
   topics: List<Name> = [],  // the most wanted first
+  partial: Map<Name, Partial> = Map(),
 }
 
 fn sync(_: SignedIn<Text>, request: Request, wishes: Wishes) -> Response {
@@ -32,7 +36,7 @@ fn reply_to(state: State, wishes: Wishes) -> List<u8> {
 
   accepted = budget.accept(wishes.budget)
   updates = priority.in_order(updates_for(state, wishes))
-  budget.pack(first_transfers(state, updates, accepted), updates.size, accepted)
+  budget.pack(first_transfers(state, wishes, updates, accepted), updates.size, accepted)
 }
 
 fn updates_for(state: State, wishes: Wishes) -> List<Update> {
@@ -63,17 +67,52 @@ fn updates_for(state: State, wishes: Wishes) -> List<Update> {
 }
 
 // Reads and compares only as many articles as it takes to fill the budget.
-fn first_transfers(state: State, updates: [Update], accepted: Budget) -> List<Transfer> {
+fn first_transfers(
+  state: State,
+  wishes: Wishes,
+  updates: [Update],
+  accepted: Budget,
+) -> List<Transfer> {
   var queue = List<Transfer>(), size = 0
   for update in updates {
     if size >= accepted { break }
-    base = if update.held > 0 { some(edition(state, update.name, update.held)) } else { none }
-    transfer = transfers.cheapest(update, base, edition(state, update.name, update.latest))
-    size += transfer.frame_size()
-    queue.push(transfer)
+    for transfer in transfers_for(state, update, wishes.partial.get(update.name)) {
+      size += transfer.frame_size()
+      queue.push(transfer)
+    }
   }
 
   queue
+}
+
+// A transfer that has begun is finished even if its version is no longer the latest, and another
+// follows it. Otherwise a large article that's often edited might never arrive.
+fn transfers_for(state: State, update: Update, partial: Partial?) -> List<Transfer> {
+  fresh = to_latest(state, update, update.held)
+  begun = resume(state, update, partial else return [fresh]) else return [fresh]
+  if begun.remaining() >= fresh.remaining() { return [fresh] }
+  if begun.is_latest() { [begun] } else { [begun, to_latest(state, update, begun.version)] }
+}
+
+fn to_latest(state: State, update: Update, held: Version) -> Transfer {
+  base = if held > 0 { some(edition(state, update.name, held)) } else { none }
+  transfers.cheapest(update, base, edition(state, update.name, update.latest))
+}
+
+// Returns none if finishing the transfer wouldn't take the member forward from what they hold.
+fn resume(state: State, update: Update, partial: Partial) -> Transfer? {
+  if not update.held < partial.version <= update.latest { return none }
+  if partial.from != 0 and partial.from != update.held { return none }
+
+  target = edition(state, update.name, partial.version)
+  transfer = if partial.from == 0 {
+    transfers.as_whole(update, target)
+  } else {
+    transfers.as_patch(update, edition(state, update.name, partial.from), target)
+  }
+
+  if partial.offset >= transfer.payload.size { return none }
+  Transfer { ..transfer, start: partial.offset }
 }
 
 fn edition(state: State, name: Name, version: Version) -> Edition {

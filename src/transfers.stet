@@ -11,6 +11,7 @@ pub data Edition { version: Version, topic: Name, text: Text }
 
 // `payload` is the text of `version` if `from` is 0, and otherwise a patch to the version `from`.
 // `checksum` is that of the text, so that a member can tell if their own copy was damaged.
+// `start` is how much of the payload they already have.
 pub data Transfer {
   update: Update,
   from: Version,
@@ -18,7 +19,8 @@ pub data Transfer {
   topic: Name,
   checksum: u32,
   payload: List<u8>,
-}
+  start: Size = 0,
+} where start <= payload.size
 
 // Whether a member who holds `base` ends up with just `target`.
 pub spec fn Transfer.delivers(self, base: Edition?, target: Edition) -> Bool {
@@ -65,16 +67,34 @@ pub fn cheapest(update: Update, base: Edition?, target: Edition) -> Transfer {
   if patch.frame_size() < whole.frame_size() { patch } else { whole }
 }
 
-fn Transfer.header(self) -> Text {
+pub fn Transfer.remaining(self) -> Size { @payload.size - @start }
+
+// False for a resumed transfer whose article has been edited again since it began.
+pub fn Transfer.is_latest(self) -> Bool { @version == @update.latest }
+
+fn Transfer.header(self, range: Str) -> Text {
   kind = if @from == 0 { "whole" } else { "patch" }
   about = "{@update.name} {@from} {@version} {@topic} {@update.reason.name} {@checksum.hex(8)}"
-  "{kind} {about} {@payload.size}\n"
+  newer = if @is_latest() { "" } else { " {@update.latest}" }
+  "{kind} {about} {range}{newer}\n"
 }
 
-pub fn Transfer.frame_size(self) -> Int { @header().size + @payload.size + 1 }
+// Says which bytes of the payload a frame has.
+fn Transfer.range(self, count: Size) -> Text {
+  if count == @payload.size { "{count}" } else { "{@start}+{count}/{@payload.size}" }
+}
 
-pub fn Transfer.frame(self) -> List<u8> {
-  claim result.size == @frame_size()
+// The size of a frame that has all of the remaining bytes.
+pub fn Transfer.frame_size(self) -> Int { @header(@range(@remaining())).size + @remaining() + 1 }
 
-  concat([@header(), @payload, "\n"])
+// The most that a piece's frame takes, apart from its share of the payload.
+pub fn Transfer.piece_overhead(self) -> Int {
+  @header("{@start}+{@payload.size}/{@payload.size}").size + 1
+}
+
+// A frame with the next `count` bytes of the payload.
+pub fn Transfer.frame(self, count: Size) -> List<u8> {
+  require count <= @remaining()
+
+  concat([@header(@range(count)), @payload[@start..@start + count], "\n"])
 }

@@ -6,7 +6,7 @@ fn frame_from(held: Version, base: Str, target: Str) -> Text {
     Edition { version: 3, topic: "fans", text: target },
   )
 
-  transfer.frame().utf8_lossy()
+  transfer.frame(transfer.remaining()).utf8_lossy()
 }
 
 // cbf43926 is the check value that's published for CRC-32.

@@ -1,0 +1,40 @@
+import ./priority { Update }
+
+// It has the longest names and numbers that there are.
+fn longest_transfer(size: Size, start: Size) -> Transfer {
+  name = "n".repeat(48)
+  update = Update {
+    name,
+    held: 999_999_997,
+    latest: 999_999_999,
+    reason: :conflict,
+    rank: 0,
+    waiting_since: 0,
+  }
+
+  payload = List.filled(size, u8('#'))
+  Transfer {
+    update,
+    from: 999_999_997,
+    version: 999_999_998,
+    topic: name,
+    checksum: 0,
+    payload,
+    start,
+  }
+}
+
+test "the smallest budget carries a piece after the longest header" {
+  body = pack([longest_transfer(2_000_000, 1_000_000)], 5_000, 256)
+  expect body.size <= 256 and body.count(byte => byte == '#') >= 32
+}
+
+test "a reply fits at every size around its budget" {
+  start = each(0, 1, 10)
+  for size in 10..1_100 {
+    for budget in [256, 290, 1_200] {
+      body = pack([longest_transfer(size, start), longest_transfer(50, 0)], 5_000, budget)
+      expect body.size <= budget and body.count(byte => byte == '#') >= min(size - start, 32)
+    }
+  }
+}
