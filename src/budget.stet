@@ -1,4 +1,5 @@
 // Fits a sync's reply into the member's byte budget.
+import ./priority { Update }
 import ./terms { max_articles }
 import ./transfers { Transfer }
 
@@ -25,23 +26,46 @@ const max_last_line = 17
 const min_piece = 32
 
 // Returns a reply's body. `due` is how many articles the member lacks, and `queue` has the first of
-// them, in order. The first that doesn't fit is sent in part, and nothing passes it.
-pub fn pack(queue: [Transfer], due: Count, budget: Budget) -> List<u8> {
+// them, in order. The first that doesn't fit is sent in part, and nothing passes it. Those of
+// `stale` that get no frame get a notice, while there's room.
+pub fn pack(queue: [Transfer], stale: [Update], due: Count, budget: Budget) -> List<u8> {
   claim result.size <= budget
 
   room = budget - max_last_line
-  var body = List<u8>(), left = due
+  var body = List<u8>(), sent = 0
   for transfer in queue {
-    if body.size + transfer.frame_size() > room {
-      count = room - body.size - transfer.piece_overhead()
-      if count >= min_piece { body.extend(transfer.frame(count)) }
-      break
-    }
-
+    if body.size + transfer.frame_size() > room { break }
     body.extend(transfer.frame(transfer.remaining()))
-    if transfer.is_latest() { left -= 1 }
+    sent += 1
   }
 
+  spare = room - body.size
+  if queue.get(sent) is some(next) and spare - next.piece_overhead() >= min_piece {
+    // Notices get at most a quarter, so that they can't keep the article from arriving.
+    shared = spare - next.piece_overhead()
+    lines = notices(stale, queue[..sent + 1], min(shared / 4, shared - min_piece))
+    body.extend(next.frame(shared - lines.size))
+    body.extend(lines)
+  } else {
+    body.extend(notices(stale, queue[..sent], spare))
+  }
+
+  left = due - queue[..sent].count(transfer => transfer.is_latest())
   body.extend(last_line(left, budget))
   body
+}
+
+fn notices(stale: [Update], framed: [Transfer], room: Size) -> Text {
+  claim result.size <= room
+
+  has_frame = Set.of(framed.map(transfer => transfer.update.name))
+  var lines = ""
+  for update in stale {
+    if has_frame.has(update.name) { continue }
+    line = "stale {update.name} {update.latest} {update.reason.name}\n"
+    if lines.size + line.size > room { break }
+    lines.add(line)
+  }
+
+  lines
 }

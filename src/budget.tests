@@ -1,5 +1,3 @@
-import ./priority { Update }
-
 // It has the longest names and numbers that there are.
 fn longest_transfer(size: Size, start: Size) -> Transfer {
   name = "n".repeat(48)
@@ -24,16 +22,22 @@ fn longest_transfer(size: Size, start: Size) -> Transfer {
   }
 }
 
+fn many_stale() -> List<Update> {
+  List.filled_by(100, i => {
+    Update { name: "a{i}", held: 1, latest: 2, reason: :routine, rank: 0, waiting_since: i }
+  })
+}
+
 test "the smallest budget carries a piece after the longest header" {
-  body = pack([longest_transfer(2_000_000, 1_000_000)], 5_000, 256)
+  body = pack([longest_transfer(2_000_000, 1_000_000)], many_stale(), 5_000, 256)
   expect body.size <= 256 and body.count(byte => byte == '#') >= 32
 }
 
 test "a reply fits at every size around its budget" {
-  start = each(0, 1, 10)
+  (start, stale) = (each(0, 1, 10), many_stale())
   for size in 10..1_100 {
     for budget in [256, 290, 1_200] {
-      body = pack([longest_transfer(size, start), longest_transfer(50, 0)], 5_000, budget)
+      body = pack([longest_transfer(size, start), longest_transfer(50, 0)], stale, 5_000, budget)
       expect body.size <= budget and body.count(byte => byte == '#') >= min(size - start, 32)
     }
   }

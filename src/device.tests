@@ -10,6 +10,7 @@ pub data Pieces { from: Int, version: Int, bytes: List<u8> }
 pub data Device {
   copies: Map<Text, Copy> = Map(),
   pieces: Map<Text, Pieces> = Map(),
+  noticed: Map<Text, Int> = Map(),
   topics: List<Text> = [],
 }
 
@@ -20,6 +21,7 @@ data Request is Json {
   held: Map<Text, Int>,
   topics: List<Text>,
   partial: Map<Text, Partial>,
+  noticed: Map<Text, Int>,
 }
 
 pub fn Device.request(self, budget: Int) -> Text {
@@ -28,7 +30,7 @@ pub fn Device.request(self, budget: Int) -> Text {
     (name, Partial { from: begun.from, version: begun.version, offset: begun.bytes.size })
   }))
 
-  json.encode(Request { budget, held, topics: @topics, partial })
+  json.encode(Request { budget, held, topics: @topics, partial, noticed: @noticed })
 }
 
 pub data Frame {
@@ -43,7 +45,7 @@ pub data Frame {
   total: Int,
 }
 
-pub data Received { frames: List<Frame> = [], left: Int = 0 }
+pub data Received { frames: List<Frame> = [], stale: List<Text> = [], left: Int = 0 }
 
 // Each frame as "patch motor", for a test to compare.
 pub fn Received.summary(self) -> Text {
@@ -62,6 +64,10 @@ pub fn Device.receive(edit self, body: [u8], budget: Int) -> Received {
       ["end", left, accepted] => {
         expect at == body.size and number(accepted) == min(budget, 1 << 20)
         return Received { ..received, left: number(left) }
+      }
+      ["stale", name, version, reason] => {
+        @noticed[name] = number(version)
+        received.stale.push("{name} {version} {reason}")
       }
       [kind, name, from, version, topic, reason, checksum, range, ..] => {
         (start, count, total) = read_range(range)

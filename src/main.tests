@@ -285,6 +285,46 @@ test "a transfer that can't be resumed starts again" with scenarios {
   })
 }
 
+// ## Notices
+
+test "a held copy that has to wait gets a notice, once for each version" with scenarios {
+  with_server(() => {
+    ana = sign_up("ana")
+    var phone = Device {}
+    for name in ["motor", "radio"] { _ = save(ana, name, 0, "First") }
+    _ = sync_device(ana, edit phone, 256)
+
+    _ = save(ana, "motor", 1, steps(100))
+    _ = save(ana, "never-held", 0, "First")
+    _ = save(ana, "radio", 1, "Second")
+    first = sync_device(ana, edit phone, 256)
+    expect first.summary() == "whole motor"
+      and first.stale == ["radio 2 routine"]
+      and first.left == 3
+    expect sync_device(ana, edit phone, 256).stale.is_empty()
+
+    _ = save(ana, "radio", 2, "Third")
+    expect sync_device(ana, edit phone, 256).stale == ["radio 3 routine"]
+  })
+}
+
+test "notices give way to a complete update, and leave most of the room to a piece" with scenarios {
+  with_server(() => {
+    ana = sign_up("ana")
+    var phone = Device {}
+    for i in 0..12 { _ = save(ana, "a{i}", 0, "First") }
+    _ = sync_device(ana, edit phone, 1_000)
+    _ = save(ana, "large", 0, steps(20))
+    for i in 0..12 { _ = save(ana, "a{i}", 1, "Second") }
+
+    var tablet = copy phone
+    whole = sync_device(ana, edit tablet, 480)
+    expect whole.frames.map(frame => frame.count) == [400] and whole.stale == ["a0 2 routine"]
+    piece = sync_device(ana, edit phone, 400)
+    expect piece.frames[0].count >= 240 and piece.stale.size == 4
+  })
+}
+
 // ## Every route
 
 fn set_up_club(name: Str) -> Customer {

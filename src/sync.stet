@@ -24,6 +24,7 @@ data Wishes is Json {
   held: Map<Name, Version> = Map(),
   topics: List<Name> = [],  // the most wanted first
   partial: Map<Name, Partial> = Map(),
+  noticed: Map<Name, Version> = Map(),  // the versions that earlier notices named
 }
 
 fn sync(_: SignedIn<Text>, request: Request, wishes: Wishes) -> Response {
@@ -36,7 +37,13 @@ fn reply_to(state: State, wishes: Wishes) -> List<u8> {
 
   accepted = budget.accept(wishes.budget)
   updates = priority.in_order(updates_for(state, wishes))
-  budget.pack(first_transfers(state, wishes, updates, accepted), updates.size, accepted)
+  stale = updates.filter(update => needs_notice(update, wishes.noticed.get(update.name)))
+  budget.pack(first_transfers(state, wishes, updates, accepted), stale, updates.size, accepted)
+}
+
+// A member only pays to hear about a copy that they hold, and only once for each version.
+fn needs_notice(update: Update, noticed: Version?) -> Bool {
+  update.held > 0 and noticed != update.latest
 }
 
 fn updates_for(state: State, wishes: Wishes) -> List<Update> {
