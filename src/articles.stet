@@ -39,14 +39,24 @@ data Submission is Json { base: Version, topic: Name?, text: ArticleText?, patch
 
 data Saved is Json { version: Version }
 
-fn save(caller: SignedIn<Text>, request: Request, name: Name, sent: Submission) -> Response {
+data Refused is Json {
+  error: Text = "conflict",
+  message: Text = "The article has changed.",
+  latest: Version,
+}
+
+// This uses `change`, since `write` would discard the record of a conflict along with its 409. It
+// needs no idempotency key, as `submit` recognizes a repeat.
+fn save(caller: SignedIn<Text>, name: Name, sent: Submission) -> Response {
   rate.enforce(edit_rate, caller.id)
-  database.write(request, caller, (state, tx) => {
-    match submit(edit state, name, draft_of(state, name, tx.user_id, sent)) {
-      :saved(version) => http.json_of(200, Saved { version })
-      :conflict => fail error.conflict("The article has changed.", code: "conflict")
-    }
+  outcome = database.change(caller, (state, tx) => {
+    submit(edit state, name, draft_of(state, name, tx.user_id, sent))
   })
+
+  match outcome {
+    :saved(version) => http.json_of(200, Saved { version })
+    :conflict(latest) => http.json(409, json.encode(Refused { latest }))
+  }
 }
 
 // What a member wants an article to say, and the version that they started from.
@@ -77,12 +87,15 @@ fn patched(base: Str, patch: [Hunk]) -> ArticleText {
   error.check_field("patch", ArticleText.of(text), "makes the article too long")
 }
 
-type Outcome = saved(Version) | conflict
+type Outcome = saved(Version) | conflict(latest: Version)
 
 fn submit(edit state: State, name: Name, draft: Draft) -> Outcome {
   latest = state.latest(name)
   if draft.base < latest and is_already_saved(state, name, draft) { return :saved(draft.base + 1) }
-  if draft.base != latest { return :conflict }
+  if draft.base != latest {
+    state.conflicts.put((draft.author_id, name), latest)
+    return :conflict(latest)
+  }
 
   if latest == 0 and state.articles.size() >= max_articles {
     fail error.conflict("The handbook has no room for another article.", code: "handbook_full")
@@ -95,6 +108,7 @@ fn submit(edit state: State, name: Name, draft: Draft) -> Outcome {
   state.revisions.insert((name, version), revision)
   state.texts.insert((name, version), draft.text)
   state.articles.put(name, Article { latest: version })
+  state.conflicts.remove((draft.author_id, name))
   :saved(version)
 }
 

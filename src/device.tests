@@ -12,6 +12,7 @@ pub data Device {
   pieces: Map<Text, Pieces> = Map(),
   noticed: Map<Text, Int> = Map(),
   topics: List<Text> = [],
+  editing: List<Text> = [],
 }
 
 data Partial { from: Int, version: Int, offset: Int }
@@ -20,6 +21,7 @@ data Request is Json {
   budget: Int,
   held: Map<Text, Int>,
   topics: List<Text>,
+  editing: List<Text>,
   partial: Map<Text, Partial>,
   noticed: Map<Text, Int>,
 }
@@ -30,7 +32,14 @@ pub fn Device.request(self, budget: Int) -> Text {
     (name, Partial { from: begun.from, version: begun.version, offset: begun.bytes.size })
   }))
 
-  json.encode(Request { budget, held, topics: @topics, partial, noticed: @noticed })
+  json.encode(Request {
+    budget,
+    held,
+    topics: @topics,
+    editing: @editing,
+    partial,
+    noticed: @noticed,
+  })
 }
 
 pub data Frame {

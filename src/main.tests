@@ -2,7 +2,7 @@
 import tasks
 import server/access_test { Customer }
 import server/request_search
-import server/scenarios { anonymous, day, kill, start, wait }
+import server/scenarios { TestClient, anonymous, day, kill, start, wait }
 import ./club { invite, join, log_in, save, set_standing, sign_up, steps, sync_device }
 import ./device { Device }
 
@@ -322,6 +322,51 @@ test "notices give way to a complete update, and leave most of the room to a pie
     expect whole.frames.map(frame => frame.count) == [400] and whole.stale == ["a0 2 routine"]
     piece = sync_device(ana, edit phone, 400)
     expect piece.frames[0].count >= 240 and piece.stale.size == 4
+  })
+}
+
+// ## Conflicts
+
+fn reasons(member: TestClient, phone: Device) -> List<Text> {
+  var trial = copy phone
+  sync_device(member, edit trial, 5_000).frames.map(frame => "{frame.name} {frame.reason}")
+}
+
+test "an article that a member is editing comes before the topics that they want" with scenarios {
+  with_server(() => {
+    ana = sign_up("ana")
+    _ = save(ana, "radio", 0, "First", topic: "radios")
+    _ = save(ana, "motor", 0, "First")
+    phone = Device { topics: ["radios"], editing: ["motor", "unknown"] }
+    expect reasons(ana, phone) == ["motor conflict", "radio wanted"]
+  })
+}
+
+test "a refused edit is a conflict for its author, until they have what it lost to" with scenarios {
+  with_server(() => {
+    (ana, beto) = (sign_up("ana"), sign_up("beto"))
+    var phone = Device {}
+    _ = save(ana, "motor", 0, "First")
+    _ = sync_device(beto, edit phone, 256)
+    _ = save(ana, "radio", 0, "First")
+    _ = save(ana, "motor", 1, "Ana's")
+
+    refused = save(beto, "motor", 1, "Beto's")
+    expect refused.status() == 409 and refused.text_at("error") == "conflict"
+    expect refused.int_at("latest") == 2
+    kill()
+    start([])
+    expect reasons(beto, phone) == ["motor conflict", "radio routine"]
+    expect reasons(ana, phone) == ["radio routine", "motor routine"]
+
+    _ = sync_device(beto, edit phone, 256)
+    _ = save(ana, "motor", 2, "Ana's again")
+    expect reasons(beto, phone) == ["motor routine"]
+
+    // A device that's further behind sees the conflict until Beto has saved an edit.
+    expect reasons(beto, Device {}) == ["motor conflict", "radio routine"]
+    _ = save(beto, "motor", 3, "Ana's and Beto's")
+    expect reasons(beto, Device {}) == ["motor routine", "radio routine"]
   })
 }
 

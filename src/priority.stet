@@ -15,6 +15,12 @@ pub data Update {
   waiting_since: Int,
 }
 
+// Returns an update's reason and rank. `place` is where the member listed its topic, if they did.
+pub fn importance(is_conflict: Bool, place: Size?) -> (Reason, Size) {
+  if is_conflict { return (:conflict, 0) }
+  (:wanted, place else return (:routine, 0))
+}
+
 spec fn is_more_important(a: Update, b: Update) -> Bool {
   match (a.reason, b.reason) {
     (:urgent, :conflict | :wanted | :routine) => true

@@ -16,6 +16,8 @@ pub type State {
   pub articles: store.Table<Name, Article> = store.Table(),
   pub revisions: store.Table<(Name, Version), Revision> = store.Table(),
   pub texts: store.Table<(Name, Version), ArticleText, store.OnDisk> = store.Table(),
+  // By member and article, the version that made the server refuse that member's last edit.
+  pub conflicts: store.Table<(Text, Name), Version> = store.Table(),
   pub invitations: store.Table<[u8; 32], Invitation> = store.Table(),  // by their codes' hashes
 }
 
@@ -41,7 +43,7 @@ pub State is saved_state.Stored {
 
   fn rules(before: State, after: State, edit tx: Tx) {
     // A new table won't compile until it's listed here.
-    State { articles, revisions, texts, invitations: _ } = after
+    State { articles, revisions, texts, conflicts: _, invitations: _ } = after
 
     history_is_fixed = revisions.all_old_rows(before.revisions, _ => false)
       and texts.all_old_rows(before.texts, _ => false)

@@ -3,7 +3,7 @@ import json { Json }
 import server/http { Request, Response, SignedIn }
 import server/verbs { Verbs }
 import ./budget { Budget, Requested }
-import ./priority { Reason, Update }
+import ./priority { Update }
 import ./state { database, State }
 import ./terms { Name, Version }
 import ./transfers { Edition, Transfer }
@@ -22,31 +22,37 @@ data Partial { from: Version, version: Version, offset: Size }
 data Wishes is Json {
   budget: Requested,
   held: Map<Name, Version> = Map(),
-  topics: List<Name> = [],  // the most wanted first
+  topics: List<Name> = [],   // the most wanted first
+  editing: List<Name> = [],  // the articles that they have unsent changes to
   partial: Map<Name, Partial> = Map(),
   noticed: Map<Name, Version> = Map(),  // the versions that earlier notices named
 }
 
-fn sync(_: SignedIn<Text>, request: Request, wishes: Wishes) -> Response {
-  body = database.read(request, state => reply_to(state, wishes))
+fn sync(caller: SignedIn<Text>, request: Request, wishes: Wishes) -> Response {
+  body = database.read(request, state => reply_to(state, caller.id, wishes))
   http.bytes(200, "application/octet-stream", body)
 }
 
-fn reply_to(state: State, wishes: Wishes) -> List<u8> {
+fn reply_to(state: State, member_id: Str, wishes: Wishes) -> List<u8> {
   claim result.size <= wishes.budget
 
   accepted = budget.accept(wishes.budget)
-  updates = priority.in_order(updates_for(state, wishes))
+  updates = priority.in_order(updates_for(state, member_id, wishes))
   stale = updates.filter(update => needs_notice(update, wishes.noticed.get(update.name)))
   budget.pack(first_transfers(state, wishes, updates, accepted), stale, updates.size, accepted)
 }
 
-// A member only pays to hear about a copy that they hold, and only once for each version.
+// A member only pays to hear about a copy that they hold or are working on, and only once for each
+// version.
 fn needs_notice(update: Update, noticed: Version?) -> Bool {
-  update.held > 0 and noticed != update.latest
+  match update.reason {
+    :urgent | :conflict => noticed != update.latest
+    :wanted | :routine => update.held > 0 and noticed != update.latest
+  }
 }
 
-fn updates_for(state: State, wishes: Wishes) -> List<Update> {
+fn updates_for(state: State, member_id: Str, wishes: Wishes) -> List<Update> {
+  editing = Set.of(wishes.editing)
   var ranks = Map<Name, Size>()
   for rank, topic in wishes.topics { _ = ranks.get_or_insert(topic, rank) }
 
@@ -61,11 +67,10 @@ fn updates_for(state: State, wishes: Wishes) -> List<Update> {
 
     if held == article.latest { continue }
 
-    (reason, rank) = match ranks.get(state.revision(name, article.latest).topic) {
-      some(place) => (Reason.wanted, place)
-      none => (Reason.routine, 0)
-    }
-
+    is_conflict = editing.has(name)
+      or (state.conflicts.get((member_id, name)) is some(winner) and held < winner)
+    place = ranks.get(state.revision(name, article.latest).topic)
+    (reason, rank) = priority.importance(is_conflict, place)
     waiting_since = state.revision(name, held + 1).sequence
     updates.push(Update { name, held, latest: article.latest, reason, rank, waiting_since })
   }
