@@ -1,7 +1,7 @@
-// The routes that edit and show one article.
+// The routes that show an article, edit it, and mark a correction to it as urgent.
 import error
 import json { Json }
-import server/http { Request, Response, SignedIn }
+import server/http { Request, Response, SignedIn, Staff }
 import server/rate
 import server/verbs { Verbs }
 import ./patches { Hunk }
@@ -13,6 +13,8 @@ const edit_rate = rate.Rate { name: "edits", n: max_articles, per: 24h }
 
 pub fn add_routes(edit router: http.Router<Text>) {
   router.read("GET /articles/:name", show)
+  router.write("PUT /articles/:name/urgent", mark_urgent)
+  router.write("DELETE /articles/:name/urgent", clear_urgent)
 
   // JSON can take six bytes for each byte of an article.
   router.with(http.Options { max_body: 2_000_000 }, group => {
@@ -31,6 +33,25 @@ fn show(_: SignedIn<Text>, request: Request, name: Name, wanted: Wanted) -> Show
 
   author = database.members().get(revision.author_id) else panic("members are never removed")
   Shown { version, topic: revision.topic, author: author.name, text }
+}
+
+data Correction is Json { version: Version }
+
+// Everyone who lacks an earlier correction lacks a later one too, so only the latest mark is kept.
+fn mark_urgent(caller: Staff<Text>, request: Request, name: Name, sent: Correction) -> Response {
+  database.write(request, caller, (state, _) => {
+    _ = error.found(state.revisions.get((name, sent.version)))
+    state.urgent.put(name, max(sent.version, state.urgent.get(name) else 0))
+    http.empty(204)
+  })
+}
+
+fn clear_urgent(caller: Staff<Text>, request: Request, name: Name) -> Response {
+  database.write(request, caller, (state, _) => {
+    _ = error.found(state.articles.get(name))
+    state.urgent.remove(name)
+    http.empty(204)
+  })
 }
 
 // An edit has either the whole `text` or a `patch` to the base. It keeps the base's topic, unless

@@ -42,3 +42,7 @@ pub fn sync_device(member: TestClient, edit phone: Device, budget: Int) -> Recei
 pub fn steps(count: Int) -> Text {
   List.filled_by(count, i => "Step {i.zero_pad(4)}: limpiá.\n").join("")
 }
+
+pub fn mark_urgent(moderator: TestClient, name: Str, version: Int) -> Int {
+  moderator.put("/articles/{name}/urgent", json.object().put("version", version).finish()).status()
+}

@@ -3,7 +3,7 @@ import tasks
 import server/access_test { Customer }
 import server/request_search
 import server/scenarios { TestClient, anonymous, day, kill, start, wait }
-import ./club { invite, join, log_in, save, set_standing, sign_up, steps, sync_device }
+import ./club { invite, join, log_in, mark_urgent, save, set_standing, sign_up, steps, sync_device }
 import ./device { Device }
 
 fn with_server(scenario: fn()) { scenarios.run(main, settings: club.settings, scenario) }
@@ -370,13 +370,75 @@ test "a refused edit is a conflict for its author, until they have what it lost 
   })
 }
 
+// ## Urgent corrections
+
+test "an urgent correction comes first for everyone who lacks it" with scenarios {
+  with_server(() => {
+    (admin, ana) = (log_in("admin"), sign_up("ana"))
+    var behind = Device {}, corrected = Device {}
+    _ = save(ana, "radio", 0, "First")
+    _ = save(ana, "motor", 0, "Use 220 V.")
+    _ = sync_device(ana, edit behind, 256)
+    _ = save(ana, "motor", 1, "Use 110 V.")
+    _ = sync_device(ana, edit corrected, 256)
+    _ = save(ana, "radio", 1, "Second")
+    _ = save(ana, "motor", 2, "Use 110 V, please.")
+
+    expect mark_urgent(ana, "motor", 2) == 403
+    expect mark_urgent(admin, "motor", 0) == 404 and mark_urgent(admin, "motor", 4) == 404
+    expect mark_urgent(admin, "motor", 2) == 204 and mark_urgent(admin, "motor", 1) == 204
+    behind.editing = ["radio"]
+    expect reasons(ana, behind) == ["motor urgent", "radio conflict"]
+    expect reasons(ana, Device {}) == ["motor urgent", "radio routine"]
+    expect reasons(ana, corrected) == ["radio routine", "motor routine"]
+
+    expect ana.delete("/articles/motor/urgent").status() == 403
+    expect admin.delete("/articles/motor/urgent").status() == 204
+    expect reasons(ana, behind) == ["radio conflict", "motor routine"]
+  })
+}
+
+test "an urgent correction interrupts a large article, which then goes on" with scenarios {
+  with_server(() => {
+    admin = log_in("admin")
+    var phone = Device {}
+    _ = save(admin, "large", 0, steps(50))
+    first = sync_device(admin, edit phone, 256).frames[0]
+    _ = save(admin, "motor", 0, "Use 110 V.")
+    _ = mark_urgent(admin, "motor", 1)
+
+    expect sync_device(admin, edit phone, 256).frames.map(frame => (frame.name, frame.start))
+      == [("motor", 0), ("large", first.count)]
+  })
+}
+
+test "an urgent notice is repeated until the correction is on its way" with scenarios {
+  with_server(() => {
+    admin = log_in("admin")
+    var phone = Device {}
+    for name in ["motor", "radio"] {
+      _ = save(admin, name, 0, steps(50))
+      _ = mark_urgent(admin, name, 1)
+    }
+
+    for _ in 0..2 {
+      expect sync_device(admin, edit phone, 256).stale == ["radio 1 urgent"]
+    }
+  })
+}
+
 // ## Every route
 
 fn set_up_club(name: Str) -> Customer {
   (admin, member) = (log_in("admin"), sign_up(name))
   _ = save(member, name, 0, "Written by {name}")
+  _ = mark_urgent(admin, name, 1)
   _ = set_standing(admin, name, "member")
-  Customer { people: [member], staff: [admin], staff_only: ["/invitations", "/members/*"] }
+  Customer {
+    people: [member],
+    staff: [admin],
+    staff_only: ["/invitations", "/members/*", "/articles/:name/urgent"],
+  }
 }
 
 // The whole club shares one handbook, so this tests that strangers are kept out of it.

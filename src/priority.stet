@@ -16,7 +16,8 @@ pub data Update {
 }
 
 // Returns an update's reason and rank. `place` is where the member listed its topic, if they did.
-pub fn importance(is_conflict: Bool, place: Size?) -> (Reason, Size) {
+pub fn importance(is_urgent: Bool, is_conflict: Bool, place: Size?) -> (Reason, Size) {
+  if is_urgent { return (:urgent, 0) }
   if is_conflict { return (:conflict, 0) }
   (:wanted, place else return (:routine, 0))
 }

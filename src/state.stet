@@ -1,7 +1,7 @@
 // The stored data, and the rules that every change to it has to follow.
 import server/saved_state { Tx }
 import server/store
-import ./terms { ArticleText, Name, Version }
+import ./terms { ArticleText, Name, Version, moderator_role }
 
 pub data Article { latest: Version }
 
@@ -16,6 +16,8 @@ pub type State {
   pub articles: store.Table<Name, Article> = store.Table(),
   pub revisions: store.Table<(Name, Version), Revision> = store.Table(),
   pub texts: store.Table<(Name, Version), ArticleText, store.OnDisk> = store.Table(),
+  // By article, the latest version that a moderator has marked as an urgent correction.
+  pub urgent: store.Table<Name, Version> = store.Table(),
   // By member and article, the version that made the server refuse that member's last edit.
   pub conflicts: store.Table<(Text, Name), Version> = store.Table(),
   pub invitations: store.Table<[u8; 32], Invitation> = store.Table(),  // by their codes' hashes
@@ -43,7 +45,7 @@ pub State is saved_state.Stored {
 
   fn rules(before: State, after: State, edit tx: Tx) {
     // A new table won't compile until it's listed here.
-    State { articles, revisions, texts, conflicts: _, invitations: _ } = after
+    State { articles, revisions, texts, urgent, conflicts: _, invitations: _ } = after
 
     history_is_fixed = revisions.all_old_rows(before.revisions, _ => false)
       and texts.all_old_rows(before.texts, _ => false)
@@ -64,5 +66,8 @@ pub State is saved_state.Stored {
       revisions.all_new_values(before.revisions, row => row.author_id, id => id == tx.user_id)
     kept_author = tx.keeps_rule("a version names the member who saved it", true_author)
     proved require kept_author
+
+    by_moderator = urgent.all_changes(before.urgent, (_, _, _) => tx.role >= moderator_role)
+    tx.guard_rule("only a moderator decides what's urgent", by_moderator)
   }
 }

@@ -33,3 +33,7 @@ test "a version names the member who saved it" {
   expect is_allowed("beto", state => put_version(edit state, 2, "beto"))
   expect not is_allowed("beto", state => put_version(edit state, 2, "ana"))
 }
+
+test "only a moderator decides what's urgent" {
+  expect not is_allowed("ana", state => state.urgent.put("motor", 1))
+}

@@ -43,10 +43,11 @@ fn reply_to(state: State, member_id: Str, wishes: Wishes) -> List<u8> {
 }
 
 // A member only pays to hear about a copy that they hold or are working on, and only once for each
-// version.
+// version. An urgent notice is repeated, as the mark may have come after the first one.
 fn needs_notice(update: Update, noticed: Version?) -> Bool {
   match update.reason {
-    :urgent | :conflict => noticed != update.latest
+    :urgent => true
+    :conflict => noticed != update.latest
     :wanted | :routine => update.held > 0 and noticed != update.latest
   }
 }
@@ -67,10 +68,11 @@ fn updates_for(state: State, member_id: Str, wishes: Wishes) -> List<Update> {
 
     if held == article.latest { continue }
 
+    is_urgent = state.urgent.get(name) is some(correction) and held < correction
     is_conflict = editing.has(name)
       or (state.conflicts.get((member_id, name)) is some(winner) and held < winner)
     place = ranks.get(state.revision(name, article.latest).topic)
-    (reason, rank) = priority.importance(is_conflict, place)
+    (reason, rank) = priority.importance(is_urgent, is_conflict, place)
     waiting_since = state.revision(name, held + 1).sequence
     updates.push(Update { name, held, latest: article.latest, reason, rank, waiting_since })
   }
