@@ -5,6 +5,7 @@ import server/request_search
 import server/scenarios { TestClient, anonymous, day, kill, start, wait }
 import ./club { invite, join, log_in, mark_urgent, save, set_standing, sign_up, steps, sync_device }
 import ./device { Device }
+import ./model { Model }
 
 fn with_server(scenario: fn()) { scenarios.run(main, settings: club.settings, scenario) }
 
@@ -424,6 +425,103 @@ test "an urgent notice is repeated until the correction is on its way" with scen
     for _ in 0..2 {
       expect sync_device(admin, edit phone, 256).stale == ["radio 1 urgent"]
     }
+  })
+}
+
+// ## Everything together
+
+type Subject = motor | radio | pump
+type Shelf = fans | radios | pumps
+type Revise = append | change_a_word | cut_in_half | rewrite
+type Spare = Int where 0 <= it <= 900
+
+type Step =
+  | save_edit(Subject, Shelf, Revise)
+  | collide(Subject)
+  | mark(Subject, version: u8)
+  | want(List<Shelf>)
+  | work_on(List<Subject>)
+  | connect(Spare)
+
+fn revised(text: Str, how: Revise, number: Int) -> Text {
+  match how {
+    :append => "{text}{steps(number % 40)}"
+    :change_a_word => text.replace_first("limpiá", "«{number}»")
+    :cut_in_half => text.last_bytes(text.size / 2)
+    :rewrite => "Ñ{number} ".repeat(150)
+  }
+}
+
+fn take_step(step: Step, admin: TestClient, ana: TestClient, edit book: Model, edit phone: Device) {
+  match step {
+    :save_edit(subject, shelf, how) => {
+      history = book.history(subject.name)
+      text = revised(history.last()?.text else steps(30), how, book.edits.size)
+      expect save(admin, subject.name, history.size, text, shelf.name).status() == 200
+      book.edits.push(model.Edit { name: subject.name, topic: shelf.name, text })
+    }
+    :collide(subject) => if book.history(subject.name).size > 0 {
+      expect save(ana, subject.name, 0, "Too late").status() == 409
+      book.lost_to.push((subject.name, book.history(subject.name).size))
+    }
+    :mark(subject, version) => {
+      exists = 1 <= version <= book.history(subject.name).size
+      expect mark_urgent(admin, subject.name, version) == (if exists { 204 } else { 404 })
+      if exists { book.urgent.push((subject.name, version)) }
+    }
+    :want(shelves) => phone.topics = shelves.map(shelf => shelf.name)
+    :work_on(subjects) => phone.editing = subjects.map(subject => subject.name)
+    :connect(spare) => {
+      before = copy phone
+      received = sync_device(ana, edit phone, 256 + spare)
+      book.check_sync(before, phone, received)
+    }
+  }
+}
+
+// A small sync follows each step, so that most edits find a transfer under way.
+test "every sync agrees with the model, and the device catches up" (story: List<Step>)
+    with scenarios {
+  set_time_limit(120s)
+  with_server(() => {
+    (admin, ana) = (log_in("admin"), sign_up("ana"))
+    var book = Model {}, phone = Device {}
+    start_up = Subject.all.map(subject => Step.save_edit(subject, :fans, :append))
+    for step in start_up { take_step(step, admin, ana, edit book, edit phone) }
+    for step in story {
+      take_step(step, admin, ana, edit book, edit phone)
+      take_step(:connect(0), admin, ana, edit book, edit phone)
+    }
+
+    // Each of these syncs carries at least 100 bytes, and an article can take two transfers.
+    for _ in 0..=2 * book.edits.sum(each => each.text.size + 200) / 100 {
+      if not book.due(phone).is_empty() {
+        take_step(:connect(0), admin, ana, edit book, edit phone)
+      }
+    }
+
+    expect book.due(phone).is_empty()
+  })
+}
+
+test "a sync during other members' edits gets a version that was saved" with scenarios {
+  with_server(() => {
+    people = [sign_up("ana"), sign_up("beto"), sign_up("cary")]
+    var phone = Device {}
+    _ = save(people[0], "motor", 0, steps(20))
+    _ = sync_device(people[0], edit phone, 1_000)
+
+    replies = simulate(only: [], () => tasks.map_index(3, i => {
+      if i == 0 {
+        people[0].post("/sync", phone.request(256))
+      } else {
+        save(people[i], "motor", 1, steps(20 + i))
+      }
+    }))
+
+    _ = phone.receive(replies[0].bytes(), 256)
+    kept = phone.copies.get("motor") else panic("it was held before")
+    expect people[0].get("/articles/motor?version={kept.version}").text_at("text") == kept.text
   })
 }
 

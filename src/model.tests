@@ -1,0 +1,72 @@
+// A slow, plain handbook, written from SPEC.md and NOTES.md. It says what one member's device
+// should get, and calls none of the server's code.
+import ./device { Device, Received }
+
+pub data Edit { name: Text, topic: Text, text: Text }
+
+pub data Model {
+  edits: List<Edit> = [],           // in the order that they were saved
+  urgent: List<(Text, Int)> = [],   // each version that has been marked
+  lost_to: List<(Text, Int)> = [],  // each version that an edit of the member's has lost to
+}
+
+pub fn Model.history(self, name: Str) -> List<Edit> { @edits.filter(each => each.name == name) }
+
+// Goes through the edits once for each level of importance, and lists an article where it first
+// meets an edit that the device lacks.
+pub fn Model.due(self, phone: Device) -> List<(Text, Text)> {
+  var due = List<(Text, Text)>()
+  levels = ["urgent", "conflict"].map(level => Text(level)) + phone.topics + ["routine"]
+  for level in levels {
+    for at, saved in @edits {
+      name = saved.name
+      held = phone.copies.get(name)?.version else 0
+      version = @edits[..at + 1].count(each => each.name == name)
+      if version <= held or due.any(((listed, _)) => listed == name) { continue }
+
+      reason = match level {
+        "urgent" if lacks_one(@urgent, name, held) => "urgent"
+        "conflict" if phone.editing.has(name) or lacks_one(@lost_to, name, held) => "conflict"
+        "routine" => "routine"
+        topic if @history(name).last()?.topic == topic => "wanted"
+        else => continue
+      }
+
+      due.push((name, reason))
+    }
+  }
+
+  due
+}
+
+fn lacks_one(versions: [(Text, Int)], name: Str, held: Int) -> Bool {
+  versions.any(((of, version)) => of == name and version > held)
+}
+
+// Checks one sync, given the device as it was before and after.
+pub fn Model.check_sync(self, before: Device, after: Device, received: Received) {
+  due = @due(before)
+  var served = received.frames.map(frame => (frame.name, frame.reason))
+  served.dedup()
+  expect served == due[..served.size]
+  expect served.is_empty() == due.is_empty()
+  expect received.left == @due(after).size
+
+  // Nothing is served until all that comes before it is up to date.
+  for (name, _) in served[..max(served.size - 1, 0)] {
+    expect after.copies.get(name)?.version == @history(name).size
+  }
+
+  for frame in received.frames { expect frame.latest == @history(frame.name).size }
+
+  for name, kept in after.copies {
+    saved = @history(name)[kept.version - 1]
+    expect kept.text == saved.text and kept.topic == saved.topic
+  }
+
+  for notice in received.stale {
+    expect due[served.size..].any(((name, reason)) => {
+      notice == "{name} {@history(name).size} {reason}"
+    })
+  }
+}
