@@ -125,7 +125,13 @@ fn submit(edit state: State, name: Name, draft: Draft) -> Outcome {
   version = Version.of(latest + 1)
     else fail error.conflict("The article has no room for another version.", code: "article_full")
   sequence = state.revisions.size()
-  revision = Revision { author_id: draft.author_id, topic: draft.topic, sequence }
+  revision = Revision {
+    author_id: draft.author_id,
+    topic: draft.topic,
+    sequence,
+    text_size: draft.text.size,
+  }
+
   state.revisions.insert((name, version), revision)
   state.texts.insert((name, version), draft.text)
   state.articles.put(name, Article { latest: version })

@@ -6,7 +6,7 @@ import ./terms { ArticleText, Name, Version, moderator_role }
 pub data Article { latest: Version }
 
 // `sequence` orders the edits of the whole handbook. A time wouldn't, as clocks tie and step back.
-pub data Revision { author_id: Text, topic: Name, sequence: Int }
+pub data Revision { author_id: Text, topic: Name, sequence: Int, text_size: Size }
 
 pub data Invitation { moderator_id: Text, expires: Moment }
 

@@ -3,7 +3,13 @@
 
 fn put_version(edit state: State, version: Version, author_id: Str) {
   state.articles.put("motor", Article { latest: version })
-  state.revisions.put(("motor", version), Revision { author_id, topic: "fans", sequence: version })
+  state.revisions.put(("motor", version), Revision {
+    author_id,
+    topic: "fans",
+    sequence: version,
+    text_size: 7,
+  })
+
   state.texts.put(("motor", version), "Oil it.")
 }
 

@@ -80,6 +80,10 @@ fn updates_for(state: State, member_id: Str, wishes: Wishes) -> List<Update> {
   updates
 }
 
+// Comparing this much text takes a second or two. Thousands of tiny patches to large articles would
+// fit a budget, but take so long to find that the member never got a reply.
+const max_bytes_compared = 64 << 20
+
 // Reads and compares only as many articles as it takes to fill the budget.
 fn first_transfers(
   state: State,
@@ -87,9 +91,14 @@ fn first_transfers(
   updates: [Update],
   accepted: Budget,
 ) -> List<Transfer> {
-  var queue = List<Transfer>(), size = 0
+  var queue = List<Transfer>(), size = 0, compared = 0
   for update in updates {
-    if size >= accepted { break }
+    if size >= accepted or compared >= max_bytes_compared { break }
+    if update.held > 0 {
+      compared += state.revision(update.name, update.held).text_size
+    }
+
+    compared += state.revision(update.name, update.latest).text_size
     for transfer in transfers_for(state, update, wishes.partial.get(update.name)) {
       size += transfer.frame_size()
       queue.push(transfer)

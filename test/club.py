@@ -1,9 +1,12 @@
 """Starts and calls the built server, for the scripts beside this file."""
+import io
 import json
 import os
+import re
 import subprocess
 import urllib.error
 import urllib.request
+import zlib
 
 ADMIN = {"name": "admin", "password": "a long password"}
 
@@ -42,3 +45,52 @@ def log_in_admin():
 def sign_up(name):
     invitation = ok("POST", "/invitations", log_in_admin())
     return ok("POST", "/join", body={"name": name, "password": "a long password", **invitation})["token"]
+
+
+class Device:
+    """A member's copy of the handbook, kept as README.md describes."""
+
+    def __init__(self, token):
+        self.token = token
+        self.copies = {}  # name: (version, text)
+        self.pieces = {}  # name: (from, version, the bytes so far)
+
+    def sync(self, budget, **wishes):
+        """Returns the size of the reply, and how many articles are left."""
+        held = {name: version for name, (version, _) in self.copies.items()}
+        partial = {
+            name: {"from": base, "version": version, "offset": len(have)}
+            for name, (base, version, have) in self.pieces.items()
+        }
+        request = {"budget": budget, "held": held, "partial": partial, **wishes}
+        status, body = call("POST", "/sync", self.token, request)
+        assert status == 200 and len(body) <= budget, (status, len(body), body[:200])
+
+        reply = io.BytesIO(body)
+        while (words := reply.readline().decode().split())[0] != "end":
+            if words[0] != "stale":
+                self.take_frame(words, reply)
+        return len(body), int(words[1])
+
+    def take_frame(self, words, reply):
+        _, name, base, version, _, _, checksum, span = words[:8]
+        base, version = int(base), int(version)
+        numbers = [int(number) for number in re.split("[+/]", span)]
+        start, count, total = numbers if len(numbers) == 3 else (0, numbers[0], numbers[0])
+        payload = self.pieces.pop(name, (0, 0, b""))[2][:start] + reply.read(count)
+        assert reply.read(1) == b"\n"
+        if len(payload) < total:
+            self.pieces[name] = (base, version, payload)
+            return
+
+        text = payload
+        if base:
+            held, old = self.copies[name]
+            assert held == base
+            parts, at = [], 0
+            for keep, drop, insert in json.loads(payload):
+                parts += [old[at:at + keep], insert.encode()]
+                at += keep + drop
+            text = b"".join(parts) + old[at:]
+        assert zlib.crc32(text) == int(checksum, 16)
+        self.copies[name] = (version, text)

@@ -1,17 +1,29 @@
 #!/usr/bin/env python3
-"""The largest article is really on the disk, and the server stops cleanly."""
+"""The largest article arrives by the smallest budget, and a patch is resumed after a kill."""
 import club
 
 server = club.start()
 try:
     ana = club.sign_up("ana")
-    article = {"base": 0, "topic": "fans", "text": "\x01" * (256 << 10)}
-    assert club.ok("PUT", "/articles/motor", ana, article) == {"version": 1}
+    text = "".join(f"Paso {i:05}: ñ.\n" for i in range(16_384))
+    assert len(text.encode()) == 256 << 10
+    club.ok("PUT", "/articles/motor", ana, {"base": 0, "topic": "fans", "text": text})
+
+    device = club.Device(ana)
+    assert any(device.sync(256)[1] == 0 for _ in range(2_000))
+    assert device.copies["motor"] == (1, text.encode())
+
+    text = text.replace("0: ñ", "0: á")
+    club.ok("PUT", "/articles/motor", ana, {"base": 1, "text": text})
+    device.sync(10_000)
+    assert device.pieces["motor"][:2] == (1, 2)
 
     server.kill()
     server.wait()
     server = club.start()
-    assert club.ok("GET", "/articles/motor", ana)["text"] == article["text"]
+    assert device.sync(15_000)[1] == 0
+    assert device.copies["motor"] == (2, text.encode())
+    assert club.ok("GET", "/articles/motor", ana)["text"] == text
 
     server.terminate()
     assert server.wait(10) == 0
