@@ -111,6 +111,13 @@ fn patched(base: Str, patch: [Hunk]) -> ArticleText {
 type Outcome = saved(Version) | conflict(latest: Version)
 
 fn submit(edit state: State, name: Name, draft: Draft) -> Outcome {
+  // An edit never replaces one that its author hadn't seen, and is there if they're told so.
+  claim if state.articles.row(name) != (old state).articles.row(name) {
+    draft.base == ((old state).articles.row(name)?.latest else 0)
+  }
+
+  claim if succeeds and result is :saved(saved) { state.texts.row((name, saved)) == draft.text }
+
   latest = state.latest(name)
   if draft.base < latest and is_already_saved(state, name, draft) { return :saved(draft.base + 1) }
   if draft.base != latest {

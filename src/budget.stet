@@ -18,9 +18,13 @@ pub fn accept(requested: Requested) -> Budget {
   min(requested, max_budget)
 }
 
-fn last_line(left: Count, budget: Budget) -> Text { "end {left} {budget}\n" }
-
 const max_last_line = 17
+
+fn last_line(left: Count, budget: Budget) -> Text {
+  claim result.size <= max_last_line
+
+  "end {left} {budget}\n"
+}
 
 // A smaller piece isn't worth its header. The smallest budget has room for this after any header.
 const min_piece = 32

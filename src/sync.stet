@@ -3,6 +3,7 @@ import json { Json }
 import server/http { Request, Response, SignedIn }
 import server/verbs { Verbs }
 import ./budget { Budget, Requested }
+import ./patches { Hunk }
 import ./priority { Update }
 import ./state { database, State }
 import ./terms { Name, Version }
@@ -108,9 +109,29 @@ fn first_transfers(
   queue
 }
 
+// Whether a transfer gives the saved text of its version to a member who has that of `held`.
+spec fn fits(transfer: Transfer, state: State, name: Name, held: Version) -> Bool {
+  state.texts.row((name, transfer.version)) is some(target)
+    and if transfer.from == 0 {
+      transfer.payload == target.bytes
+    } else {
+      transfer.from == held
+        and state.texts.row((name, held)) is some(base)
+        and any patch: List<Hunk> {
+          json.spells(transfer.payload, patch)
+            and patches.turns_into(base.bytes, patch, target.bytes)
+        }
+    }
+}
+
 // A transfer that has begun is finished even if its version is no longer the latest, and another
 // follows it. Otherwise a large article that's often edited might never arrive.
 fn transfers_for(state: State, update: Update, partial: Partial?) -> List<Transfer> {
+  require update.held < update.latest
+  claim 1 <= result.size <= 2 and result[result.size - 1].version == update.latest
+  claim fits(result[0], state, update.name, update.held)
+  claim if result.size == 2 { fits(result[1], state, update.name, result[0].version) }
+
   fresh = to_latest(state, update, update.held)
   begun = resume(state, update, partial else return [fresh]) else return [fresh]
   if begun.remaining() >= fresh.remaining() { return [fresh] }

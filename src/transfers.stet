@@ -95,6 +95,16 @@ pub fn Transfer.piece_overhead(self) -> Int {
 // A frame with the next `count` bytes of the payload.
 pub fn Transfer.frame(self, count: Size) -> List<u8> {
   require count <= @remaining()
+  claim if count == @remaining() { result.size == @frame_size() }
+  claim result.size <= @piece_overhead() + count
 
+  proof smaller_is_no_longer(count, @payload.size)
   concat([@header(@range(count)), @payload[@start..@start + count], "\n"])
+}
+
+proof fn smaller_is_no_longer(small: Int, large: Int) {
+  require 0 <= small <= large
+  claim decimal(small).size <= decimal(large).size
+
+  if small >= 10 { smaller_is_no_longer(small / 10, large / 10) }
 }
