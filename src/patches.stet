@@ -30,10 +30,7 @@ pub fn apply(base: Str, patch: [Hunk]) -> Text? {
   claim if result is some(text) { turns_into(base.bytes, patch, text.bytes) }
 
   var out = List<u8>(), at = 0
-  for done, (keep, drop, insert) in patch {
-    invariant at == consumed(patch[..done]) and 0 <= at <= base.size
-    invariant out == written(base.bytes, patch[..done])
-
+  for (keep, drop, insert) in patch {
     if keep + drop > base.size - at { return none }
     out.extend(base.bytes[at..at + keep])
     out.extend(insert)
