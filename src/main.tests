@@ -1,4 +1,5 @@
 // These tests run the real server on a simulated network, disk and clock.
+import random
 import tasks
 import server/access_test { Customer }
 import server/request_search
@@ -480,9 +481,7 @@ fn take_step(step: Step, admin: TestClient, ana: TestClient, edit book: Model, e
 }
 
 // A small sync follows each step, so that most edits find a transfer under way.
-test "every sync agrees with the model, and the device catches up" (story: List<Step>)
-    with scenarios {
-  set_time_limit(120s)
+fn check_story(story: [Step]) {
   with_server(() => {
     (admin, ana) = (log_in("admin"), sign_up("ana"))
     var book = Model {}, phone = Device {}
@@ -502,6 +501,31 @@ test "every sync agrees with the model, and the device catches up" (story: List<
 
     expect book.due(phone).is_empty()
   })
+}
+
+test "every sync agrees with the model, and the device catches up" (story: List<Step>)
+    with scenarios {
+  set_time_limit(120s)
+  check_story(story)
+}
+
+fn random_step(edit rng: random.Rng) -> Step {
+  (subject, shelf) = (Subject.all[rng.below(3)], Shelf.all[rng.below(3)])
+  match rng.below(10) {
+    0..=3 => :save_edit(subject, shelf, Revise.all[rng.below(4)])
+    4 => :collide(subject)
+    5 => :mark(subject, u8(rng.below(12)))
+    6 => :want([shelf, Shelf.all[rng.below(3)]])
+    7 => :work_on(if rng.below(2) == 0 { [subject] } else { [] })
+    else => :connect(rng.below(901))
+  }
+}
+
+// Generated stories are few and short, and seldom reach a transfer that an edit has overtaken.
+test "long stories agree with the model too" with scenarios {
+  set_time_limit(120s)
+  var rng = random.new(each(0..8))
+  check_story(List.filled_by(80, _ => random_step(edit rng)))
 }
 
 test "a sync during other members' edits gets a version that was saved" with scenarios {
