@@ -15,3 +15,17 @@
 5. I'm never sent a patch when the whole article is cheaper, or the reverse.
 6. Nobody's edit replaces one that they hadn't seen, and a saved version never changes.
 7. Only a moderator can make a correction urgent, and only members can read or edit.
+
+## Other rules that a user would notice
+- The budget counts a reply's body. It doesn't count HTTP headers, or the request.
+- The first update that doesn't fit in what's left of the budget is sent in part, if at least 32 of its bytes fit. No later update passes it, however small.
+- Notices never displace a complete update, and take at most a quarter of the room that a piece could have had. So some may wait for a later sync.
+- An article that I don't hold gets a notice only if it's urgent or a conflict. An urgent notice is repeated even if I list it in `noticed`.
+- A `partial` starts again if it doesn't follow from what I hold, or if what's left of it is no smaller than a fresh transfer.
+- A held version that the server doesn't have counts as no copy, and a name that it doesn't have is ignored. After the server is restored from a backup, a version's number can be used again, which only a later patch's CRC reveals.
+- One sync stops after comparing about 64 MiB of text, even if it has budget left. `end` then says how many articles remain.
+- Edits are never merged for me. A refused edit isn't kept, so I merge it on my device and send it again.
+- An article keeps one urgent mark, on the latest version that was marked, until a moderator removes it.
+- Articles and versions are never deleted, but an article can be emptied.
+- A member may send 5,000 edits a day, and a moderator may make 200 invitations a day.
+- An invitation works only while its maker is a moderator. A barred member's edits stay.
