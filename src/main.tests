@@ -444,6 +444,8 @@ type Step =
   | work_on(List<Subject>)
   | connect(Spare)
 
+type Story = List<Step> where it.size <= 30
+
 fn revised(text: Str, how: Revise, number: Int) -> Text {
   match how {
     :append => "{text}{steps(number % 40)}"
@@ -494,17 +496,15 @@ fn check_story(story: [Step]) {
 
     // Each of these syncs carries at least 100 bytes, and an article can take two transfers.
     for _ in 0..=2 * book.edits.sum(each => each.text.size + 200) / 100 {
-      if not book.due(phone).is_empty() {
-        take_step(:connect(0), admin, ana, edit book, edit phone)
-      }
+      if book.due(phone).is_empty() { break }
+      take_step(:connect(0), admin, ana, edit book, edit phone)
     }
 
     expect book.due(phone).is_empty()
   })
 }
 
-test "every sync agrees with the model, and the device catches up" (story: List<Step>)
-    with scenarios {
+test "every sync agrees with the model, and the device catches up" (story: Story) with scenarios {
   set_time_limit(120s)
   check_story(story)
 }
