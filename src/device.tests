@@ -5,7 +5,7 @@ import json { Json }
 
 pub data Copy { version: Int, topic: Text, text: Text }
 
-pub data Pieces { from: Int, version: Int, bytes: List<u8> }
+pub data Pieces { from: Int, version: Int, total: Int, bytes: List<u8> }
 
 pub data Device {
   copies: Map<Text, Copy> = Map(),
@@ -65,8 +65,19 @@ fn number(text: Str) -> Int { text.to_int() else panic("not a number") }
 
 pub fn Device.receive(edit self, body: [u8], budget: Int) -> Received {
   expect body.size <= budget
+  @read(body, budget) else panic("the reply has no last line")
+}
+
+// Takes the start of a reply whose connection dropped.
+pub fn Device.receive_cut(edit self, start: [u8], budget: Int) {
+  expect @read(start, budget) is none
+}
+
+// Keeps all that has arrived, and returns none if the last line hasn't.
+fn Device.read(edit self, body: [u8], budget: Int) -> Received? {
   var received = Received {}, at = 0
   loop {
+    if not body[at..].has('\n') { return none }
     line = body[at..].cut('\n').0.utf8_lossy()
     at += line.size + 1
     match line.split(' ').list() {
@@ -92,11 +103,12 @@ pub fn Device.receive(edit self, body: [u8], budget: Int) -> Received {
           total,
         }
 
-        expect body[at + count] == '\n'
-        if @collect(frame, body[at..at + count]) is some(payload) {
+        if @collect(frame, body[at..].first_items(count)) is some(payload) {
           @install(frame, topic, checksum, payload)
         }
 
+        ending = try body.get(at + count)
+        expect ending == '\n'
         at += count + 1
         received.frames.push(frame)
       }
@@ -115,11 +127,17 @@ fn read_range(range: Str) -> (Int, Int, Int) {
 // Returns the payload once it's complete.
 fn Device.collect(edit self, frame: Frame, bytes: [u8]) -> List<u8>? {
   if frame.start == 0 {
-    @pieces[frame.name] = Pieces { from: frame.from, version: frame.version, bytes: [] }
+    @pieces[frame.name] = Pieces {
+      from: frame.from,
+      version: frame.version,
+      total: frame.total,
+      bytes: [],
+    }
   }
 
   edit begun = @pieces.get(frame.name) else panic("a piece of nothing")
   expect (begun.from, begun.version, begun.bytes.size) == (frame.from, frame.version, frame.start)
+  expect begun.total == frame.total and frame.start + frame.count <= frame.total
   begun.bytes.extend(bytes)
   if begun.bytes.size < frame.total { return none }
   @pieces.swap_remove(frame.name)?.bytes

@@ -269,6 +269,26 @@ test "a large patch arrives in pieces, unless starting again has become cheaper"
   })
 }
 
+test "a reply that's cut at any byte is resumed from there" with scenarios {
+  with_server(() => {
+    ana = sign_up("ana")
+    var phone = Device {}
+    _ = save(ana, "motor", 0, steps(20))
+    _ = sync_device(ana, edit phone, 1_000)
+    _ = save(ana, "motor", 1, steps(22))
+    _ = save(ana, "radio", 0, steps(2))
+
+    reply = ana.post("/sync", phone.request(256))
+    for arrived in 0..reply.bytes().size {
+      var unlucky = copy phone
+      unlucky.receive_cut(reply.bytes()[..arrived], 256)
+      offset = unlucky.pieces.values().sum(begun => begun.bytes.size)
+      expect (sync_device(ana, edit unlucky, 256).frames.first()?.start else 0) == offset
+      expect unlucky.copies.values().map(kept => kept.text) == [steps(22), steps(2)]
+    }
+  })
+}
+
 test "a transfer that can't be resumed starts again" with scenarios {
   with_server(() => {
     ana = sign_up("ana")
@@ -431,18 +451,21 @@ test "an urgent notice is repeated until the correction is on its way" with scen
 
 // ## Everything together
 
-type Subject = motor | radio | pump
+type Subject = motor | radio | pump | refrigerator
 type Shelf = fans | radios | pumps
 type Revise = append | change_a_word | cut_in_half | rewrite
 type Spare = Int where 0 <= it <= 900
+type Percent = Int where 0 <= it <= 99
 
 type Step =
   | save_edit(Subject, Shelf, Revise)
   | collide(Subject)
   | mark(Subject, version: u8)
+  | unmark(Subject)
   | want(List<Shelf>)
   | work_on(List<Subject>)
   | connect(Spare)
+  | lose_connection(Spare, arrived: Percent)
 
 type Story = List<Step> where it.size <= 30
 
@@ -472,14 +495,32 @@ fn take_step(step: Step, admin: TestClient, ana: TestClient, edit book: Model, e
       expect mark_urgent(admin, subject.name, version) == (if exists { 204 } else { 404 })
       if exists { book.urgent.push((subject.name, version)) }
     }
+    :unmark(subject) => {
+      expect admin.delete("/articles/{subject.name}/urgent").status() == 204
+      book.urgent.retain(((name, _)) => name != subject.name)
+    }
     :want(shelves) => phone.topics = shelves.map(shelf => shelf.name)
     :work_on(subjects) => phone.editing = subjects.map(subject => subject.name)
-    :connect(spare) => {
-      before = copy phone
-      received = sync_device(ana, edit phone, 256 + spare)
-      book.check_sync(before, phone, received)
+    :connect(spare) => _ = checked_sync(ana, book, edit phone, 256 + spare)
+    :lose_connection(spare, arrived) => {
+      var luckier = copy phone
+      body = checked_sync(ana, book, edit luckier, 256 + spare)
+      phone.receive_cut(body[..body.size * arrived / 100], 256 + spare)
+      book.check_copies(phone)
     }
   }
+}
+
+// Returns the reply's body.
+fn checked_sync(member: TestClient, book: Model, edit phone: Device, budget: Int) -> List<u8> {
+  before = copy phone
+  reply = member.post("/sync", phone.request(budget))
+  expect reply.status() == 200
+  body = reply.bytes()
+  received = phone.receive(body, budget)
+  unused = budget - body.size + "end {received.left} {budget}\n".size
+  book.check_sync(before, phone, received, unused)
+  body
 }
 
 // A small sync follows each step, so that most edits find a transfer under way.
@@ -510,13 +551,15 @@ test "every sync agrees with the model, and the device catches up" (story: Story
 }
 
 fn random_step(edit rng: random.Rng) -> Step {
-  (subject, shelf) = (Subject.all[rng.below(3)], Shelf.all[rng.below(3)])
-  match rng.below(10) {
+  (subject, shelf) = (Subject.all[rng.below(4)], Shelf.all[rng.below(3)])
+  match rng.below(13) {
     0..=3 => :save_edit(subject, shelf, Revise.all[rng.below(4)])
     4 => :collide(subject)
     5 => :mark(subject, u8(rng.below(12)))
     6 => :want([shelf, Shelf.all[rng.below(3)]])
     7 => :work_on(if rng.below(2) == 0 { [subject] } else { [] })
+    8 => :unmark(subject)
+    9 | 10 => :lose_connection(rng.below(901), rng.below(100))
     else => :connect(rng.below(901))
   }
 }

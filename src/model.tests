@@ -43,8 +43,9 @@ fn lacks_one(versions: [(Text, Int)], name: Str, held: Int) -> Bool {
   versions.any(((of, version)) => of == name and version > held)
 }
 
-// Checks one sync, given the device as it was before and after.
-pub fn Model.check_sync(self, before: Device, after: Device, received: Received) {
+// Checks one sync, given the device as it was before and after. `unused` is what the frames and the
+// notices left of the budget.
+pub fn Model.check_sync(self, before: Device, after: Device, received: Received, unused: Int) {
   due = @due(before)
   var served = received.frames.map(frame => (frame.name, frame.reason))
   served.dedup()
@@ -59,14 +60,52 @@ pub fn Model.check_sync(self, before: Device, after: Device, received: Received)
 
   for frame in received.frames { expect frame.latest == @history(frame.name).size }
 
-  for name, kept in after.copies {
+  @check_copies(after)
+  check_progress(before, received)
+  check_notices(@notices_owed(before, due[served.size..]), received, unused)
+}
+
+pub fn Model.check_copies(self, phone: Device) {
+  for name, kept in phone.copies {
     saved = @history(name)[kept.version - 1]
     expect kept.text == saved.text and kept.topic == saved.topic
   }
+}
 
-  for notice in received.stale {
-    expect due[served.size..].any(((name, reason)) => {
-      notice == "{name} {@history(name).size} {reason}"
-    })
+// A piece is worth its header, and no frame leaves more to fetch than the device had left.
+fn check_progress(before: Device, received: Received) {
+  var begun = copy before.pieces
+  for frame in received.frames {
+    expect frame.count >= min(32, frame.total - frame.start)
+    if begun.swap_remove(frame.name) is some(pieces) {
+      expect frame.total - frame.start <= pieces.total - pieces.bytes.size
+    }
   }
+}
+
+fn Model.notices_owed(self, phone: Device, waiting: [(Text, Text)]) -> List<Text> {
+  var owed = List<Text>()
+  for (name, reason) in waiting {
+    latest = @history(name).size
+    matters = phone.copies.has(name) or reason == "conflict"
+    if reason == "urgent" or (matters and phone.noticed.get(name) != latest) {
+      owed.push("{name} {latest} {reason}")
+    }
+  }
+
+  owed
+}
+
+// The notices are the first of those that are owed, and as many as there was room for.
+fn check_notices(owed: [Text], received: Received, unused: Int) {
+  used = received.stale.sum(notice => "stale {notice}\n".size)
+  room = if received.frames.last() is some(piece) and piece.start + piece.count < piece.total {
+    min((piece.count + used) / 4, piece.count + used - 32)
+  } else {
+    used + unused - "end 5000 1048576\n".size
+  }
+
+  var expected = copy owed
+  while expected.sum(notice => "stale {notice}\n".size) > room { _ = expected.pop() else break }
+  expect received.stale == expected
 }
