@@ -6,7 +6,7 @@ import server/rate
 import server/verbs { Verbs }
 import ./patches { Hunk }
 import ./state { database, Article, Revision, State }
-import ./terms { ArticleText, Name, Version, max_articles }
+import ./terms { ArticleText, Name, Version, max_articles, moderator_role }
 
 // Every version is kept, so this limits how fast one member can fill the disk.
 const edit_rate = rate.Rate { name: "edits", n: max_articles, per: 24h }
@@ -35,11 +35,17 @@ fn show(_: SignedIn<Text>, request: Request, name: Name, wanted: Wanted) -> Show
   Shown { version, topic: revision.topic, author: author.name, text }
 }
 
+// `Staff` depends on the server's settings, which the proof of `State.rules` can't see.
+fn check_moderator(role: Int) {
+  if role < moderator_role { fail error.forbidden() }
+}
+
 data Correction is Json { version: Version }
 
 // Everyone who lacks an earlier correction lacks a later one too, so only the latest mark is kept.
 fn mark_urgent(caller: Staff<Text>, request: Request, name: Name, sent: Correction) -> Response {
-  database.write(request, caller, (state, _) => {
+  database.write(request, caller, (state, tx) => {
+    check_moderator(tx.role)
     _ = error.found(state.revisions.get((name, sent.version)))
     state.urgent.put(name, max(sent.version, state.urgent.get(name) else 0))
     http.empty(204)
@@ -47,7 +53,8 @@ fn mark_urgent(caller: Staff<Text>, request: Request, name: Name, sent: Correcti
 }
 
 fn clear_urgent(caller: Staff<Text>, request: Request, name: Name) -> Response {
-  database.write(request, caller, (state, _) => {
+  database.write(request, caller, (state, tx) => {
+    check_moderator(tx.role)
     _ = error.found(state.articles.get(name))
     state.urgent.remove(name)
     http.empty(204)

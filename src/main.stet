@@ -19,6 +19,12 @@ import ./sync
 import ./terms { admin_role, moderator_role }
 
 fn add_routes(edit router: http.Router<Text>) {
+  // A stranger can reach only these routes, whatever is added later.
+  claim before http.Router.adds(_, route, _) {
+    route.entry is :credential | :staff
+      or route.text is "POST /join" | "POST /login" | "GET /healthz"
+  }
+
   accounts.add_routes(edit router)
   articles.add_routes(edit router)
   sync.add_routes(edit router)

@@ -4,6 +4,7 @@ import tasks
 import server/access_test { Customer }
 import server/request_search
 import server/scenarios { TestClient, anonymous, day, kill, start, wait }
+import server/two_worlds
 import ./club { invite, join, log_in, mark_urgent, save, set_standing, sign_up, steps, sync_device }
 import ./device { Device }
 import ./model { Model }
@@ -420,6 +421,19 @@ test "an urgent correction comes first for everyone who lacks it" with scenarios
   })
 }
 
+test "a member decides what's urgent only while they're a moderator" with scenarios {
+  with_server(() => {
+    (admin, ana) = (log_in("admin"), sign_up("ana"))
+    _ = save(ana, "motor", 0, "Use 110 V.")
+    _ = set_standing(admin, "ana", "moderator")
+    expect mark_urgent(ana, "motor", 1) == 204
+
+    _ = set_standing(admin, "ana", "member")
+    expect ana.delete("/articles/motor/urgent").status() == 403
+    expect reasons(ana, Device {}) == ["motor urgent"]
+  })
+}
+
 test "an urgent correction interrupts a large article, which then goes on" with scenarios {
   with_server(() => {
     admin = log_in("admin")
@@ -610,6 +624,19 @@ fn set_up_club(name: Str) -> Customer {
 test "each route is closed to those who may not use it" with scenarios {
   set_time_limit(5m)
   access_test.run(with_server, set_up_club, [:shared("/*")])
+}
+
+test "neither a stranger nor a barred member can tell that an article exists" with scenarios {
+  two_worlds.run(with_server, worlds => {
+    (ana, beto) = (sign_up("ana"), sign_up("beto"))
+    _ = set_standing(log_in("admin"), "beto", "barred")
+    _ = worlds.secretly(
+      owner: ana,
+      outsiders: [beto, anonymous()],
+      () => save(ana, "motor", 0, "Oil it."),
+    )
+    for outsider in [beto, anonymous()] { _ = outsider.post("/sync", `{"budget":256}`) }
+  })
 }
 
 // This sends thousands of generated requests, and fails if one breaks a rule in state.stet, causes

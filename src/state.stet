@@ -68,6 +68,7 @@ pub State is saved_state.Stored {
     proved require kept_author
 
     by_moderator = urgent.all_changes(before.urgent, (_, _, _) => tx.role >= moderator_role)
-    tx.guard_rule("only a moderator decides what's urgent", by_moderator)
+    kept_urgent = tx.keeps_rule("only a moderator decides what's urgent", by_moderator)
+    proved require kept_urgent
   }
 }

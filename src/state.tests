@@ -14,10 +14,10 @@ fn put_version(edit state: State, version: Version, author_id: Str) {
 }
 
 // Returns whether the rules let `user_id` make this edit, after Ana has saved one version.
-fn is_allowed(user_id: Str, make_edit: fn(edit State)) -> Bool {
+fn is_allowed(user_id: Str, make_edit: fn(edit State), role: Int = 0) -> Bool {
   var before = State {}
   put_version(edit before, 1, "ana")
-  var after = copy before, tx = saved_state.fake_tx(user_id, Moment.epoch())
+  var after = copy before, tx = saved_state.fake_tx(user_id, Moment.epoch(), role)
   make_edit(edit after)
   saved_state.run_rules(before, after, edit tx)
   tx.broken_rule is none
@@ -42,4 +42,5 @@ test "a version names the member who saved it" {
 
 test "only a moderator decides what's urgent" {
   expect not is_allowed("ana", state => state.urgent.put("motor", 1))
+  expect is_allowed("ana", state => state.urgent.put("motor", 1), role: moderator_role)
 }
