@@ -125,6 +125,22 @@ fn submit(edit state: State, name: Name, draft: Draft) -> Outcome {
 
   claim if succeeds and result is :saved(saved) { state.texts.row((name, saved)) == draft.text }
 
+  // An edit to the latest version is saved if there's room, and a refused one becomes a conflict.
+  spec was = (old state).articles.row(name)?.latest else 0
+  claim if draft.base == was
+      and was < 999_999_999
+      and (was > 0 or (old state).articles.count_in(:all) < 5_000) {
+    succeeds
+      and result is :saved(saved)
+      and saved == was + 1
+      and state.articles.row(name)?.latest == saved
+      and state.conflicts.row((draft.author_id, name)) is none
+  }
+
+  claim if succeeds and result is :conflict(winner) {
+    winner == was and state.conflicts.row((draft.author_id, name)) == winner
+  }
+
   latest = state.latest(name)
   if draft.base < latest and is_already_saved(state, name, draft) { return :saved(draft.base + 1) }
   if draft.base != latest {

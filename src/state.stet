@@ -1,7 +1,7 @@
 // The stored data, and the rules that every change to it has to follow.
 import server/saved_state { Tx }
 import server/store
-import ./terms { ArticleText, Name, Version, moderator_role }
+import ./terms { ArticleText, Name, Version, max_articles, moderator_role }
 
 pub data Article { latest: Version }
 
@@ -40,6 +40,37 @@ pub fn State.text(self, name: Name, version: Version) -> ArticleText {
   @texts.get((name, version)) else panic("each version up to the latest has a text")
 }
 
+// What a sync takes for granted. It's true of a new handbook, and every change keeps it true.
+spec fn State.is_valid(self) -> Bool {
+  @articles.count_in(:all) <= max_articles and every name: Name {
+    every version: Version {
+      exists = 1 <= version <= (@articles.row(name)?.latest else 0)
+      if @revisions.row((name, version)) is some(revision) {
+        exists
+          and revision.sequence < @revisions.count_in(:all)
+          and @texts.row((name, version))?.size == revision.text_size
+      } else {
+        not exists
+      }
+    }
+  }
+}
+
+pub proof fn new_state_is_valid() { claim State {}.is_valid() }
+
+// Whether each edit that's new in `after` has a higher sequence than every edit before it.
+spec fn is_later(after: State, before: State) -> Bool {
+  every key: (Name, Version) {
+    every earlier_key: (Name, Version) {
+      if before.revisions.row(key) is none
+          and after.revisions.row(key) is some(added)
+          and before.revisions.row(earlier_key) is some(earlier) {
+        earlier.sequence < added.sequence
+      }
+    }
+  }
+}
+
 pub State is saved_state.Stored {
   keeps_members = true
 
@@ -62,6 +93,21 @@ pub State is saved_state.Stored {
     kept_no_gaps = tx.keeps_rule("an article moves on by one saved version at a time", no_gaps)
     proved require kept_no_gaps
 
+    in_sequence = revisions.size() <= before.revisions.size() + 1
+      and revisions.all_changes(before.revisions, (_, _, now) => {
+        now?.sequence == before.revisions.size()
+      })
+
+    kept_sequence = tx.keeps_rule("an edit's sequence counts the edits before it", in_sequence)
+    proved require kept_sequence
+
+    no_strays = revisions.all_changes(before.revisions, ((name, version), _, _) => {
+      version == after.latest(name) and version == before.latest(name) + 1
+    })
+
+    kept_no_strays = tx.keeps_rule("a new version becomes its article's latest", no_strays)
+    proved require kept_no_strays
+
     true_author =
       revisions.all_new_values(before.revisions, row => row.author_id, id => id == tx.user_id)
     kept_author = tx.keeps_rule("a version names the member who saved it", true_author)
@@ -70,5 +116,9 @@ pub State is saved_state.Stored {
     by_moderator = urgent.all_changes(before.urgent, (_, _, _) => tx.role >= moderator_role)
     kept_urgent = tx.keeps_rule("only a moderator decides what's urgent", by_moderator)
     proved require kept_urgent
+
+    if not tx.skips_proof {
+      proved require if before.is_valid() { after.is_valid() and is_later(after, before) }
+    }
   }
 }

@@ -6,7 +6,7 @@ fn put_version(edit state: State, version: Version, author_id: Str) {
   state.revisions.put(("motor", version), Revision {
     author_id,
     topic: "fans",
-    sequence: version,
+    sequence: state.revisions.size(),
     text_size: 7,
   })
 
@@ -33,6 +33,30 @@ test "an article moves on by one saved version at a time" {
   expect not is_allowed("ana", state => put_version(edit state, 3, "ana"))
   expect not is_allowed("ana", state => state.articles.remove("motor"))
   expect not is_allowed("ana", state => state.articles.put("motor", Article { latest: 2 }))
+}
+
+test "an edit's sequence counts the edits before it" {
+  sequence = each(0, 1, 2)
+  expect (sequence == 1) == is_allowed("ana", state => {
+    put_version(edit state, 2, "ana")
+    _ = state.revisions.update(("motor", 2), revision => revision.sequence = sequence)
+  })
+}
+
+test "two edits can't share a sequence" {
+  expect not is_allowed("ana", state => {
+    put_version(edit state, 2, "ana")
+    state.articles.put("radio", Article { latest: 1 })
+    state.revisions.put(("radio", 1), state.revision("motor", 2))
+    state.texts.put(("radio", 1), "Oil it.")
+  })
+}
+
+test "a new version becomes its article's latest" {
+  expect not is_allowed("ana", state => {
+    put_version(edit state, 2, "ana")
+    state.articles.put("motor", Article { latest: 1 })
+  })
 }
 
 test "a version names the member who saved it" {
