@@ -1,4 +1,6 @@
+import crc
 import json
+import random
 
 fn patch_text(base: Str, target: Str) -> Text { json.encode(between(base, target)) }
 
@@ -50,4 +52,56 @@ test "a patch gives the target, whatever the texts" (base: Text, target: Text) {
 
 test "wrong proposals still give the target" (base: Text, target: Text, proposed: List<Change>) {
   expect apply(base, from_changes(base, target, proposed)) == target
+}
+
+// ## Patches never change
+
+table Alphabet | letters: Str {
+  prose        | "aaeeiouñcdlmnrst     .,\n"
+  one_line     | "abcdefgh  ."
+  short_lines  | "ab\n"
+  hex          | "0123456789abcdef"
+  binary       | "01"
+  cyrillic     | "абвгдежзиклмнопр"
+  symbols      | "🔧電\u{301}\r\n\"_\t1"
+}
+
+fn scramble(edit rng: random.Rng, alphabet: Alphabet, count: Int) -> Text {
+  letters = alphabet.letters.char_list()
+  var text = ""
+  for _ in 0..count { text.push_char(letters[rng.below(letters.size)]) }
+  text
+}
+
+// Returns a text, and a patch that edits it in `count` places.
+fn edited(edit rng: random.Rng, alphabet: Alphabet, count: Int) -> (Text, List<Hunk>) {
+  var base = "", patch = List<Hunk>()
+  for _ in 0..count {
+    sizes = [20 + rng.below(200), rng.below(8), rng.below(8)]
+    (kept, dropped) =
+      (scramble(edit rng, alphabet, sizes[0]), scramble(edit rng, alphabet, sizes[1]))
+    base.add("{kept}{dropped}")
+    patch.push((kept.size, dropped.size, scramble(edit rng, alphabet, sizes[2])))
+  }
+
+  (base, patch)
+}
+
+// The diff library works another way past 500 changes.
+fn checksum_of_patches(alphabet: Alphabet) -> Text {
+  var rng = random.new(1), checksum: u32 = 0
+  for count in List.filled_by(40, i => i % 10) + [100, 700] {
+    (base, edits) = edited(edit rng, alphabet, count)
+    target = apply(base, edits) else panic("the edits fit their base")
+    checksum = crc.crc32(checksum, patch_text(base, target))
+  }
+
+  checksum.hex(8)
+}
+
+// The rest of a patch that a member has in part is worked out afresh, so every release has to find
+// the same bytes. If this fails, perhaps after an upgrade of Stet, don't change the checksums.
+test "patches are byte for byte those of earlier releases" {
+  expect Alphabet.all.map(alphabet => checksum_of_patches(alphabet)).join(" ")
+    == "9701f1c6 e99f554a d4cf2360 24dd0e87 eb82cd5b 7615c3f9 e73f658b"
 }
