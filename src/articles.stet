@@ -160,6 +160,7 @@ fn submit(edit state: State, name: Name, draft: Draft) -> Outcome {
     topic: draft.topic,
     sequence,
     text_size: draft.text.size,
+    comparison: :by_runs,
   }
 
   state.revisions.insert((name, version), revision)

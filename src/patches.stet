@@ -1,5 +1,6 @@
 // Patches between two texts. The same form is sent both ways, as JSON.
 import ./changes { Change }
+import ./terms { Comparison }
 
 // How many bytes of the base to keep, how many to drop after those, and what to write in their
 // place. Each hunk starts where the one before it ended, and the rest of the base is kept.
@@ -41,10 +42,10 @@ pub fn apply(base: Str, patch: [Hunk]) -> Text? {
   out.into_text()
 }
 
-pub fn between(base: Str, target: Str) -> List<Hunk> {
+pub fn between(base: Str, target: Str, comparison: Comparison) -> List<Hunk> {
   claim turns_into(base.bytes, result, target.bytes)
 
-  from_changes(base, target, changes.find(base, target))
+  from_changes(base, target, changes.find(base, target, comparison))
 }
 
 // The changes are only proposals. One that's wrong makes the patch longer, but can't make it wrong.

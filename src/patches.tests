@@ -2,7 +2,9 @@ import crc
 import json
 import random
 
-fn patch_text(base: Str, target: Str) -> Text { json.encode(between(base, target)) }
+fn patch_text(base: Str, target: Str, comparison: Comparison = :by_runs) -> Text {
+  json.encode(between(base, target, comparison))
+}
 
 expect patch_text("same", "same") == "[]"
 expect patch_text("", "new") == `[[0,0,"new"]]`
@@ -43,11 +45,11 @@ table Word | text: Str {
 test "a patch gives the target" (before: List<Word>, shared: List<Word>, after: List<Word>) {
   base = (before + shared + after).map(word => word.text).join("")
   target = (after + shared + before).map(word => word.text).join("")
-  expect apply(base, between(base, target)) == target
+  expect Comparison.all.all(how => apply(base, between(base, target, how)) == target)
 }
 
 test "a patch gives the target, whatever the texts" (base: Text, target: Text) {
-  expect apply(base, between(base, target)) == target
+  expect Comparison.all.all(how => apply(base, between(base, target, how)) == target)
 }
 
 test "wrong proposals still give the target" (base: Text, target: Text, proposed: List<Change>) {
@@ -88,12 +90,12 @@ fn edited(edit rng: random.Rng, alphabet: Alphabet, count: Int) -> (Text, List<H
 }
 
 // The diff library works another way past 500 changes.
-fn checksum_of_patches(alphabet: Alphabet) -> Text {
+fn checksum_of_patches(alphabet: Alphabet, comparison: Comparison) -> Text {
   var rng = random.new(1), checksum: u32 = 0
   for count in List.filled_by(40, i => i % 10) + [100, 700] {
     (base, edits) = edited(edit rng, alphabet, count)
     target = apply(base, edits) else panic("the edits fit their base")
-    checksum = crc.crc32(checksum, patch_text(base, target))
+    checksum = crc.crc32(checksum, patch_text(base, target, comparison))
   }
 
   checksum.hex(8)
@@ -101,7 +103,59 @@ fn checksum_of_patches(alphabet: Alphabet) -> Text {
 
 // The rest of a patch that a member has in part is worked out afresh, so every release has to find
 // the same bytes. If this fails, perhaps after an upgrade of Stet, don't change the checksums.
+// Keep the old code for these cases of Comparison, and add a case for the new.
 test "patches are byte for byte those of earlier releases" {
-  expect Alphabet.all.map(alphabet => checksum_of_patches(alphabet)).join(" ")
+  expect Alphabet.all.map(alphabet => checksum_of_patches(alphabet, :by_words)).join(" ")
     == "9701f1c6 e99f554a d4cf2360 24dd0e87 eb82cd5b 7615c3f9 e73f658b"
+  expect Alphabet.all.map(alphabet => checksum_of_patches(alphabet, :by_runs)).join(" ")
+    == "9701f1c6 c23d1ad7 23e683ee 228252f3 96c26f63 3ce3cd0b e73f658b"
+}
+
+test "so are the patches for edits that are close together" {
+  checksums = Comparison.all.map(comparison => {
+    var rng = random.new(1), checksum: u32 = 0
+    for gap in 0..80 {
+      for alphabet in Alphabet.all {
+        kept = scramble(edit rng, alphabet, gap)
+        checksum = crc.crc32(checksum, patch_text("w{kept}x", "yy{kept}z", comparison))
+      }
+    }
+
+    checksum.hex(8)
+  })
+
+  expect checksums.join(" ") == "5994cf10 a86d5c1f"
+}
+
+// ## Patches are short
+
+test "a long word that changed at both ends keeps its middle" {
+  var rng = random.new(1)
+  for middle in [scramble(edit rng, :hex, 199_998), "0".repeat(199_998), "af".repeat(99_999)] {
+    expect patch_text("1{middle}2", "3{middle}4") == `[[0,1,"3"],[199998,1,"4"]]`
+  }
+}
+
+test "a dump whose lines were wrapped again keeps its digits" {
+  var rng = random.new(1)
+  digits = scramble(edit rng, :hex, 20_000)
+  (base, target) = (wrapped(digits, 200), wrapped("00{digits}", 200))
+  expect patch_text(base, target).size <= 20 * base.lines().size
+}
+
+fn wrapped(digits: Str, width: Size) -> Text {
+  digits.bytes.chunks(width).map(line => line.utf8_lossy()).join("\n")
+}
+
+// The edits that were made are a patch too, and one that owes nothing to the server's search.
+test "a patch is about as short as the edits that were made" {
+  (alphabet, count) = (each(Alphabet.all), each(1, 2, 5, 20, 100, 1_000))
+  var rng = random.new(count)
+  for _ in 0..max(300 / count, 2) {
+    (base, edits) = edited(edit rng, alphabet, count)
+    target = apply(base, edits) else panic("the edits fit their base")
+    size = patch_text(base, target).size
+    expect size <= json.encode(edits).size * 11 / 10 + 20
+    expect size <= patch_text(base, target, :by_words).size
+  }
 }

@@ -1,12 +1,18 @@
 // The stored data, and the rules that every change to it has to follow.
 import server/saved_state { Tx }
 import server/store
-import ./terms { ArticleText, Name, Version, max_articles, moderator_role }
+import ./terms { ArticleText, Comparison, Name, Version, max_articles, moderator_role }
 
 pub data Article { latest: Version }
 
 // `sequence` orders the edits of the whole handbook. A time wouldn't, as clocks tie and step back.
-pub data Revision { author_id: Text, topic: Name, sequence: Int, text_size: Size }
+pub data Revision {
+  author_id: Text,
+  topic: Name,
+  sequence: Int,
+  text_size: Size,
+  comparison: Comparison = :by_words,  // The default is for rows that were saved without one.
+}
 
 pub data Invitation { moderator_id: Text, expires: Moment }
 

@@ -160,5 +160,11 @@ fn resume(state: State, update: Update, partial: Partial) -> Transfer? {
 }
 
 fn edition(state: State, name: Name, version: Version) -> Edition {
-  Edition { version, topic: state.revision(name, version).topic, text: state.text(name, version) }
+  revision = state.revision(name, version)
+  Edition {
+    version,
+    topic: revision.topic,
+    text: state.text(name, version),
+    comparison: revision.comparison,
+  }
 }

@@ -19,5 +19,9 @@ pub type ArticleText = Text where it.size <= max_article_bytes
 // An article's versions count from 1. Version 0 stands for having no copy of it.
 pub type Version = Int where 0 <= it <= 999_999_999
 
+// How patches to a version are found. A member may have part of one, and its rest is worked out
+// afresh, so none of these may ever change its answers. A better way has to be a new case.
+pub type Comparison = by_words | by_runs
+
 expect is_name("fan-motor-2") and is_name("a".repeat(48))
 expect not is_name(each("", "Fan", "fan motor", "fan\n", "año", "a".repeat(49)))

@@ -4,10 +4,10 @@ import crc
 import json
 import ./patches { Hunk }
 import ./priority { Update }
-import ./terms { Name, Version }
+import ./terms { Comparison, Name, Version }
 
 // One version of an article.
-pub data Edition { version: Version, topic: Name, text: Text }
+pub data Edition { version: Version, topic: Name, text: Text, comparison: Comparison }
 
 // `payload` is the text of `version` if `from` is 0, and otherwise a patch to the version `from`.
 // `checksum` is that of the text, so that a member can tell if their own copy was damaged.
@@ -50,7 +50,7 @@ pub fn as_patch(update: Update, base: Edition, target: Edition) -> Transfer {
   require base.version > 0
   claim result.delivers(base, target)
 
-  payload = json.encode(patches.between(base.text, target.text)).into_bytes()
+  payload = json.encode(patches.between(base.text, target.text, target.comparison)).into_bytes()
   Transfer { ..as_whole(update, target), from: base.version, payload }
 }
 

@@ -2,8 +2,12 @@ fn frame_from(held: Version, base: Str, target: Str) -> Text {
   update = Update { name: "motor", held, latest: 3, reason: :routine, rank: 0, waiting_since: 0 }
   transfer = cheapest(
     update,
-    if held > 0 { some(Edition { version: held, topic: "fans", text: base }) } else { none },
-    Edition { version: 3, topic: "fans", text: target },
+    if held > 0 {
+      some(Edition { version: held, topic: "fans", text: base, comparison: :by_runs })
+    } else {
+      none
+    },
+    Edition { version: 3, topic: "fans", text: target, comparison: :by_runs },
   )
 
   transfer.frame(transfer.remaining()).utf8_lossy()

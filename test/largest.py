@@ -61,11 +61,14 @@ try:
     assert device.sync(1 << 20)[1] == 12
     catch_up("one typo", device, texts, **wishes)
 
-    line = scramble("ab .")
+    line, dump = scramble("ab ."), scramble("0123456789abcdef")
     for version, (label, text, most_bytes) in enumerate([
         ("many typos", with_typos(prose, 2_000), 30_000),
         ("one long line", line, LARGEST + 1_000),
         ("typos in one long line", with_typos(line, 100), 2_000),
+        ("a hex dump", dump, LARGEST + 1_000),
+        ("both ends of a hex dump", "x" + dump[1:-1] + "x", 200),
+        ("typos in a hex dump", with_typos(dump, 2_000), 30_000),
         ("short lines", scramble("ab\n"), LARGEST + 1_000),
         ("other short lines", scramble("ab\n"), LARGEST + 1_000),
         ("control characters", scramble("\x01\x02"), LARGEST + 1_000),

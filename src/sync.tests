@@ -1,0 +1,26 @@
+import ./state { Article, Revision }
+
+// Version 2 differs at both ends of one long word. Neither row names a comparison.
+fn saved_by_first_release() -> State {
+  var state = State {}
+  for i, end in ["a", "b"] {
+    text = "{"Intro. ".repeat(20)}{end}{"0".repeat(100)}{end}"
+    revision = Revision { author_id: "ana", topic: "fans", sequence: i, text_size: text.size }
+    state.revisions.put(("motor", i + 1), revision)
+    state.texts.put(("motor", i + 1), text)
+  }
+
+  state.articles.put("motor", Article { latest: 2 })
+  state
+}
+
+test "a patch that the first release began is finished with the same bytes" {
+  wishes = Wishes {
+    budget: 256,
+    held: Map.of_pairs([("motor", 1)]),
+    partial: Map.of_pairs([("motor", Partial { from: 1, version: 2, offset: 11 })]),
+  }
+
+  reply = reply_to(saved_by_first_release(), "ana", wishes).utf8_lossy()
+  expect reply.ends_with(" 11+105/116\nb{"0".repeat(100)}b\"]]\nend 0 256\n")
+}
