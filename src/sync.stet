@@ -9,6 +9,8 @@ import ./state { database, State }
 import ./terms { Name, Version }
 import ./transfers { Edition, Transfer }
 
+part promises
+
 pub fn add_routes(edit router: http.Router<Text>) {
   // The body may name every article in the handbook.
   router.with(http.Options { max_body: 2_000_000, slow: :finish }, group => {
@@ -54,12 +56,23 @@ fn needs_notice(update: Update, noticed: Version?) -> Bool {
 }
 
 fn updates_for(state: State, member_id: Str, wishes: Wishes) -> List<Update> {
+  claim are_all_due(result, state, member_id, wishes)
+
   editing = Set.of(wishes.editing)
-  var ranks = Map<Name, Size>()
-  for rank, topic in wishes.topics { _ = ranks.get_or_insert(topic, rank) }
+  ranks = ranks_of(wishes.topics)
 
   var updates = List<Update>()
-  for (name, article) in state.articles.all().to_list() {
+  articles = state.articles.all().to_list()
+  for at, (name, article) in articles {
+    invariant every update in updates { is_due(update, state, member_id, wishes) }
+    invariant every other: Name {
+      is_done = any i in 0..at { articles[i].0 == other }
+      updates.count(update => update.name == other)
+        == if is_done and is_behind(state, wishes, other) { 1 } else { 0 }
+    }
+
+    prove every i in 0..at { articles[i].0 != name }
+
     // A member can be ahead if the server was restored from a backup. No patch fits their copy.
     held = if wishes.held.get(name) is some(version) and version <= article.latest {
       version
@@ -79,6 +92,14 @@ fn updates_for(state: State, member_id: Str, wishes: Wishes) -> List<Update> {
   }
 
   updates
+}
+
+fn ranks_of(topics: [Name]) -> Map<Name, Size> {
+  claim every topic: Name { result.get(topic) == topics.find(topic) }
+
+  var ranks = Map<Name, Size>()
+  for rank, topic in topics { _ = ranks.get_or_insert(topic, rank) }
+  ranks
 }
 
 // Comparing this much text takes a second or two. Thousands of tiny patches to large articles would
