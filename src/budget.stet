@@ -29,47 +29,120 @@ fn last_line(left: Count, budget: Budget) -> Text {
 // A smaller piece isn't worth its header. The smallest budget has room for this after any header.
 const min_piece = 32
 
+// A reply finishes the first `sent` transfers of its queue, has `piece` bytes of the next, and then
+// has `lines`, which are the first of the notices that are owed.
+pub spec data Layout { sent: Int, piece: Int, lines: List<u8> }
+
+// Whether `body` is just that, and its last line.
+pub spec fn Layout.describes(
+  self,
+  body: [u8],
+  queue: [Transfer],
+  stale: [Update],
+  due: Int,
+  budget: Int,
+) -> Bool {
+  framed = if @piece > 0 { @sent + 1 } else { @sent }
+  if not 0 <= @sent <= framed <= queue.size { return false }
+  if @piece > 0 and @piece >= queue[@sent].remaining() { return false }
+  if not tells_first(@lines, without_frames(stale, queue[..framed])) { return false }
+
+  piece = if @piece > 0 { queue[@sent].framed(@piece) } else { [] }
+  left = due - queue[..@sent].count(transfer => transfer.is_latest())
+  body == whole_frames(queue[..@sent]) + piece + @lines + "end {left} {budget}\n".bytes
+}
+
+// Whether the frames stop only at a transfer that doesn't fit, and never before they've begun.
+pub spec fn Layout.makes_progress(self, queue: [Transfer], budget: Int) -> Bool {
+  if 0 <= @sent < queue.size {
+    whole_frames(queue[..@sent + 1]).size + "end 5000 1048576\n".size > budget
+      and (@sent > 0 or @piece >= 32)
+  } else {
+    @sent == queue.size
+  }
+}
+
+pub spec fn whole_frames(sent: [Transfer]) -> [u8] {
+  sent.flat_map(transfer => transfer.framed(transfer.remaining()))
+}
+
+spec fn without_frames(stale: [Update], framed: [Transfer]) -> [Update] {
+  stale.filter(update => not framed.any(transfer => transfer.update.name == update.name))
+}
+
+spec fn notice_lines(told: [Update]) -> [u8] {
+  told.flat_map(update => "stale {update.name} {update.latest} {update.reason.name}\n".bytes)
+}
+
+spec fn tells_first(lines: [u8], owed: [Update]) -> Bool {
+  any count in 0..=owed.size { lines == notice_lines(owed[..count]) }
+}
+
 // Returns a reply's body. `due` is how many articles the member lacks, and `queue` has the first of
 // them, in order. The first that doesn't fit is sent in part, and nothing passes it. Those of
 // `stale` that get no frame get a notice, while there's room.
 pub fn pack(queue: [Transfer], stale: [Update], due: Count, budget: Budget) -> List<u8> {
   claim result.size <= budget
+  claim any layout: Layout {
+    layout.describes(result, queue, stale, due, budget) and layout.makes_progress(queue, budget)
+  }
 
   room = budget - max_last_line
   var body = List<u8>(), sent = 0
-  for transfer in queue {
+  for at, transfer in queue {
+    invariant sent == at and body == whole_frames(queue[..at])
+
     if body.size + transfer.frame_size() > room { break }
     body.extend(transfer.frame(transfer.remaining()))
     sent += 1
   }
 
   spare = room - body.size
+  spec var layout = Layout { sent, piece: 0, lines: [] }
   if queue.get(sent) is some(next) and spare - next.piece_overhead() >= min_piece {
     // Notices get at most a quarter, so that they can't keep the article from arriving.
     shared = spare - next.piece_overhead()
     lines = notices(stale, queue[..sent + 1], min(shared / 4, shared - min_piece))
     body.extend(next.frame(shared - lines.size))
     body.extend(lines)
+    spec layout = Layout { sent, piece: shared - lines.size, lines: lines.bytes }
   } else {
-    body.extend(notices(stale, queue[..sent], spare))
+    lines = notices(stale, queue[..sent], spare)
+    body.extend(lines)
+    spec layout = Layout { sent, piece: 0, lines: lines.bytes }
   }
 
   left = due - queue[..sent].count(transfer => transfer.is_latest())
   body.extend(last_line(left, budget))
+  prove layout.describes(body, queue, stale, due, budget)
+  prove layout.makes_progress(queue, budget)
   body
 }
 
 fn notices(stale: [Update], framed: [Transfer], room: Size) -> Text {
   claim result.size <= room
+  spec owed = without_frames(stale, framed)
+  claim tells_first(result.bytes, owed)
 
   has_frame = Set.of(framed.map(transfer => transfer.update.name))
   var lines = ""
-  for update in stale {
+  for at, update in stale {
+    invariant lines.bytes == notice_lines(without_frames(stale[..at], framed))
+
     if has_frame.has(update.name) { continue }
     line = "stale {update.name} {update.latest} {update.reason.name}\n"
-    if lines.size + line.size > room { break }
+    proof prefix_is_first(without_frames(stale[..at], framed), owed)
+    if lines.size + line.size > room { return lines }
     lines.add(line)
   }
 
+  proof prefix_is_first(owed, owed)
   lines
+}
+
+proof fn prefix_is_first(told: [Update], owed: [Update]) {
+  require told.is_prefix_of(owed)
+  claim tells_first(notice_lines(told), owed)
+
+  prove notice_lines(told) == notice_lines(owed[..told.size])
 }

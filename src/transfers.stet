@@ -1,5 +1,6 @@
 // How one version of an article travels: as a whole copy or a patch, in a frame of a sync's reply.
 // README.md describes the frames.
+import codec
 import crc
 import json
 import ./patches { Hunk }
@@ -72,9 +73,25 @@ pub fn Transfer.remaining(self) -> Size { @payload.size - @start }
 // False for a resumed transfer whose article has been edited again since it began.
 pub fn Transfer.is_latest(self) -> Bool { @version == @update.latest }
 
-fn Transfer.header(self, range: Str) -> Text {
+// The frame that README.md describes, for the next `count` bytes of the payload.
+pub spec fn Transfer.framed(self, count: Int) -> [u8] {
+  opaque
+
+  if not 0 <= count <= @payload.size - @start { return [] }
   kind = if @from == 0 { "whole" } else { "patch" }
-  about = "{@update.name} {@from} {@version} {@topic} {@update.reason.name} {@checksum.hex(8)}"
+  checksum = codec.hex(@checksum.be_bytes())
+  about = "{@update.name} {@from} {@version} {@topic} {@update.reason.name} {checksum}"
+  range = if count == @payload.size { "{count}" } else { "{@start}+{count}/{@payload.size}" }
+  latest = if @version == @update.latest { "" } else { " {@update.latest}" }
+  "{kind} {about} {range}{latest}\n".bytes + @payload[@start..@start + count] + "\n".bytes
+}
+
+fn Transfer.header(self, range: Str) -> Text {
+  claim result.size <= 153 + range.size
+
+  kind = if @from == 0 { "whole" } else { "patch" }
+  checksum = codec.hex(@checksum.be_bytes())
+  about = "{@update.name} {@from} {@version} {@topic} {@update.reason.name} {checksum}"
   newer = if @is_latest() { "" } else { " {@update.latest}" }
   "{kind} {about} {range}{newer}\n"
 }
@@ -85,16 +102,23 @@ fn Transfer.range(self, count: Size) -> Text {
 }
 
 // The size of a frame that has all of the remaining bytes.
-pub fn Transfer.frame_size(self) -> Int { @header(@range(@remaining())).size + @remaining() + 1 }
+pub fn Transfer.frame_size(self) -> Int {
+  claim result == @framed(@remaining()).size
+
+  @header(@range(@remaining())).size + @remaining() + 1
+}
 
 // The most that a piece's frame takes, apart from its share of the payload.
 pub fn Transfer.piece_overhead(self) -> Int {
+  claim result <= 207  // So the smallest budget has room for a piece.
+
   @header("{@start}+{@payload.size}/{@payload.size}").size + 1
 }
 
 // A frame with the next `count` bytes of the payload.
 pub fn Transfer.frame(self, count: Size) -> List<u8> {
   require count <= @remaining()
+  claim result == @framed(count)
   claim if count == @remaining() { result.size == @frame_size() }
   claim result.size <= @piece_overhead() + count
 
