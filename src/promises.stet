@@ -45,3 +45,118 @@ spec fn are_all_due(updates: [Update], state: State, member_id: Str, wishes: Wis
       == if is_behind(state, wishes, name) { 1 } else { 0 }
   }
 }
+
+// ## What is sent for an update
+
+// Whether these are the bytes that take a member from one version to another. They depend only on
+// those two saved versions, so they're the same in every sync.
+spec fn is_payload(
+  payload: [u8],
+  state: State,
+  name: Name,
+  from: Version,
+  version: Version,
+) -> Bool {
+  target = state.texts.row((name, version)) else return false
+  if from == 0 { return payload == target.bytes }
+  base = state.texts.row((name, from)) else return false
+  revision = state.revisions.row((name, version)) else return false
+  transfers.patch_bytes(base, target, revision.comparison) returns _
+    and payload == transfers.patch_bytes(base, target, revision.comparison)
+}
+
+// Whether a transfer gives a newer saved version to a member who has the text of `held`.
+spec fn fits(transfer: Transfer, state: State, held: Version) -> Bool {
+  name = transfer.update.name
+  held < transfer.version <= transfer.update.latest
+    and is_payload(transfer.payload, state, name, transfer.from, transfer.version)
+    and state.revisions.row((name, transfer.version))?.topic == transfer.topic
+    and state.texts.row((name, transfer.version)) is some(target)
+    and transfer.checksum == crc.crc32(0, target)
+    and if transfer.from == 0 {
+      transfer.payload == target.bytes
+    } else {
+      transfer.from == held
+        and state.texts.row((name, held)) is some(base)
+        and any patch: List<Hunk> {
+          json.spells(transfer.payload, patch)
+            and patches.turns_into(base.bytes, patch, target.bytes)
+        }
+    }
+}
+
+// Whether a transfer is all of the cheaper way from `held` to the latest version.
+spec fn is_fresh(transfer: Transfer, state: State, held: Version) -> Bool {
+  transfer.start == 0 and transfer.version == transfer.update.latest and every from: Version {
+    every other: List<u8> {
+      if (from == 0 or from == held)
+          and is_payload(other, state, transfer.update.name, from, transfer.version) {
+        transfers.price(transfer.from, transfer.payload.size) <= transfers.price(from, other.size)
+      }
+    }
+  }
+}
+
+spec fn resumes(transfer: Transfer, partial: Partial?) -> Bool {
+  partial is some(begun)
+    and transfer.from == begun.from
+    and transfer.version == begun.version
+    and transfer.start == begun.offset
+    and transfer.start < transfer.payload.size
+}
+
+// Whether the member has no more to fetch than was left of the payload that they'd begun.
+spec fn loses_nothing(transfer: Transfer, state: State, partial: Partial?) -> Bool {
+  begun = partial else return true
+  update = transfer.update
+  every payload: List<u8> {
+    if update.held < begun.version <= update.latest
+        and (begun.from == 0 or begun.from == update.held)
+        and is_payload(payload, state, update.name, begun.from, begun.version)
+        and begun.offset < payload.size {
+      transfer.payload.size - transfer.start <= payload.size - begun.offset
+    }
+  }
+}
+
+// Whether this can be the first transfer for its update.
+spec fn may_begin(transfer: Transfer, state: State, partial: Partial?) -> Bool {
+  opaque
+
+  fits(transfer, state, transfer.update.held)
+    and (resumes(transfer, partial) or is_fresh(transfer, state, transfer.update.held))
+    and loses_nothing(transfer, state, partial)
+}
+
+// Whether this brings a member up to date once they've finished `earlier`.
+spec fn may_follow(transfer: Transfer, earlier: Transfer, state: State) -> Bool {
+  opaque
+
+  fits(transfer, state, earlier.version) and is_fresh(transfer, state, earlier.version)
+}
+
+// A member who has had a payload up to the end of one piece, and says so, gets the bytes that come
+// next, whatever has been saved between the two syncs.
+pub proof fn pieces_join_up(
+  state: State,
+  first: Transfer,
+  later_state: State,
+  next: Transfer,
+  begun: Partial,
+  count: Size,
+) {
+  require every key: (Name, Version) {
+    (state.texts.row(key) is none or later_state.texts.row(key) == state.texts.row(key))
+      and (state.revisions.row(key) is none
+        or later_state.revisions.row(key) == state.revisions.row(key))
+  }
+
+  require fits(first, state, first.update.held) and fits(next, later_state, next.update.held)
+  require begun.from == first.from and begun.version == first.version
+  require next.update.name == first.update.name
+    and resumes(next, begun)
+    and count <= next.remaining()
+  claim next.payload == first.payload
+  claim first.payload[..begun.offset] + next.payload[next.start..next.start + count]
+    == first.payload[..begun.offset + count]
+}

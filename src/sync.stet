@@ -1,4 +1,5 @@
 // The route that brings a member's copy of the handbook up to date.
+import crc
 import json { Json }
 import server/http { Request, Response, SignedIn }
 import server/verbs { Verbs }
@@ -130,28 +131,16 @@ fn first_transfers(
   queue
 }
 
-// Whether a transfer gives the saved text of its version to a member who has that of `held`.
-spec fn fits(transfer: Transfer, state: State, name: Name, held: Version) -> Bool {
-  state.texts.row((name, transfer.version)) is some(target)
-    and if transfer.from == 0 {
-      transfer.payload == target.bytes
-    } else {
-      transfer.from == held
-        and state.texts.row((name, held)) is some(base)
-        and any patch: List<Hunk> {
-          json.spells(transfer.payload, patch)
-            and patches.turns_into(base.bytes, patch, target.bytes)
-        }
-    }
-}
-
 // A transfer that has begun is finished even if its version is no longer the latest, and another
 // follows it. Otherwise a large article that's often edited might never arrive.
 fn transfers_for(state: State, update: Update, partial: Partial?) -> List<Transfer> {
   require update.held < update.latest
   claim 1 <= result.size <= 2 and result[result.size - 1].version == update.latest
-  claim fits(result[0], state, update.name, update.held)
-  claim if result.size == 2 { fits(result[1], state, update.name, result[0].version) }
+  claim every transfer in result { transfer.update == update }
+  claim may_begin(result[0], state, partial)
+  claim if result.size == 2 {
+    result[0].version < update.latest and may_follow(result[1], result[0], state)
+  }
 
   fresh = to_latest(state, update, update.held)
   begun = resume(state, update, partial else return [fresh]) else return [fresh]
@@ -160,12 +149,20 @@ fn transfers_for(state: State, update: Update, partial: Partial?) -> List<Transf
 }
 
 fn to_latest(state: State, update: Update, held: Version) -> Transfer {
+  require held < update.latest
+  claim result.update == update and fits(result, state, held)
+  claim is_fresh(result, state, held)
+
   base = if held > 0 { some(edition(state, update.name, held)) } else { none }
   transfers.cheapest(update, base, edition(state, update.name, update.latest))
 }
 
 // Returns none if finishing the transfer wouldn't take the member forward from what they hold.
 fn resume(state: State, update: Update, partial: Partial) -> Transfer? {
+  claim if result is some(begun) {
+    begun.update == update and fits(begun, state, update.held) and resumes(begun, partial)
+  }
+
   if not update.held < partial.version <= update.latest { return none }
   if partial.from != 0 and partial.from != update.held { return none }
 

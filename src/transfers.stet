@@ -47,12 +47,21 @@ pub fn as_whole(update: Update, target: Edition) -> Transfer {
   }
 }
 
+pub fn patch_bytes(base: Str, target: Str, comparison: Comparison) -> List<u8> {
+  json.encode(patches.between(base, target, comparison)).into_bytes()
+}
+
 pub fn as_patch(update: Update, base: Edition, target: Edition) -> Transfer {
   require base.version > 0
   claim result.delivers(base, target)
 
-  payload = json.encode(patches.between(base.text, target.text, target.comparison)).into_bytes()
+  payload = patch_bytes(base.text, target.text, target.comparison)
   Transfer { ..as_whole(update, target), from: base.version, payload }
+}
+
+// The bytes of a complete frame that depend on whether it's a patch or a whole copy.
+pub spec fn price(from: Int, payload_size: Int) -> Int {
+  signed_decimal(from).size + signed_decimal(payload_size).size + payload_size
 }
 
 // A tie goes to the whole copy, which doesn't depend on what the member holds.
