@@ -29,12 +29,20 @@ fn last_line(left: Count, budget: Budget) -> Text {
 // A smaller piece isn't worth its header. The smallest budget has room for this after any header.
 const min_piece = 32
 
+pub spec fn packs(body: [u8], queue: [Transfer], stale: [Update], due: Int, budget: Int) -> Bool {
+  opaque
+
+  any layout: Layout {
+    layout.describes(body, queue, stale, due, budget) and layout.makes_progress(queue, budget)
+  }
+}
+
 // A reply finishes the first `sent` transfers of its queue, has `piece` bytes of the next, and then
 // has `lines`, which are the first of the notices that are owed.
-pub spec data Layout { sent: Int, piece: Int, lines: List<u8> }
+spec data Layout { sent: Int, piece: Int, lines: List<u8> }
 
 // Whether `body` is just that, and its last line.
-pub spec fn Layout.describes(
+spec fn Layout.describes(
   self,
   body: [u8],
   queue: [Transfer],
@@ -53,7 +61,7 @@ pub spec fn Layout.describes(
 }
 
 // Whether the frames stop only at a transfer that doesn't fit, and never before they've begun.
-pub spec fn Layout.makes_progress(self, queue: [Transfer], budget: Int) -> Bool {
+spec fn Layout.makes_progress(self, queue: [Transfer], budget: Int) -> Bool {
   if 0 <= @sent < queue.size {
     whole_frames(queue[..@sent + 1]).size + "end 5000 1048576\n".size > budget
       and (@sent > 0 or @piece >= 32)
@@ -83,9 +91,7 @@ spec fn tells_first(lines: [u8], owed: [Update]) -> Bool {
 // `stale` that get no frame get a notice, while there's room.
 pub fn pack(queue: [Transfer], stale: [Update], due: Count, budget: Budget) -> List<u8> {
   claim result.size <= budget
-  claim any layout: Layout {
-    layout.describes(result, queue, stale, due, budget) and layout.makes_progress(queue, budget)
-  }
+  claim packs(result, queue, stale, due, budget)
 
   room = budget - max_last_line
   var body = List<u8>(), sent = 0

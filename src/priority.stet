@@ -35,11 +35,15 @@ spec fn may_go_before(a: Update, b: Update) -> Bool {
   is_more_important(a, b) or (not is_more_important(b, a) and a.waiting_since <= b.waiting_since)
 }
 
+pub spec fn is_in_order(updates: [Update]) -> Bool {
+  every i in 0..updates.size {
+    every j in i + 1..updates.size { may_go_before(updates[i], updates[j]) }
+  }
+}
+
 pub fn in_order(updates: [Update]) -> List<Update> {
   claim is_permutation(result, updates)
-  claim every i in 0..result.size {
-    every j in i + 1..result.size { may_go_before(result[i], result[j]) }
-  }
+  claim is_in_order(result)
 
   updates.sorted_by(update => (Int(update.reason), update.rank, update.waiting_since))
 }

@@ -105,15 +105,19 @@ spec fn resumes(transfer: Transfer, partial: Partial?) -> Bool {
     and transfer.start < transfer.payload.size
 }
 
+// Whether `begun` is an unfinished start of `payload`, which takes the member forward.
+spec fn can_finish(begun: Partial, payload: [u8], update: Update, state: State) -> Bool {
+  update.held < begun.version <= update.latest
+    and (begun.from == 0 or begun.from == update.held)
+    and is_payload(payload, state, update.name, begun.from, begun.version)
+    and begun.offset < payload.size
+}
+
 // Whether the member has no more to fetch than was left of the payload that they'd begun.
 spec fn loses_nothing(transfer: Transfer, state: State, partial: Partial?) -> Bool {
   begun = partial else return true
-  update = transfer.update
   every payload: List<u8> {
-    if update.held < begun.version <= update.latest
-        and (begun.from == 0 or begun.from == update.held)
-        and is_payload(payload, state, update.name, begun.from, begun.version)
-        and begun.offset < payload.size {
+    if can_finish(begun, payload, transfer.update, state) {
       transfer.payload.size - transfer.start <= payload.size - begun.offset
     }
   }
@@ -133,6 +137,16 @@ spec fn may_follow(transfer: Transfer, earlier: Transfer, state: State) -> Bool 
   opaque
 
   fits(transfer, state, earlier.version) and is_fresh(transfer, state, earlier.version)
+}
+
+// Whether these are one or two transfers that end at an update's latest version.
+spec fn catches_up(sent: [Transfer], update: Update, state: State, partial: Partial?) -> Bool {
+  1 <= sent.size <= 2
+    and every transfer in sent { transfer.update == update }
+    and sent[sent.size - 1].version == update.latest
+    and may_begin(sent[0], state, partial)
+    and (sent.size == 1
+      or (sent[0].version < update.latest and may_follow(sent[1], sent[0], state)))
 }
 
 // A member who has had a payload up to the end of one piece, and says so, gets the bytes that come
@@ -159,4 +173,103 @@ pub proof fn pieces_join_up(
   claim next.payload == first.payload
   claim first.payload[..begun.offset] + next.payload[next.start..next.start + count]
     == first.payload[..begun.offset + count]
+}
+
+// ## The reply
+
+// How many articles these transfers bring up to date.
+spec fn finished(queue: [Transfer]) -> Int { queue.count(transfer => transfer.is_latest()) }
+
+// Whether the transfer at `at` is for the first update that those before it haven't finished.
+spec fn is_next(
+  queue: [Transfer],
+  at: Int,
+  updates: [Update],
+  state: State,
+  wishes: Wishes,
+) -> Bool {
+  transfer = queue.get(at) else return false
+  updates.get(finished(queue[..at])) == transfer.update
+    and if at > 0 and not queue[at - 1].is_latest() {
+      may_follow(transfer, queue[at - 1], state)
+    } else {
+      may_begin(transfer, state, wishes.partial.get(transfer.update.name))
+    }
+}
+
+// Whether the queue serves the first updates in order, and skips none.
+spec fn serves_front(queue: [Transfer], updates: [Update], state: State, wishes: Wishes) -> Bool {
+  opaque
+
+  every at in 0..queue.size { is_next(queue, at, updates, state, wishes) }
+}
+
+spec fn text_compared(update: Update, state: State) -> Int {
+  base = if update.held > 0 {
+    state.revisions.row((update.name, update.held))?.text_size else 0
+  } else {
+    0
+  }
+
+  base + (state.revisions.row((update.name, update.latest))?.text_size else 0)
+}
+
+// Whether the queue has every update, fills the budget, or has reached the limit on comparing.
+spec fn is_long_enough(queue: [Transfer], updates: [Update], state: State, accepted: Int) -> Bool {
+  finished(queue) >= updates.size
+    or budget.whole_frames(queue).size >= accepted
+    or updates[..finished(queue)].sum(update => text_compared(update, state)) >= 64 << 20
+}
+
+spec fn is_owed_notice(update: Update, wishes: Wishes) -> Bool {
+  matters = update.held > 0 or update.reason is :conflict
+  update.reason is :urgent or (matters and wishes.noticed.get(update.name) != update.latest)
+}
+
+// Whether the body has the front of this queue, which has the front of these updates.
+spec fn serves(
+  body: [u8],
+  updates: [Update],
+  queue: [Transfer],
+  state: State,
+  wishes: Wishes,
+) -> Bool {
+  accepted = min(wishes.budget, 1_048_576)
+  stale = updates.filter(update => is_owed_notice(update, wishes))
+  serves_front(queue, updates, state, wishes)
+    and is_long_enough(queue, updates, state, accepted)
+    and budget.packs(body, queue, stale, updates.size, accepted)
+}
+
+spec fn is_right_reply(body: [u8], state: State, member_id: Str, wishes: Wishes) -> Bool {
+  any updates: List<Update> {
+    are_all_due(updates, state, member_id, wishes)
+      and priority.is_in_order(updates)
+      and any queue: List<Transfer> { serves(body, updates, queue, state, wishes) }
+  }
+}
+
+proof fn still_serves_front(
+  queue: [Transfer],
+  next: [Transfer],
+  updates: [Update],
+  state: State,
+  wishes: Wishes,
+) {
+  require serves_front(queue, updates, state, wishes)
+  require queue.is_empty() or queue[queue.size - 1].is_latest()
+  require updates.get(finished(queue)) is some(update)
+    and catches_up(next, update, state, wishes.partial.get(update.name))
+  claim serves_front(queue + next, updates, state, wishes)
+  claim finished(queue + next) == finished(queue) + 1
+
+  longer = queue + next
+  prove every at in 0..queue.size { is_next(longer, at, updates, state, wishes) } by {
+    prove longer[..at] == queue[..at] and is_next(queue, at, updates, state, wishes)
+  }
+
+  prove longer[..queue.size] == queue
+  prove is_next(longer, queue.size, updates, state, wishes)
+  prove longer[..queue.size + 1] == queue + [next[0]]
+  prove if next.size == 2 { is_next(longer, queue.size + 1, updates, state, wishes) }
 }

@@ -33,17 +33,29 @@ data Wishes is Json {
 }
 
 fn sync(caller: SignedIn<Text>, request: Request, wishes: Wishes) -> Response {
+  // What's sent is the reply for this caller and this request, with nothing added.
+  claim before reply_to(_, member_id, asked) { member_id == caller.id and identical(asked, wishes) }
+  claim if succeeds {
+    any reply_to returned built { result.bytes() == built }
+  }
+
   body = database.read(request, state => reply_to(state, caller.id, wishes))
   http.bytes(200, "application/octet-stream", body)
 }
 
 fn reply_to(state: State, member_id: Str, wishes: Wishes) -> List<u8> {
-  claim result.size <= wishes.budget
+  claim result.size <= min(wishes.budget, 1_048_576)
+  claim is_right_reply(result, state, member_id, wishes)
 
   accepted = budget.accept(wishes.budget)
   updates = priority.in_order(updates_for(state, member_id, wishes))
   stale = updates.filter(update => needs_notice(update, wishes.noticed.get(update.name)))
-  budget.pack(first_transfers(state, wishes, updates, accepted), stale, updates.size, accepted)
+  queue = first_transfers(state, wishes, updates, accepted)
+  body = budget.pack(queue, stale, updates.size, accepted)
+  prove are_all_due(updates, state, member_id, wishes)
+  prove stale == updates.filter(update => is_owed_notice(update, wishes))
+  prove serves(body, updates, queue, state, wishes)
+  body
 }
 
 // A member only pays to hear about a copy that they hold or are working on, and only once for each
@@ -114,18 +126,26 @@ fn first_transfers(
   updates: [Update],
   accepted: Budget,
 ) -> List<Transfer> {
+  claim serves_front(result, updates, state, wishes)
+  claim is_long_enough(result, updates, state, accepted)
+
   var queue = List<Transfer>(), size = 0, compared = 0
-  for update in updates {
+  for at, update in updates {
+    invariant finished(queue) == at and (queue.is_empty() or queue[queue.size - 1].is_latest())
+    invariant serves_front(queue, updates, state, wishes)
+    invariant size == budget.whole_frames(queue).size
+    invariant compared == updates[..at].sum(earlier => text_compared(earlier, state))
+
     if size >= accepted or compared >= max_bytes_compared { break }
     if update.held > 0 {
       compared += state.revision(update.name, update.held).text_size
     }
 
     compared += state.revision(update.name, update.latest).text_size
-    for transfer in transfers_for(state, update, wishes.partial.get(update.name)) {
-      size += transfer.frame_size()
-      queue.push(transfer)
-    }
+    next = transfers_for(state, update, wishes.partial.get(update.name))
+    proof still_serves_front(queue, next, updates, state, wishes)
+    size += next.sum(transfer => transfer.frame_size())
+    queue.append(next)
   }
 
   queue
@@ -135,12 +155,8 @@ fn first_transfers(
 // follows it. Otherwise a large article that's often edited might never arrive.
 fn transfers_for(state: State, update: Update, partial: Partial?) -> List<Transfer> {
   require update.held < update.latest
-  claim 1 <= result.size <= 2 and result[result.size - 1].version == update.latest
-  claim every transfer in result { transfer.update == update }
-  claim may_begin(result[0], state, partial)
-  claim if result.size == 2 {
-    result[0].version < update.latest and may_follow(result[1], result[0], state)
-  }
+  claim 1 <= result.size <= 2 and may_begin(result[0], state, partial)
+  claim catches_up(result, update, state, partial)
 
   fresh = to_latest(state, update, update.held)
   begun = resume(state, update, partial else return [fresh]) else return [fresh]
@@ -161,6 +177,12 @@ fn to_latest(state: State, update: Update, held: Version) -> Transfer {
 fn resume(state: State, update: Update, partial: Partial) -> Transfer? {
   claim if result is some(begun) {
     begun.update == update and fits(begun, state, update.held) and resumes(begun, partial)
+  }
+
+  claim every payload: List<u8> {
+    if can_finish(partial, payload, update, state) {
+      result is some(begun) and begun.payload == payload
+    }
   }
 
   if not update.held < partial.version <= update.latest { return none }

@@ -77,7 +77,11 @@ pub fn cheapest(update: Update, base: Edition?, target: Edition) -> Transfer {
   if patch.frame_size() < whole.frame_size() { patch } else { whole }
 }
 
-pub fn Transfer.remaining(self) -> Size { @payload.size - @start }
+pub fn Transfer.remaining(self) -> Size {
+  claim @start + result == @payload.size
+
+  @payload.size - @start
+}
 
 // False for a resumed transfer whose article has been edited again since it began.
 pub fn Transfer.is_latest(self) -> Bool { @version == @update.latest }
