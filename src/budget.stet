@@ -90,6 +90,8 @@ spec fn tells_first(lines: [u8], owed: [Update]) -> Bool {
 // them, in order. The first that doesn't fit is sent in part, and nothing passes it. Those of
 // `stale` that get no frame get a notice, while there's room.
 pub fn pack(queue: [Transfer], stale: [Update], due: Count, budget: Budget) -> List<u8> {
+  proved require queue.count(transfer => transfer.is_latest()) <= due and queue.size <= 2 * due
+  claim never panics
   claim result.size <= budget
   claim packs(result, queue, stale, due, budget)
 

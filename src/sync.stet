@@ -127,11 +127,13 @@ fn first_transfers(
   accepted: Budget,
 ) -> List<Transfer> {
   claim serves_front(result, updates, state, wishes)
+  claim finished(result) <= updates.size and result.size <= 2 * updates.size
   claim is_long_enough(result, updates, state, accepted)
 
   var queue = List<Transfer>(), size = 0, compared = 0
   for at, update in updates {
     invariant finished(queue) == at and (queue.is_empty() or queue[queue.size - 1].is_latest())
+    invariant queue.size <= 2 * at
     invariant serves_front(queue, updates, state, wishes)
     invariant size == budget.whole_frames(queue).size
     invariant compared == updates[..at].sum(earlier => text_compared(earlier, state))

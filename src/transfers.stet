@@ -124,7 +124,9 @@ pub fn Transfer.frame_size(self) -> Int {
 // The most that a piece's frame takes, apart from its share of the payload.
 pub fn Transfer.piece_overhead(self) -> Int {
   claim result <= 207  // So the smallest budget has room for a piece.
+  claim @framed(@remaining()).size <= result + @remaining()
 
+  proof smaller_is_no_longer(@remaining(), @payload.size)
   @header("{@start}+{@payload.size}/{@payload.size}").size + 1
 }
 
