@@ -151,6 +151,4 @@ fn notices(stale: [Update], framed: [Transfer], room: Size) -> Text {
 proof fn prefix_is_first(told: [Update], owed: [Update]) {
   require told.is_prefix_of(owed)
   claim tells_first(notice_lines(told), owed)
-
-  prove notice_lines(told) == notice_lines(owed[..told.size])
 }

@@ -262,14 +262,4 @@ proof fn still_serves_front(
     and catches_up(next, update, state, wishes.partial.get(update.name))
   claim serves_front(queue + next, updates, state, wishes)
   claim finished(queue + next) == finished(queue) + 1
-
-  longer = queue + next
-  prove every at in 0..queue.size { is_next(longer, at, updates, state, wishes) } by {
-    prove longer[..at] == queue[..at] and is_next(queue, at, updates, state, wishes)
-  }
-
-  prove longer[..queue.size] == queue
-  prove is_next(longer, queue.size, updates, state, wishes)
-  prove longer[..queue.size + 1] == queue + [next[0]]
-  prove if next.size == 2 { is_next(longer, queue.size + 1, updates, state, wishes) }
 }

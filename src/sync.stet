@@ -54,7 +54,6 @@ fn reply_to(state: State, member_id: Str, wishes: Wishes) -> List<u8> {
   body = budget.pack(queue, stale, updates.size, accepted)
   prove are_all_due(updates, state, member_id, wishes)
   prove stale == updates.filter(update => is_owed_notice(update, wishes))
-  prove serves(body, updates, queue, state, wishes)
   body
 }
 
@@ -83,8 +82,6 @@ fn updates_for(state: State, member_id: Str, wishes: Wishes) -> List<Update> {
       updates.count(update => update.name == other)
         == if is_done and is_behind(state, wishes, other) { 1 } else { 0 }
     }
-
-    prove every i in 0..at { articles[i].0 != name }
 
     // A member can be ahead if the server was restored from a backup. No patch fits their copy.
     held = if wishes.held.get(name) is some(version) and version <= article.latest {

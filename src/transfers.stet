@@ -126,6 +126,8 @@ pub fn Transfer.piece_overhead(self) -> Int {
   claim result <= 207  // So the smallest budget has room for a piece.
   claim @framed(@remaining()).size <= result + @remaining()
 
+  // No size has more than 17 digits.
+  prove decimal(@start).size <= 17 and decimal(@payload.size).size <= 17
   proof smaller_is_no_longer(@remaining(), @payload.size)
   @header("{@start}+{@payload.size}/{@payload.size}").size + 1
 }
