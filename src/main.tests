@@ -475,6 +475,7 @@ type Step =
   | save_edit(Subject, Shelf, Revise)
   | collide(Subject)
   | mark(Subject, version: u8)
+  | correct(Subject)
   | unmark(Subject)
   | want(List<Shelf>)
   | work_on(List<Subject>)
@@ -508,6 +509,11 @@ fn take_step(step: Step, admin: TestClient, ana: TestClient, edit book: Model, e
       exists = 1 <= version <= book.history(subject.name).size
       expect mark_urgent(admin, subject.name, version) == (if exists { 204 } else { 404 })
       if exists { book.urgent.push((subject.name, version)) }
+    }
+    :correct(subject) => {
+      take_step(:save_edit(subject, :fans, :rewrite), admin, ana, edit book, edit phone)
+      latest = book.history(subject.name).size
+      take_step(:mark(subject, u8(latest)), admin, ana, edit book, edit phone)
     }
     :unmark(subject) => {
       expect admin.delete("/articles/{subject.name}/urgent").status() == 204
@@ -566,14 +572,15 @@ test "every sync agrees with the model, and the device catches up" (story: Story
 
 fn random_step(edit rng: random.Rng) -> Step {
   (subject, shelf) = (Subject.all[rng.below(4)], Shelf.all[rng.below(3)])
-  match rng.below(13) {
+  match rng.below(15) {
     0..=3 => :save_edit(subject, shelf, Revise.all[rng.below(4)])
     4 => :collide(subject)
     5 => :mark(subject, u8(rng.below(12)))
     6 => :want([shelf, Shelf.all[rng.below(3)]])
     7 => :work_on(if rng.below(2) == 0 { [subject] } else { [] })
-    8 => :unmark(subject)
-    9 | 10 => :lose_connection(rng.below(901), rng.below(100))
+    8 => :correct(subject)
+    9 | 10 => :unmark(subject)
+    11 | 12 => :lose_connection(rng.below(901), rng.below(100))
     else => :connect(rng.below(901))
   }
 }
