@@ -6,6 +6,7 @@
 - **Are the wanted topics ranked?** Here they are, in the order that the request lists them.
 - **Since when has an update been waiting?** Here, since the first edit that the member lacks, so another edit never sends an article to the back.
 - **Who is a member?** Here, whoever a moderator has invited.
+- **Does "the smaller of a patch or a full copy" mean the shortest patch there is?** That would take too long to find. Here it's the one that comes from comparing lines, then words, and then runs of 16 bytes. Text that was moved is sent again.
 
 ## Rules that must always hold
 1. A sync never sends me a body larger than the budget that it accepted.
@@ -22,6 +23,7 @@
 - Notices never displace a complete update, and take at most a quarter of the room that a piece could have had. So some may wait for a later sync.
 - An article that I don't hold gets a notice only if it's urgent or a conflict. An urgent notice is repeated even if I list it in `noticed`.
 - A `partial` starts again if it doesn't follow from what I hold, or if what's left of it is no smaller than a fresh transfer.
+- Patches to a version are always found in the way that was current when it was saved, so an upgrade never spoils one that I have in part. For versions that the first release saved, that's by lines and words alone.
 - A held version that the server doesn't have counts as no copy, and a name that it doesn't have is ignored. After the server is restored from a backup, a version's number can be used again, which only a later patch's CRC reveals.
 - One sync stops after comparing about 64 MiB of text, even if it has budget left. `end` then says how many articles remain.
 - Edits are never merged for me. A refused edit isn't kept, so I merge it on my device and send it again.

@@ -74,13 +74,31 @@ The reply is frames, then notices, and then one last line:
 test/club.py has a small client.
 
 ## What's proved, and what's tested
-**Proved,** for every input, given that the store and the other libraries work as they say:
-- The body that's built for a sync is no larger than the accepted budget, which is no larger than the one requested.
-- The payload that's chosen for an update is the saved text, or a patch that turns the saved text of the member's version into exactly that. Reading that version from the request, cutting the payload into pieces and writing its header are only tested.
-- A transfer that starts afresh is the smaller of the whole copy and the patch that was found, headers included. That the patch is short is only tested.
-- The queue keeps every update, and has them by importance, and then by the longest wait. Working out each one's importance and wait, and filling the reply in the queue's order, are only tested.
-- An uploaded patch that's accepted is applied as described above. An edit makes a new version only if it started from the latest. No route can change a saved version, skip one, or save one under another member's name.
+The proofs assume that the store and the other libraries work as they say.
 
-**Checked on every write:** only a moderator changes what's urgent.
+**Proved of every sync that's answered,** from the fields of its request to the bytes of its body. src/promises.stet has the exact terms.
+- The body is no larger than the accepted budget, which is no larger than the one requested. It's frames, notices and a last line, as described above, and nothing else.
+- Each payload is the saved text, or a patch that turns the saved text of the version that you hold into exactly that. That version is the one in `held`, or the one that the frame before has just given you. The header has the right topic and CRC.
+- Each article that you lack is one update. It has the importance described above, and has waited since the first edit that you lack. The frames serve the first updates in that order, skip none, and finish each before the next. LEFT counts the rest.
+- If you lack anything, the reply finishes a payload or has at least 32 bytes of one. Its complete frames stop only at one that doesn't fit beside the longest last line, or at the limit on text compared.
+- A resumed payload goes on from your offset, with the same bytes as before, whatever has been edited since. One that follows from what you hold starts again only if that leaves you no more of a payload to fetch. This proof is about one release of the server.
+- A transfer that starts afresh is the smaller of the whole copy and the patch that was found, headers included.
+- The notices are true, and are the first of those that you're owed.
 
-**Only tested,** besides those: that every sync makes progress and that pieces resume; notices; that a refusal fits the smallest budget; who may call each route; and crashes, disk faults and simultaneous edits. Long stories of edits and syncs are compared with a plain model, and the scripts in test/ run the built server at its largest sizes.
+**Proved of every route,** including any that's added later:
+- None can change a saved version, skip one, or save one under another member's name. A later edit always counts as later for the wait.
+- Only a caller with a moderator's role can change what's urgent.
+- All but `/join`, `/login` and `/healthz` require a caller who has signed in.
+
+**Proved of the code that saves an edit:** an uploaded patch that's accepted is applied as described above. An edit makes a new version only if it started from the latest, and then it does, unless the handbook or the article is full. One that's refused as a conflict is recorded for its author.
+
+**Only tested:**
+- That the patch which is found is short. In prose, hex dumps and five other kinds of text, it's within a tenth and 20 bytes of the edits that were made. It needn't be the shortest there is.
+- That a patch has the same bytes after an upgrade. src/patches.tests has checksums of 1,700 patches, so a change to the comparison, or to the library under it, fails if it alters one of those.
+- That a sync is answered at all, without a panic and in time, though the step that packs the reply is proved never to panic. The scripts in test/ run the built server at its largest sizes.
+- That as many notices are sent as there's room for, and how much a piece has beyond those 32 bytes.
+- Reading a request's JSON, and that a refusal fits the smallest budget.
+- Who gets a token or a role, and that a stranger or a barred member can't tell which articles exist.
+- Crashes, disk faults and simultaneous edits.
+
+Long stories of edits, urgent marks, syncs and dropped connections are also compared with a plain model.

@@ -29,6 +29,7 @@ fn last_line(left: Count, budget: Budget) -> Text {
 // A smaller piece isn't worth its header. The smallest budget has room for this after any header.
 const min_piece = 32
 
+// Whether `body` is a fair reply for this queue. How many notices fit is only tested.
 pub spec fn packs(body: [u8], queue: [Transfer], stale: [Update], due: Int, budget: Int) -> Bool {
   opaque
 

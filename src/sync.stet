@@ -112,8 +112,9 @@ fn ranks_of(topics: [Name]) -> Map<Name, Size> {
   ranks
 }
 
-// Comparing this much text takes a second or two. Thousands of tiny patches to large articles would
-// fit a budget, but take so long to find that the member never got a reply.
+// Comparing this much text takes about a second, or five if it repeats itself. Thousands of tiny
+// patches to large articles would fit a budget, but take so long to find that the member never got
+// a reply.
 const max_bytes_compared = 64 << 20
 
 // Reads and compares only as many articles as it takes to fill the budget.
