@@ -270,6 +270,22 @@ test "a large patch arrives in pieces, unless starting again has become cheaper"
   })
 }
 
+test "an edit that was undone on the way doesn't cost a member the copy that they hold"
+    with scenarios {
+  with_server(() => {
+    ana = sign_up("ana")
+    var phone = Device {}
+    _ = save(ana, "motor", 0, steps(500))
+    _ = sync_device(ana, edit phone, 20_000)
+    _ = save(ana, "motor", 1, "Oops! ".repeat(40))
+    expect sync_device(ana, edit phone, 256).left == 1
+
+    _ = save(ana, "motor", 2, steps(505))
+    expect sync_device(ana, edit phone, 256).summary() == "patch motor"
+    expect phone.copies.get("motor")?.text == steps(505)
+  })
+}
+
 test "a reply that's cut at any byte is resumed from there" with scenarios {
   with_server(() => {
     ana = sign_up("ana")
