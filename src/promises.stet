@@ -87,11 +87,22 @@ spec fn fits(transfer: Transfer, state: State, held: Version) -> Bool {
 
 // Whether a transfer is all of the cheaper way from `held` to the latest version.
 spec fn is_fresh(transfer: Transfer, state: State, held: Version) -> Bool {
-  transfer.start == 0 and transfer.version == transfer.update.latest and every from: Version {
+  transfer.start == 0
+    and transfer.version == transfer.update.latest
+    and costs_at_least(price_of(transfer), transfer.update, state, held)
+}
+
+spec fn price_of(transfer: Transfer) -> Int {
+  transfers.price(transfer.from, transfer.payload.size)
+}
+
+// Whether there's no way from `held` to the latest version for less than `price`.
+spec fn costs_at_least(price: Int, update: Update, state: State, held: Version) -> Bool {
+  every from: Version {
     every other: List<u8> {
       if (from == 0 or from == held)
-          and is_payload(other, state, transfer.update.name, from, transfer.version) {
-        transfers.price(transfer.from, transfer.payload.size) <= transfers.price(from, other.size)
+          and is_payload(other, state, update.name, from, update.latest) {
+        price <= transfers.price(from, other.size)
       }
     }
   }
@@ -132,11 +143,14 @@ spec fn may_begin(transfer: Transfer, state: State, partial: Partial?) -> Bool {
     and loses_nothing(transfer, state, partial)
 }
 
-// Whether this brings a member up to date once they've finished `earlier`.
+// Whether this brings a member up to date once they've finished `earlier`, and costs no more than
+// it would have from the copy that `earlier` replaced.
 spec fn may_follow(transfer: Transfer, earlier: Transfer, state: State) -> Bool {
   opaque
 
-  fits(transfer, state, earlier.version) and is_fresh(transfer, state, earlier.version)
+  fits(transfer, state, earlier.version)
+    and is_fresh(transfer, state, earlier.version)
+    and costs_at_least(price_of(transfer), transfer.update, state, transfer.update.held)
 }
 
 // Whether these are one or two transfers that end at an update's latest version.
