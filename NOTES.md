@@ -22,7 +22,7 @@
 - The first update that doesn't fit in what's left of the budget is sent in part, if at least 32 of its bytes fit. No later update passes it, however small.
 - Notices never displace a complete update, and take at most a quarter of the room that a piece could have had. So some may wait for a later sync.
 - An article that I don't hold gets a notice only if it's urgent or a conflict. An urgent notice is repeated even if I list it in `noticed`.
-- A `partial` starts again if it doesn't follow from what I hold, or if what's left of it is no smaller than a fresh transfer.
+- A `partial` starts again if it doesn't follow from what I hold, if what's left of it is no smaller than a fresh transfer, or if the latest version would cost more after it than from the copy that I hold.
 - Patches to a version are always found in the way that was current when it was saved, so an upgrade never spoils one that I have in part. For versions that the first release saved, that's by lines and words alone.
 - A held version that the server doesn't have counts as no copy, and a name that it doesn't have is ignored. After the server is restored from a backup, a version's number can be used again, which only a later patch's CRC reveals.
 - One sync stops after comparing about 64 MiB of text, even if it has budget left. `end` then says how many articles remain.

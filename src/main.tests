@@ -286,6 +286,19 @@ test "an edit that was undone on the way doesn't cost a member the copy that the
   })
 }
 
+test "an article that's rewritten before every sync still arrives" with scenarios {
+  with_server(() => {
+    ana = sign_up("ana")
+    var phone = Device {}
+    for base in 0..6 {
+      _ = save(ana, "motor", base, "{base}".repeat(450))
+      _ = sync_device(ana, edit phone, 256)
+    }
+
+    expect phone.copies.get("motor")?.version == 3
+  })
+}
+
 test "a reply that's cut at any byte is resumed from there" with scenarios {
   with_server(() => {
     ana = sign_up("ana")
@@ -489,6 +502,7 @@ type Percent = Int where 0 <= it <= 99
 
 type Step =
   | save_edit(Subject, Shelf, Revise)
+  | undo(Subject)
   | collide(Subject)
   | mark(Subject, version: u8)
   | correct(Subject)
@@ -516,6 +530,12 @@ fn take_step(step: Step, admin: TestClient, ana: TestClient, edit book: Model, e
       text = revised(history.last()?.text else steps(30), how, book.edits.size)
       expect save(admin, subject.name, history.size, text, shelf.name).status() == 200
       book.edits.push(model.Edit { name: subject.name, topic: shelf.name, text })
+    }
+    :undo(subject) => {
+      history = book.history(subject.name)
+      text = revised(phone.copies.get(subject.name)?.text else "", :append, book.edits.size)
+      expect save(admin, subject.name, history.size, text).status() == 200
+      book.edits.push(model.Edit { name: subject.name, topic: "fans", text })
     }
     :collide(subject) => if book.history(subject.name).size > 0 {
       expect save(ana, subject.name, 0, "Too late").status() == 409
@@ -547,9 +567,32 @@ fn take_step(step: Step, admin: TestClient, ana: TestClient, edit book: Model, e
   }
 }
 
+// What the latest version of an article costs a device that has just `held`, and no pieces.
+fn fresh_price(member: TestClient, book: Model, name: Str, held: Int) -> Int {
+  var trial = Device {}
+  if book.history(name).get(held - 1) is some(saved) {
+    trial.copies[name] = device.Copy { version: held, topic: saved.topic, text: saved.text }
+  }
+
+  frames = sync_device(member, edit trial, 1 << 20).frames.filter(frame => frame.name == name)
+  frames.sum(frame => "{frame.from}{frame.total}".size + frame.total)
+}
+
+// Leaves out the pieces of any version that's further from the latest than the device's copy is.
+fn without_setbacks(member: TestClient, book: Model, phone: Device) -> Device {
+  var pieces = copy phone.pieces
+  pieces.retain((name, begun) => {
+    held = phone.copies.get(name)?.version else 0
+    begun.version == book.history(name).size
+      or fresh_price(member, book, name, begun.version) <= fresh_price(member, book, name, held)
+  })
+
+  Device { ..phone, pieces }
+}
+
 // Returns the reply's body.
 fn checked_sync(member: TestClient, book: Model, edit phone: Device, budget: Int) -> List<u8> {
-  before = copy phone
+  before = without_setbacks(member, book, phone)
   reply = member.post("/sync", phone.request(budget))
   expect reply.status() == 200
   body = reply.bytes()
@@ -588,7 +631,7 @@ test "every sync agrees with the model, and the device catches up" (story: Story
 
 fn random_step(edit rng: random.Rng) -> Step {
   (subject, shelf) = (Subject.all[rng.below(4)], Shelf.all[rng.below(3)])
-  match rng.below(15) {
+  match rng.below(16) {
     0..=3 => :save_edit(subject, shelf, Revise.all[rng.below(4)])
     4 => :collide(subject)
     5 => :mark(subject, u8(rng.below(12)))
@@ -597,6 +640,7 @@ fn random_step(edit rng: random.Rng) -> Step {
     8 => :correct(subject)
     9 | 10 => :unmark(subject)
     11 | 12 => :lose_connection(rng.below(901), rng.below(100))
+    15 => :undo(subject)
     else => :connect(rng.below(901))
   }
 }

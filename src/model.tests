@@ -79,6 +79,8 @@ fn check_progress(before: Device, received: Received) {
     expect frame.count >= min(32, frame.total - frame.start)
     if begun.swap_remove(frame.name) is some(pieces) {
       expect frame.total - frame.start <= pieces.total - pieces.bytes.size
+    } else {
+      expect frame.start == 0
     }
   }
 }

@@ -124,12 +124,15 @@ spec fn can_finish(begun: Partial, payload: [u8], update: Update, state: State) 
     and begun.offset < payload.size
 }
 
-// Whether the member has no more to fetch than was left of the payload that they'd begun.
+// Whether the member has no more to fetch than was left of the payload that they'd begun, unless
+// finishing that would have left them more to fetch than this.
 spec fn loses_nothing(transfer: Transfer, state: State, partial: Partial?) -> Bool {
   begun = partial else return true
   every payload: List<u8> {
     if can_finish(begun, payload, transfer.update, state) {
       transfer.payload.size - transfer.start <= payload.size - begun.offset
+        or (begun.version < transfer.version
+          and costs_at_least(price_of(transfer) + 1, transfer.update, state, begun.version))
     }
   }
 }

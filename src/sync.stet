@@ -152,7 +152,8 @@ fn first_transfers(
 }
 
 // A transfer that has begun is finished even if its version is no longer the latest, and another
-// follows it. Otherwise a large article that's often edited might never arrive.
+// follows it. Otherwise a large article that's often edited might never arrive. But it's dropped if
+// the member's own copy is nearer to the latest version, as it is when an edit has been undone.
 fn transfers_for(state: State, update: Update, partial: Partial?) -> List<Transfer> {
   require update.held < update.latest
   claim 1 <= result.size <= 2 and may_begin(result[0], state, partial)
@@ -161,7 +162,10 @@ fn transfers_for(state: State, update: Update, partial: Partial?) -> List<Transf
   fresh = to_latest(state, update, update.held)
   begun = resume(state, update, partial else return [fresh]) else return [fresh]
   if begun.remaining() >= fresh.remaining() { return [fresh] }
-  if begun.is_latest() { [begun] } else { [begun, to_latest(state, update, begun.version)] }
+  if begun.is_latest() { return [begun] }
+
+  rest = to_latest(state, update, begun.version)
+  if rest.frame_size() > fresh.frame_size() { [fresh] } else { [begun, rest] }
 }
 
 fn to_latest(state: State, update: Update, held: Version) -> Transfer {
