@@ -231,11 +231,32 @@ spec fn text_compared(update: Update, state: State) -> Int {
   base + (state.revisions.row((update.name, update.latest))?.text_size else 0)
 }
 
+spec fn count_begun(updates: [Update], wishes: Wishes) -> Int {
+  updates.count(update => wishes.partial.has(update.name))
+}
+
 // Whether the queue has every update, fills the budget, or has reached the limit on comparing.
 spec fn is_long_enough(queue: [Transfer], updates: [Update], state: State, accepted: Int) -> Bool {
   finished(queue) >= updates.size
     or budget.whole_frames(queue).size >= accepted
     or updates[..finished(queue)].sum(update => text_compared(update, state)) >= 64 << 20
+}
+
+// Whether the work stops with the update that fills the budget or reaches the limit on comparing.
+// Neither of those shows what a begun transfer takes to work out, so there are only a few of them.
+spec fn is_short_enough(
+  queue: [Transfer],
+  updates: [Update],
+  state: State,
+  wishes: Wishes,
+  accepted: Int,
+) -> Bool {
+  served = updates.first_items(finished(queue))
+  count_begun(served, wishes) <= 4
+    and served[..max(served.size - 1, 0)].sum(update => text_compared(update, state)) < 64 << 20
+    and any earlier in max(queue.size - 2, 0)..=queue.size {
+      budget.whole_frames(queue[..earlier]).size < accepted
+    }
 }
 
 spec fn is_owed_notice(update: Update, wishes: Wishes) -> Bool {

@@ -127,6 +127,7 @@ fn first_transfers(
   claim serves_front(result, updates, state, wishes)
   claim finished(result) <= updates.size and result.size <= 2 * updates.size
   claim is_long_enough(result, updates, state, accepted)
+  claim is_short_enough(result, updates, state, wishes, accepted)
 
   var queue = List<Transfer>(), size = 0, compared = 0
   for at, update in updates {
@@ -135,6 +136,7 @@ fn first_transfers(
     invariant serves_front(queue, updates, state, wishes)
     invariant size == budget.whole_frames(queue).size
     invariant compared == updates[..at].sum(earlier => text_compared(earlier, state))
+    invariant is_short_enough(queue, updates, state, wishes, accepted)
 
     if size >= accepted or compared >= max_bytes_compared { break }
     if update.held > 0 {
@@ -145,7 +147,9 @@ fn first_transfers(
     next = transfers_for(state, update, wishes.partial.get(update.name))
     proof still_serves_front(queue, next, updates, state, wishes)
     size += next.sum(transfer => transfer.frame_size())
+    spec before = queue
     queue.append(next)
+    prove budget.whole_frames(queue[..before.size]).size < accepted
   }
 
   queue
