@@ -25,7 +25,7 @@
 - A `partial` starts again if it doesn't follow from what I hold, if what's left of it is no smaller than a fresh transfer, or if the latest version would cost more after it than from the copy that I hold.
 - Patches to a version are always found in the way that was current when it was saved, so an upgrade never spoils one that I have in part. For versions that the first release saved, that's by lines and words alone.
 - A held version that the server doesn't have counts as no copy, and a name that it doesn't have is ignored. After the server is restored from a backup, a version's number can be used again, which only a later patch's CRC reveals.
-- One sync stops after comparing about 64 MiB of text, even if it has budget left. `end` then says how many articles remain.
+- One sync stops after comparing about 64 MiB of text, or before a fifth article that's listed in `partial`, even if it has budget left. `end` then says how many articles remain.
 - Edits are never merged for me. A refused edit isn't kept, so I merge it on my device and send it again.
 - An article keeps one urgent mark, on the latest version that was marked, until a moderator removes it.
 - Articles and versions are never deleted, but an article can be emptied.

@@ -80,7 +80,7 @@ The proofs assume that the store and the other libraries work as they say.
 - The body is no larger than the accepted budget, which is no larger than the one requested. It's frames, notices and a last line, as described above, and nothing else.
 - Each payload is the saved text, or a patch that turns the saved text of the version that you hold into exactly that. That version is the one in `held`, or the one that the frame before has just given you. The header has the right topic and CRC.
 - Each article that you lack is one update. It has the importance described above, and has waited since the first edit that you lack. The frames serve the first updates in that order, skip none, and finish each before the next. LEFT counts the rest.
-- If you lack anything, the reply finishes a payload or has at least 32 bytes of one. Its complete frames stop only at one that doesn't fit beside the longest last line, or at the limit on text compared.
+- If you lack anything, the reply finishes a payload or has at least 32 bytes of one. Its complete frames stop only at one that doesn't fit beside the longest last line, or at the limits on a sync's work in NOTES.md, and it works out no transfers past those limits.
 - A resumed payload goes on from your offset, with the same bytes as before, whatever has been edited since. One that follows from what you hold starts again only if that leaves you no more of a payload to fetch, or if finishing it would make the latest version cost more than it does from your own copy. Such a one is never finished. This proof is about one release of the server.
 - A transfer that starts afresh is the smaller of the whole copy and the patch that was found, headers included.
 - The notices are true, and are the first of those that you're owed.

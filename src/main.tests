@@ -319,6 +319,24 @@ test "a reply that's cut at any byte is resumed from there" with scenarios {
   })
 }
 
+test "many begun transfers are finished four at a time, and lose nothing" with scenarios {
+  with_server(() => {
+    ana = sign_up("ana")
+    var phone = Device {}
+    for i in 0..8 {
+      _ = save(ana, "a{i}", 0, steps(20))
+      phone.editing = ["a{i}"]
+      _ = sync_device(ana, edit phone, 256)
+    }
+
+    _ = save(ana, "new", 0, "First")
+    for left in [5, 0] {
+      received = sync_device(ana, edit phone, 10_000)
+      expect received.frames.count(frame => frame.start > 0) == 4 and received.left == left
+    }
+  })
+}
+
 test "a transfer that can't be resumed starts again" with scenarios {
   with_server(() => {
     ana = sign_up("ana")

@@ -235,11 +235,18 @@ spec fn count_begun(updates: [Update], wishes: Wishes) -> Int {
   updates.count(update => wishes.partial.has(update.name))
 }
 
-// Whether the queue has every update, fills the budget, or has reached the limit on comparing.
-spec fn is_long_enough(queue: [Transfer], updates: [Update], state: State, accepted: Int) -> Bool {
+// Whether the queue has every update, fills the budget, or has reached a limit on its work.
+spec fn is_long_enough(
+  queue: [Transfer],
+  updates: [Update],
+  state: State,
+  wishes: Wishes,
+  accepted: Int,
+) -> Bool {
   finished(queue) >= updates.size
     or budget.whole_frames(queue).size >= accepted
     or updates[..finished(queue)].sum(update => text_compared(update, state)) >= 64 << 20
+    or count_begun(updates[..finished(queue) + 1], wishes) > 4
 }
 
 // Whether the work stops with the update that fills the budget or reaches the limit on comparing.
@@ -275,7 +282,7 @@ spec fn serves(
   accepted = min(wishes.budget, 1_048_576)
   stale = updates.filter(update => is_owed_notice(update, wishes))
   serves_front(queue, updates, state, wishes)
-    and is_long_enough(queue, updates, state, accepted)
+    and is_long_enough(queue, updates, state, wishes, accepted)
     and budget.packs(body, queue, stale, updates.size, accepted)
 }
 

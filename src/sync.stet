@@ -117,6 +117,10 @@ fn ranks_of(topics: [Name]) -> Map<Name, Size> {
 // a reply.
 const max_bytes_compared = 64 << 20
 
+// A begun transfer can take three comparisons, and a second in all, for a frame of one byte. A sync
+// leaves at most one more unfinished, so a member seldom has this many.
+const max_resumed = 4
+
 // Reads and compares only as many articles as it takes to fill the budget.
 fn first_transfers(
   state: State,
@@ -126,25 +130,32 @@ fn first_transfers(
 ) -> List<Transfer> {
   claim serves_front(result, updates, state, wishes)
   claim finished(result) <= updates.size and result.size <= 2 * updates.size
-  claim is_long_enough(result, updates, state, accepted)
+  claim is_long_enough(result, updates, state, wishes, accepted)
   claim is_short_enough(result, updates, state, wishes, accepted)
 
-  var queue = List<Transfer>(), size = 0, compared = 0
+  var queue = List<Transfer>(), size = 0, compared = 0, resumed = 0
   for at, update in updates {
     invariant finished(queue) == at and (queue.is_empty() or queue[queue.size - 1].is_latest())
     invariant queue.size <= 2 * at
     invariant serves_front(queue, updates, state, wishes)
     invariant size == budget.whole_frames(queue).size
     invariant compared == updates[..at].sum(earlier => text_compared(earlier, state))
+    invariant resumed == count_begun(updates[..at], wishes)
     invariant is_short_enough(queue, updates, state, wishes, accepted)
 
     if size >= accepted or compared >= max_bytes_compared { break }
+    partial = wishes.partial.get(update.name)
+    if partial is not none {
+      if resumed == max_resumed { break }
+      resumed += 1
+    }
+
     if update.held > 0 {
       compared += state.revision(update.name, update.held).text_size
     }
 
     compared += state.revision(update.name, update.latest).text_size
-    next = transfers_for(state, update, wishes.partial.get(update.name))
+    next = transfers_for(state, update, partial)
     proof still_serves_front(queue, next, updates, state, wishes)
     size += next.sum(transfer => transfer.frame_size())
     spec before = queue
