@@ -90,7 +90,23 @@ fn save(caller: SignedIn<Text>, name: Name, sent: Submission) -> Response {
 // What a member wants an article to say, and the version that they started from.
 data Draft { author_id: Text, base: Version, topic: Name, text: ArticleText }
 
+// Whether a draft has the base, the topic and the text that its author asked for.
+spec fn is_meant(draft: Draft, sent: Submission, state: State, name: Name) -> Bool {
+  base = if sent.base == 0 { "" } else { state.texts.row((name, sent.base)) else "" }
+  draft.base == sent.base
+    and draft.topic == (sent.topic else state.revisions.row((name, sent.base))?.topic)
+    and if sent.patch is some(patch) {
+      patches.turns_into(base.bytes, patch, draft.text.bytes)
+    } else {
+      sent.text == draft.text
+    }
+}
+
 fn draft_of(state: State, name: Name, author_id: Str, sent: Submission) -> Draft {
+  claim if succeeds {
+    result.author_id == author_id and is_meant(result, sent, state, name)
+  }
+
   if sent.base > state.latest(name) {
     fail error.conflict("The article has no such version.", code: "unknown_base")
   }
@@ -123,7 +139,10 @@ fn submit(edit state: State, name: Name, draft: Draft) -> Outcome {
     draft.base == ((old state).articles.row(name)?.latest else 0)
   }
 
-  claim if succeeds and result is :saved(saved) { state.texts.row((name, saved)) == draft.text }
+  claim if succeeds and result is :saved(saved) {
+    state.texts.row((name, saved)) == draft.text
+      and state.revisions.row((name, saved))?.topic == draft.topic
+  }
 
   // An edit to the latest version is saved if there's room, and a refused one becomes a conflict.
   spec was = (old state).articles.row(name)?.latest else 0
