@@ -29,6 +29,9 @@ spec fn written(base: [u8], patch: [Hunk]) -> [u8] {
 // Returns none if the patch runs past the end of the base, or leaves a character broken.
 pub fn apply(base: Str, patch: [Hunk]) -> Text? {
   claim if result is some(text) { turns_into(base.bytes, patch, text.bytes) }
+  claim every target: Text {
+    if turns_into(base.bytes, patch, target.bytes) { result == target }
+  }
 
   var out = List<u8>(), at = 0
   for (keep, drop, insert) in patch {
