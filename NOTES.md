@@ -1,12 +1,16 @@
 # Notes
 
 ## Open questions about the spec
+- **Must the rules hold across a restore from a backup?** Here they don't. A version is known only by its number, which a restored server uses again. A member who holds the lost version is then told that they're up to date, even if the new one is urgent, and a patch that they upload is applied to the wrong text. So after a restore, every member has to drop their copies. The alternative is a CRC with each held version and each edit, at about 10 bytes an article in every request.
+- **How much disk may one member use?** Here, about 1.3 GB of text a day, for good. Each version is stored whole, even if its edit was a 20-byte request that changed nothing. The alternatives are a daily quota of bytes, which would slow a large import, or storing patches.
+- **Should a transfer be finished once its article has been rewritten?** Here it is, so that an article that keeps changing still arrives. That can double the bytes, and if the rewrite is an urgent correction, the member gets the uncorrected text first. The alternative is to start again whenever that's cheaper in all.
+- **Who may appoint a moderator, and replace a password?** Here any moderator can appoint another, who stays one if the first is barred. No route changes a password, so a member whose password is lost or stolen has to be barred, and join under a new name.
 - **Which comes first, an urgent correction or a conflict?** The spec gives both priority. Urgent corrections go first here, since one may be about safety.
 - **What is a conflict with a member's own work?** Here it's a newer version of an article that they have unsent changes to, or that made the server refuse their edit. A later edit that builds on their saved one isn't a conflict.
 - **Are the wanted topics ranked?** Here they are, in the order that the request lists them.
 - **Since when has an update been waiting?** Here, since the first edit that the member lacks, so another edit never sends an article to the back.
 - **Who is a member?** Here, whoever a moderator has invited.
-- **Does "the smaller of a patch or a full copy" mean the shortest patch there is?** That would take too long to find. Here it's the one that comes from comparing lines, then words, and then runs of 16 bytes. Text that was moved is sent again.
+- **Does "the smaller of a patch or a full copy" mean the shortest patch there is?** That would take too long to find. Here it's the one that comes from comparing lines, then words, and then runs of 16 bytes. Text that was moved is sent again, and hundreds of edits among identical lines, as in a dump of blank memory, can cost several times their size.
 
 ## Rules that must always hold
 1. A sync never sends me a body larger than the budget that it accepted.
@@ -24,10 +28,11 @@
 - An article that I don't hold gets a notice only if it's urgent or a conflict. An urgent notice is repeated even if I list it in `noticed`.
 - A `partial` starts again if it doesn't follow from what I hold, if what's left of it is no smaller than a fresh transfer, or if the latest version would cost more after it than from the copy that I hold.
 - Patches to a version are always found in the way that was current when it was saved, so an upgrade never spoils one that I have in part. For versions that the first release saved, that's by lines and words alone.
-- A held version that the server doesn't have counts as no copy, and a name that it doesn't have is ignored. After the server is restored from a backup, a version's number can be used again, which only a later patch's CRC reveals.
+- A held version that the server doesn't have counts as no copy, and a name that it doesn't have is ignored.
 - One sync stops after comparing about 64 MiB of text, or before a fifth article that's listed in `partial`, even if it has budget left. `end` then says how many articles remain.
 - Edits are never merged for me. A refused edit isn't kept, so I merge it on my device and send it again.
 - An article keeps one urgent mark, on the latest version that was marked, until a moderator removes it.
 - Articles and versions are never deleted, but an article can be emptied.
-- A member may send 5,000 edits a day, and a moderator may make 200 invitations a day.
-- An invitation works only while its maker is a moderator. A barred member's edits stay.
+- A member may send 5,000 edits a day, and a moderator may make 200 invitations a day. Refused edits count, and a restart of the server clears both counts.
+- A token lasts 30 days.
+- An invitation works only while its maker is a moderator, and works again if they're reinstated. A barred member's edits stay.

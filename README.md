@@ -74,14 +74,14 @@ The reply is frames, then notices, and then one last line:
 test/club.py has a small client.
 
 ## What's proved, and what's tested
-The proofs assume that the store and the other libraries work as they say.
+The proofs assume that the store and the other libraries work as they say, and that the version that you hold is the one that this server has under that number. A restore from a backup can break that (see NOTES.md).
 
 **Proved of every sync that's answered,** from the fields of its request to the bytes of its body. src/promises.stet has the exact terms.
 - The body is no larger than the accepted budget, which is no larger than the one requested. It's frames, notices and a last line, as described above, and nothing else.
 - Each payload is the saved text, or a patch that turns the saved text of the version that you hold into exactly that. That version is the one in `held`, or the one that the frame before has just given you. The header has the right topic and CRC.
 - Each article that you lack is one update. It has the importance described above, and has waited since the first edit that you lack. The frames serve the first updates in that order, skip none, and finish each before the next. LEFT counts the rest.
-- If you lack anything, the reply finishes a payload or has at least 32 bytes of one. Its complete frames stop only at one that doesn't fit beside the longest last line, or at the limits on a sync's work in NOTES.md, and it works out no transfers past those limits.
-- A resumed payload goes on from your offset, with the same bytes as before, whatever has been edited since. One that follows from what you hold starts again only if that leaves you no more of a payload to fetch, or if finishing it would make the latest version cost more than it does from your own copy. Such a one is never finished. This proof is about one release of the server.
+- If you lack anything, the reply finishes a payload or has at least 32 bytes of one. Its complete frames stop only at one that doesn't fit beside the longest last line, or at the limits on a sync's work in NOTES.md, and no transfers are queued past those limits.
+- A resumed payload goes on from your offset, with the same bytes as before, whatever has been edited since. One that follows from what you hold starts again only if that leaves you no more of a payload to fetch, or if finishing it would make the latest version cost more than it does from your own copy. In that last case it always starts again. This proof is about one release of the server.
 - A transfer that starts afresh is the smaller of the whole copy and the patch that was found, headers included.
 - The notices are true, and are the first of those that you're owed.
 
@@ -90,14 +90,15 @@ The proofs assume that the store and the other libraries work as they say.
 - Only a caller with a moderator's role can change what's urgent.
 - All but `/join`, `/login` and `/healthz` require a caller who has signed in.
 
-**Proved of the code that saves an edit:** an uploaded patch that's accepted is applied as described above. An edit makes a new version only if it started from the latest, and then it does, unless the handbook or the article is full. One that's refused as a conflict is recorded for its author.
+**Proved of the code that saves an edit:** the saved text and topic are those that were asked for, and an uploaded patch is applied to its `base` as described above. An edit makes a new version only if it started from the latest, and then it does, unless the handbook or the article is full. One that's refused as a conflict is recorded for its author.
 
 **Only tested:**
-- That the patch which is found is short. In prose, hex dumps and five other kinds of text, it's within a tenth and 20 bytes of the edits that were made. It needn't be the shortest there is.
+- That the patch which is found is short. In prose, hex dumps and five other kinds of text, it's within a tenth and 20 bytes of the edits that were made. Those texts are random. It can be several times longer if text was moved, or if most lines are identical.
 - That a patch has the same bytes after an upgrade. src/patches.tests has checksums of 1,700 patches, so a change to the comparison, or to the library under it, fails if it alters one of those.
 - That a sync is answered at all, without a panic and in time, though the step that packs the reply is proved never to panic. The scripts in test/ run the built server at its largest sizes.
 - That as many notices are sent as there's room for, and how much a piece has beyond those 32 bytes.
-- Reading a request's JSON, and that a refusal fits the smallest budget.
+- Reading a request's JSON, the few lines that pass an edit to the proved code and word its reply, and that a refusal fits the smallest budget.
+- That a moderator's mark is saved as asked, and what `GET /articles/NAME` returns.
 - Who gets a token or a role, and that a stranger or a barred member can't tell which articles exist.
 - Crashes, disk faults and simultaneous edits.
 
