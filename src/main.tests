@@ -3,7 +3,7 @@ import random
 import tasks
 import server/access_test { Customer }
 import server/request_search
-import server/scenarios { TestClient, anonymous, day, kill, start, wait }
+import server/scenarios { Reply, TestClient, anonymous, day, kill, start, wait }
 import server/two_worlds
 import ./club { invite, join, log_in, mark_urgent, save, set_standing, sign_up, steps, sync_device }
 import ./device { Device }
@@ -507,6 +507,124 @@ test "an urgent notice is repeated until the correction is on its way" with scen
     for _ in 0..2 {
       expect sync_device(admin, edit phone, 256).stale == ["radio 1 urgent"]
     }
+  })
+}
+
+// ## Versions that are given with a CRC
+
+// A restore has lost another version 2, whose CRC was 74763446. Returns a member.
+fn member_of_restored_club() -> TestClient {
+  admin = log_in("admin")
+  _ = save(admin, "fan", 0, "Unplug the fan. Fit a 2 uF capacitor.")
+  _ = save(admin, "fan", 1, "Unplug the fan. Fit a 4 uF capacitor. Never 2 uF.")
+  _ = mark_urgent(admin, "fan", 2)
+  sign_up("ana")
+}
+
+const whole_fan = """
+  whole fan 0 2 fans urgent 4bde61fa 49
+  Unplug the fan. Fit a 4 uF capacitor. Never 2 uF.
+  end 0 500
+
+  """
+
+fn sync_holding(member: TestClient, version: Str) -> Reply {
+  member.post("/sync", `{"budget":500,"held":{"fan":IT}}`.replace("IT", version))
+}
+
+fn sync_resuming(member: TestClient, version: Str) -> Reply {
+  body = `{"budget":500,"partial":{"fan":{"from":0,"version":IT,"offset":10}}}`
+  member.post("/sync", body.replace("IT", version))
+}
+
+test "a held copy with another CRC counts as no copy" with scenarios {
+  with_server(() => {
+    ana = member_of_restored_club()
+    for lost in [`"2:74763446"`, `"1:74763446"`, `"9:4bde61fa"`, `"999999999:00000000"`] {
+      expect sync_holding(ana, lost).body == whole_fan
+    }
+
+    for same in [`"2:4bde61fa"`, "2"] { expect sync_holding(ana, same).body == "end 0 500\n" }
+    for same in [`"1:218aa448"`, "1"] {
+      expect sync_holding(ana, same).body == """
+        patch fan 1 2 fans urgent 4bde61fa 34
+        [[22,1,"4"],[13,0,". Never 2 uF"]]
+        end 0 500
+
+        """
+    }
+  })
+}
+
+test "a transfer of a text with another CRC starts again" with scenarios {
+  with_server(() => {
+    ana = member_of_restored_club()
+    expect sync_resuming(ana, `"2:74763446"`).body == whole_fan
+    expect sync_resuming(ana, `"2:4bde61fa"`).body == """
+      whole fan 0 2 fans urgent 4bde61fa 10+39/49
+       fan. Fit a 4 uF capacitor. Never 2 uF.
+      end 0 500
+
+      """
+
+    // The patch's target is the server's, but the copy that it was for isn't.
+    begun = `"partial":{"fan":{"from":1,"version":"2:4bde61fa","offset":10}}`
+    body = `{"budget":500,"held":{"fan":"1:74763446"},IT}`.replace("IT", begun)
+    expect ana.post("/sync", body).body == whole_fan
+  })
+}
+
+test "a string that isn't a version and a CRC is refused" with scenarios {
+  with_server(() => {
+    ana = member_of_restored_club()
+    for bad in [
+      "2",
+      "2:7476344",
+      "2:4BDE61FA",
+      "0:00000000",
+      "",
+      ":4bde61fa",
+      "2:04bde61fa",
+      "2:+bde61fa",
+      "2:4bde61fa:",
+      "2:4bde61fa ",
+      "02:4bde61fa",
+      "+2:4bde61fa",
+      "-2:4bde61fa",
+      "1000000000:4bde61fa",
+    ] {
+      version = "\"{bad}\""
+      expect sync_holding(ana, version).status() == 400
+      expect sync_resuming(ana, version).status() == 400
+      expect ana.put("/articles/fan", `{"base":IT,"text":""}`.replace("IT", version)).status()
+        == 400
+    }
+  })
+}
+
+test "an edit to a text with another CRC is refused, and leaves no trace" with scenarios {
+  with_server(() => {
+    ana = member_of_restored_club()
+    garbling = `{"base":"2:74763446","patch":[[0,3,"Grease"]]}`
+    for body in [garbling, `{"base":"2:74763446","text":"Grease it."}`] {
+      refused = ana.put("/articles/fan", body)
+      expect refused.status() == 409 and refused.text_at("error") == "unknown_base"
+    }
+
+    expect ana.get("/articles/fan").int_at("version") == 2
+    for _ in 0..2 {
+      saved = ana.put("/articles/fan", `{"base":"2:4bde61fa","patch":[[0,6,"Disconnect"]]}`)
+      expect saved.body == `{"version":3}`
+    }
+
+    expect ana.get("/articles/fan").text_at("text")
+      == "Disconnect the fan. Fit a 4 uF capacitor. Never 2 uF."
+    expect ana.put("/articles/fan", garbling).text_at("error") == "unknown_base"
+    expect sync_holding(ana, "2").body.starts_with("patch fan 2 3 fans routine ")
+
+    // A base that the server does have can still lose to a later version.
+    expect ana.put("/articles/fan", `{"base":"2:4bde61fa","text":""}`).text_at("error")
+      == "conflict"
   })
 }
 

@@ -47,20 +47,24 @@ def sign_up(name):
     return ok("POST", "/join", body={"name": name, "password": "a long password", **invitation})["token"]
 
 
+def with_crc(version, text):
+    return f"{version}:{zlib.crc32(text):08x}"
+
+
 class Device:
     """A member's copy of the handbook, kept as README.md describes."""
 
     def __init__(self, token):
         self.token = token
         self.copies = {}  # name: (version, text)
-        self.pieces = {}  # name: (from, version, the bytes so far)
+        self.pieces = {}  # name: (from, version, the bytes so far, the CRC)
 
     def sync(self, budget, **wishes):
         """Returns the size of the reply, and how many articles are left."""
-        held = {name: version for name, (version, _) in self.copies.items()}
+        held = {name: with_crc(version, text) for name, (version, text) in self.copies.items()}
         partial = {
-            name: {"from": base, "version": version, "offset": len(have)}
-            for name, (base, version, have) in self.pieces.items()
+            name: {"from": base, "version": f"{version}:{checksum}", "offset": len(have)}
+            for name, (base, version, have, checksum) in self.pieces.items()
         }
         request = {"budget": budget, "held": held, "partial": partial, **wishes}
         status, body = call("POST", "/sync", self.token, request)
@@ -80,7 +84,7 @@ class Device:
         payload = self.pieces.pop(name, (0, 0, b""))[2][:start] + reply.read(count)
         assert reply.read(1) == b"\n"
         if len(payload) < total:
-            self.pieces[name] = (base, version, payload)
+            self.pieces[name] = (base, version, payload, checksum)
             return
 
         text = payload
