@@ -5,6 +5,7 @@ import server/http { Request, Response, SignedIn, Staff }
 import server/rate
 import server/verbs { Verbs }
 import ./patches { Hunk }
+import ./references { Reference }
 import ./state { database, Article, Revision, State }
 import ./terms { ArticleText, Name, Version, max_articles, moderator_role }
 
@@ -63,7 +64,7 @@ fn clear_urgent(caller: Staff<Text>, request: Request, name: Name) -> Response {
 
 // An edit has either the whole `text` or a `patch` to the base. It keeps the base's topic, unless
 // it names one.
-data Submission is Json { base: Version, topic: Name?, text: ArticleText?, patch: List<Hunk>? }
+data Submission is Json { base: Reference, topic: Name?, text: ArticleText?, patch: List<Hunk>? }
 
 data Saved is Json { version: Version }
 
@@ -92,9 +93,10 @@ data Draft { author_id: Text, base: Version, topic: Name, text: ArticleText }
 
 // Whether a draft has the base, the topic and the text that its author asked for.
 spec fn is_meant(draft: Draft, sent: Submission, state: State, name: Name) -> Bool {
-  base = if sent.base == 0 { "" } else { state.texts.row((name, sent.base)) else "" }
-  draft.base == sent.base
-    and draft.topic == (sent.topic else state.revisions.row((name, sent.base))?.topic)
+  base = if draft.base == 0 { "" } else { state.texts.row((name, draft.base)) else "" }
+  references.is_known(sent.base, state, name)
+    and draft.base == sent.base.number()
+    and draft.topic == (sent.topic else state.revisions.row((name, draft.base))?.topic)
     and if sent.patch is some(patch) {
       patches.turns_into(base.bytes, patch, draft.text.bytes)
     } else {
@@ -107,20 +109,21 @@ fn draft_of(state: State, name: Name, author_id: Str, sent: Submission) -> Draft
     result.author_id == author_id and is_meant(result, sent, state, name)
   }
 
-  if sent.base > state.latest(name) {
+  base = sent.base.number()
+  if base > state.latest(name) {
     fail error.conflict("The article has no such version.", code: "unknown_base")
   }
 
   text = match (sent.text, sent.patch) {
     (some(whole), none) => whole
-    (none, some(patch)) => patched(state.text(name, sent.base), patch)
+    (none, some(patch)) => patched(state.text(name, base), patch)
     else => fail error.bad_request("Send either a text or a patch.")
   }
 
-  topic = sent.topic else state.revisions.get((name, sent.base))?.topic
+  topic = sent.topic else state.revisions.get((name, base))?.topic
   Draft {
     author_id,
-    base: sent.base,
+    base,
     topic: error.check_field("topic", topic, "is needed for a new article"),
     text,
   }

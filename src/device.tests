@@ -5,7 +5,7 @@ import json { Json }
 
 pub data Copy { version: Int, topic: Text, text: Text }
 
-pub data Pieces { from: Int, version: Int, total: Int, bytes: List<u8> }
+pub data Pieces { from: Int, version: Int, total: Int, checksum: Text, bytes: List<u8> }
 
 pub data Device {
   copies: Map<Text, Copy> = Map(),
@@ -13,23 +13,35 @@ pub data Device {
   noticed: Map<Text, Int> = Map(),
   topics: List<Text> = [],
   editing: List<Text> = [],
+  gives_crc: Set<Text> = Set(),  // the articles whose versions it gives with a CRC
 }
 
-data Partial { from: Int, version: Int, offset: Int }
+type Given = number(Int) | text(Text)
+Given is Json { tag = :untagged }
+
+data Partial { from: Int, version: Given, offset: Int }
 
 data Request is Json {
   budget: Int,
-  held: Map<Text, Int>,
+  held: Map<Text, Given>,
   topics: List<Text>,
   editing: List<Text>,
   partial: Map<Text, Partial>,
   noticed: Map<Text, Int>,
 }
 
+fn Device.given(self, name: Str, version: Int, checksum: Str) -> Given {
+  if @gives_crc.has(name) { :text("{version}:{checksum}") } else { :number(version) }
+}
+
 pub fn Device.request(self, budget: Int) -> Text {
-  held = Map.of_pairs(@copies.map((name, kept) => (name, kept.version)))
+  held = Map.of_pairs(@copies.map((name, kept) => {
+    (name, @given(name, kept.version, crc.crc32(0, kept.text).hex(8)))
+  }))
+
   partial = Map.of_pairs(@pieces.map((name, begun) => {
-    (name, Partial { from: begun.from, version: begun.version, offset: begun.bytes.size })
+    version = @given(name, begun.version, begun.checksum)
+    (name, Partial { from: begun.from, version, offset: begun.bytes.size })
   }))
 
   json.encode(Request {
@@ -103,7 +115,7 @@ fn Device.read(edit self, body: [u8], budget: Int) -> Received? {
           total,
         }
 
-        if @collect(frame, body[at..].first_items(count)) is some(payload) {
+        if @collect(frame, checksum, body[at..].first_items(count)) is some(payload) {
           @install(frame, topic, checksum, payload)
         }
 
@@ -125,12 +137,13 @@ fn read_range(range: Str) -> (Int, Int, Int) {
 }
 
 // Returns the payload once it's complete.
-fn Device.collect(edit self, frame: Frame, bytes: [u8]) -> List<u8>? {
+fn Device.collect(edit self, frame: Frame, checksum: Str, bytes: [u8]) -> List<u8>? {
   if frame.start == 0 {
     @pieces[frame.name] = Pieces {
       from: frame.from,
       version: frame.version,
       total: frame.total,
+      checksum,
       bytes: [],
     }
   }
@@ -138,6 +151,7 @@ fn Device.collect(edit self, frame: Frame, bytes: [u8]) -> List<u8>? {
   edit begun = @pieces.get(frame.name) else panic("a piece of nothing")
   expect (begun.from, begun.version, begun.bytes.size) == (frame.from, frame.version, frame.start)
   expect begun.total == frame.total and frame.start + frame.count <= frame.total
+  expect begun.checksum == checksum
   begun.bytes.extend(bytes)
   if begun.bytes.size < frame.total { return none }
   @pieces.swap_remove(frame.name)?.bytes

@@ -7,7 +7,7 @@ import server/scenarios { Reply, TestClient, anonymous, day, kill, start, wait }
 import server/two_worlds
 import ./club { invite, join, log_in, mark_urgent, save, set_standing, sign_up, steps, sync_device }
 import ./device { Device }
-import ./model { Model }
+import ./model { Model, without_lost }
 
 fn with_server(scenario: fn()) { scenarios.run(main, settings: club.settings, scenario) }
 
@@ -640,6 +640,8 @@ type Step =
   | save_edit(Subject, Shelf, Revise)
   | undo(Subject)
   | collide(Subject)
+  | lose_copy(Subject)
+  | lose_pieces(Subject)
   | mark(Subject, version: u8)
   | correct(Subject)
   | unmark(Subject)
@@ -677,6 +679,15 @@ fn take_step(step: Step, admin: TestClient, ana: TestClient, edit book: Model, e
       expect save(ana, subject.name, 0, "Too late").status() == 409
       book.lost_to.push((subject.name, book.history(subject.name).size))
     }
+    :lose_copy(subject) => if edit phone.copies.get(subject.name) is some(kept) {
+      kept.topic = model.lost_topic
+      kept.text.add("Lost.")
+      phone.gives_crc.add(subject.name)
+    }
+    :lose_pieces(subject) => if edit phone.pieces.get(subject.name) is some(begun) {
+      begun.checksum = model.lost_checksum
+      phone.gives_crc.add(subject.name)
+    }
     :mark(subject, version) => {
       exists = 1 <= version <= book.history(subject.name).size
       expect mark_urgent(admin, subject.name, version) == (if exists { 204 } else { 404 })
@@ -698,7 +709,7 @@ fn take_step(step: Step, admin: TestClient, ana: TestClient, edit book: Model, e
       var luckier = copy phone
       body = checked_sync(ana, book, edit luckier, 256 + spare)
       phone.receive_cut(body[..body.size * arrived / 100], 256 + spare)
-      book.check_copies(phone)
+      book.check_copies(without_lost(phone))
     }
   }
 }
@@ -728,13 +739,13 @@ fn without_setbacks(member: TestClient, book: Model, phone: Device) -> Device {
 
 // Returns the reply's body.
 fn checked_sync(member: TestClient, book: Model, edit phone: Device, budget: Int) -> List<u8> {
-  before = without_setbacks(member, book, phone)
+  before = without_setbacks(member, book, without_lost(phone))
   reply = member.post("/sync", phone.request(budget))
   expect reply.status() == 200
   body = reply.bytes()
   received = phone.receive(body, budget)
   unused = budget - body.size + "end {received.left} {budget}\n".size
-  book.check_sync(before, phone, received, unused)
+  book.check_sync(before, without_lost(phone), received, unused)
   body
 }
 
@@ -752,11 +763,11 @@ fn check_story(story: [Step]) {
 
     // Each of these syncs carries at least 100 bytes, and an article can take two transfers.
     for _ in 0..=2 * book.edits.sum(each => each.text.size + 200) / 100 {
-      if book.due(phone).is_empty() { break }
+      if book.due(without_lost(phone)).is_empty() { break }
       take_step(:connect(0), admin, ana, edit book, edit phone)
     }
 
-    expect book.due(phone).is_empty()
+    expect book.due(without_lost(phone)).is_empty()
   })
 }
 
@@ -767,7 +778,7 @@ test "every sync agrees with the model, and the device catches up" (story: Story
 
 fn random_step(edit rng: random.Rng) -> Step {
   (subject, shelf) = (Subject.all[rng.below(4)], Shelf.all[rng.below(3)])
-  match rng.below(16) {
+  match rng.below(18) {
     0..=3 => :save_edit(subject, shelf, Revise.all[rng.below(4)])
     4 => :collide(subject)
     5 => :mark(subject, u8(rng.below(12)))
@@ -777,6 +788,8 @@ fn random_step(edit rng: random.Rng) -> Step {
     9 | 10 => :unmark(subject)
     11 | 12 => :lose_connection(rng.below(901), rng.below(100))
     15 => :undo(subject)
+    16 => :lose_copy(subject)
+    17 => :lose_pieces(subject)
     else => :connect(rng.below(901))
   }
 }

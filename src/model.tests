@@ -12,6 +12,22 @@ pub data Model {
 
 pub fn Model.history(self, name: Str) -> List<Edit> { @edits.filter(each => each.name == name) }
 
+// These stand for a copy and for pieces whose version a restore has lost. No saved one has them.
+pub const lost_topic = "lost"
+pub const lost_checksum = "00000001"
+
+// What counts of a device. A lost copy doesn't, nor do the pieces of a lost text or of a patch to
+// one.
+pub fn without_lost(phone: Device) -> Device {
+  var copies = copy phone.copies, pieces = copy phone.pieces
+  copies.retain((_, kept) => kept.topic != lost_topic)
+  pieces.retain((name, begun) => {
+    begun.checksum != lost_checksum and (begun.from == 0 or copies.has(name))
+  })
+
+  Device { ..phone, copies, pieces }
+}
+
 // Goes through the edits once for each level of importance, and lists an article where it first
 // meets an edit that the device lacks.
 pub fn Model.due(self, phone: Device) -> List<(Text, Text)> {

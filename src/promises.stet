@@ -4,21 +4,20 @@ part of sync
 
 // ## Which updates are due
 
-// A version that the server doesn't have counts as no copy.
-spec fn held_version(wishes: Wishes, name: Name, latest: Version) -> Int {
-  listed = wishes.held.get(name) else 0
-  if listed > latest { 0 } else { listed }
+// A version that the server doesn't have, or has with another CRC, counts as no copy.
+spec fn held_version(state: State, wishes: Wishes, name: Name) -> Int {
+  listed = wishes.held.get(name) else return 0
+  if references.is_known(listed, state, name) { listed.number() } else { 0 }
 }
 
 spec fn is_behind(state: State, wishes: Wishes, name: Name) -> Bool {
-  state.articles.row(name) is some(article)
-    and held_version(wishes, name, article.latest) < article.latest
+  state.articles.row(name) is some(article) and held_version(state, wishes, name) < article.latest
 }
 
 // Whether an update is one that the member lacks, with the right importance and wait.
 spec fn is_due(update: Update, state: State, member_id: Str, wishes: Wishes) -> Bool {
   state.articles.row(update.name)?.latest == update.latest
-    and update.held == held_version(wishes, update.name, update.latest)
+    and update.held == held_version(state, wishes, update.name)
     and update.held < update.latest
     and state.revisions.row((update.name, update.held + 1))?.sequence == update.waiting_since
     and has_importance(update, state, member_id, wishes)
@@ -108,19 +107,21 @@ spec fn costs_at_least(price: Int, update: Update, state: State, held: Version) 
   }
 }
 
-spec fn resumes(transfer: Transfer, partial: Partial?) -> Bool {
+spec fn resumes(transfer: Transfer, partial: Partial?, state: State) -> Bool {
   partial is some(begun)
+    and references.is_known(begun.version, state, transfer.update.name)
     and transfer.from == begun.from
-    and transfer.version == begun.version
+    and transfer.version == begun.version.number()
     and transfer.start == begun.offset
     and transfer.start < transfer.payload.size
 }
 
 // Whether `begun` is an unfinished start of `payload`, which takes the member forward.
 spec fn can_finish(begun: Partial, payload: [u8], update: Update, state: State) -> Bool {
-  update.held < begun.version <= update.latest
+  references.is_known(begun.version, state, update.name)
+    and update.held < begun.version.number() <= update.latest
     and (begun.from == 0 or begun.from == update.held)
-    and is_payload(payload, state, update.name, begun.from, begun.version)
+    and is_payload(payload, state, update.name, begun.from, begun.version.number())
     and begun.offset < payload.size
 }
 
@@ -131,8 +132,13 @@ spec fn loses_nothing(transfer: Transfer, state: State, partial: Partial?) -> Bo
   every payload: List<u8> {
     if can_finish(begun, payload, transfer.update, state) {
       transfer.payload.size - transfer.start <= payload.size - begun.offset
-        or (begun.version < transfer.version
-          and costs_at_least(price_of(transfer) + 1, transfer.update, state, begun.version))
+        or (begun.version.number() < transfer.version
+          and costs_at_least(
+            price_of(transfer) + 1,
+            transfer.update,
+            state,
+            begun.version.number(),
+          ))
     }
   }
 }
@@ -142,7 +148,7 @@ spec fn may_begin(transfer: Transfer, state: State, partial: Partial?) -> Bool {
   opaque
 
   fits(transfer, state, transfer.update.held)
-    and (resumes(transfer, partial) or is_fresh(transfer, state, transfer.update.held))
+    and (resumes(transfer, partial, state) or is_fresh(transfer, state, transfer.update.held))
     and loses_nothing(transfer, state, partial)
 }
 
@@ -183,9 +189,9 @@ pub proof fn pieces_join_up(
   }
 
   require fits(first, state, first.update.held) and fits(next, later_state, next.update.held)
-  require begun.from == first.from and begun.version == first.version
+  require begun.from == first.from and begun.version.number() == first.version
   require next.update.name == first.update.name
-    and resumes(next, begun)
+    and resumes(next, begun, later_state)
     and count <= next.remaining()
   claim next.payload == first.payload
   claim first.payload[..begun.offset] + next.payload[next.start..next.start + count]

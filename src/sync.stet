@@ -6,6 +6,7 @@ import server/verbs { Verbs }
 import ./budget { Budget, Requested }
 import ./patches { Hunk }
 import ./priority { Update }
+import ./references { Reference }
 import ./state { database, State }
 import ./terms { Name, Version }
 import ./transfers { Edition, Transfer }
@@ -20,12 +21,12 @@ pub fn add_routes(edit router: http.Router<Text>) {
 }
 
 // A transfer of which the member has the first `offset` bytes.
-data Partial { from: Version, version: Version, offset: Size }
+data Partial { from: Version, version: Reference, offset: Size }
 
 // What a member has and wants. The server remembers none of it, so a lost reply does no harm.
 data Wishes is Json {
   budget: Requested,
-  held: Map<Name, Version> = Map(),
+  held: Map<Name, Reference> = Map(),
   topics: List<Name> = [],   // the most wanted first
   editing: List<Name> = [],  // the articles that they have unsent changes to
   partial: Map<Name, Partial> = Map(),
@@ -84,7 +85,7 @@ fn updates_for(state: State, member_id: Str, wishes: Wishes) -> List<Update> {
     }
 
     // A member can be ahead if the server was restored from a backup. No patch fits their copy.
-    held = if wishes.held.get(name) is some(version) and version <= article.latest {
+    held = if wishes.held.get(name)?.number() is some(version) and version <= article.latest {
       version
     } else {
       0
@@ -195,7 +196,7 @@ fn to_latest(state: State, update: Update, held: Version) -> Transfer {
 // Returns none if finishing the transfer wouldn't take the member forward from what they hold.
 fn resume(state: State, update: Update, partial: Partial) -> Transfer? {
   claim if result is some(begun) {
-    begun.update == update and fits(begun, state, update.held) and resumes(begun, partial)
+    begun.update == update and fits(begun, state, update.held) and resumes(begun, partial, state)
   }
 
   claim every payload: List<u8> {
@@ -204,10 +205,11 @@ fn resume(state: State, update: Update, partial: Partial) -> Transfer? {
     }
   }
 
-  if not update.held < partial.version <= update.latest { return none }
+  version = partial.version.number()
+  if not update.held < version <= update.latest { return none }
   if partial.from != 0 and partial.from != update.held { return none }
 
-  target = edition(state, update.name, partial.version)
+  target = edition(state, update.name, version)
   transfer = if partial.from == 0 {
     transfers.as_whole(update, target)
   } else {

@@ -17,8 +17,8 @@ fn saved_by_first_release() -> State {
 test "a patch that the first release began is finished with the same bytes" {
   wishes = Wishes {
     budget: 256,
-    held: Map.of_pairs([("motor", 1)]),
-    partial: Map.of_pairs([("motor", Partial { from: 1, version: 2, offset: 11 })]),
+    held: Map.of_pairs([("motor", Reference.bare(1))]),
+    partial: Map.of_pairs([("motor", Partial { from: 1, version: :bare(2), offset: 11 })]),
   }
 
   reply = reply_to(saved_by_first_release(), "ana", wishes).utf8_lossy()
