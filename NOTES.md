@@ -1,7 +1,6 @@
 # Notes
 
 ## Open questions about the spec
-- **Must the rules hold across a restore from a backup?** Here they don't. A version is known only by its number, which a restored server uses again. A member who holds the lost version is then told that they're up to date, even if the new one is urgent, and a patch that they upload is applied to the wrong text. So after a restore, every member has to drop their copies. The alternative is a CRC with each held version and each edit, at about 10 bytes an article in every request.
 - **How much disk may one member use?** Here, about 1.3 GB of text a day, for good. Each version is stored whole, even if its edit was a 20-byte request that changed nothing. The alternatives are a daily quota of bytes, which would slow a large import, or storing patches.
 - **Should a transfer be finished once its article has been rewritten?** Here it is, so that an article that keeps changing still arrives. That can double the bytes, and if the rewrite is an urgent correction, the member gets the uncorrected text first. The alternative is to start again whenever that's cheaper in all.
 - **Who may appoint a moderator, and replace a password?** Here any moderator can appoint another, who stays one if the first is barred. No route changes a password, so a member whose password is lost or stolen has to be barred, and join under a new name.
@@ -20,6 +19,7 @@
 5. I'm never sent a patch when the whole article is cheaper, or the reverse.
 6. Nobody's edit replaces one that they hadn't seen, and a saved version never changes.
 7. Only a moderator can make a correction urgent, and only members can read or edit.
+8. When I give a copy's CRC, the server never takes it for a text with another CRC, in a sync or an edit. Across a restore from a backup, the rules above depend on my giving it.
 
 ## Other rules that a user would notice
 - The budget counts a reply's body. It doesn't count HTTP headers, or the request.
@@ -28,7 +28,7 @@
 - An article that I don't hold gets a notice only if it's urgent or a conflict. An urgent notice is repeated even if I list it in `noticed`.
 - A `partial` starts again if it doesn't follow from what I hold, if what's left of it is no smaller than a fresh transfer, or if the latest version would cost more after it than from the copy that I hold.
 - Patches to a version are always found in the way that was current when it was saved, so an upgrade never spoils one that I have in part. For versions that the first release saved, that's by lines and words alone.
-- A held version that the server doesn't have counts as no copy, and a name that it doesn't have is ignored.
+- A name that the server doesn't have is ignored in a sync.
 - One sync stops after comparing about 64 MiB of text, or before a fifth article that's listed in `partial`, even if it has budget left. `end` then says how many articles remain.
 - Edits are never merged for me. A refused edit isn't kept, so I merge it on my device and send it again.
 - An article keeps one urgent mark, on the latest version that was marked, until a moderator removes it.

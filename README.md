@@ -14,9 +14,9 @@ It listens on `HOST`:`PORT` (127.0.0.1:8080) and keeps its data in `DATA` (data/
 
     api PUT /articles/fan-motor '{"base":0,"topic":"fans","text":"Unplug the fan. Fit a 2 uF capacitor."}'
     api POST /sync '{"budget":500}'
-    api PUT /articles/fan-motor '{"base":1,"patch":[[22,1,"4"]]}'
+    api PUT /articles/fan-motor '{"base":"1:218aa448","patch":[[22,1,"4"]]}'
     api PUT /articles/fan-motor/urgent '{"version":2}'
-    api POST /sync '{"budget":500,"held":{"fan-motor":1}}'
+    api POST /sync '{"budget":500,"held":{"fan-motor":"1:218aa448"}}'
 
 The last reply is:
 
@@ -30,7 +30,7 @@ Requests are JSON. All but `/join`, `/login` and `/healthz` need a bearer token.
 | Route | Who | Body, and what it does |
 |-|-|-|
 | `POST /sync` | member | See below |
-| `PUT /articles/NAME` | member | `{base, text}` or `{base, patch}`, with a `topic` to set or change it. `base` is the version that was edited, or 0 for a new article. Returns `{version}`, or 409 `conflict` with `latest` if someone else got there first. It's safe to send again |
+| `PUT /articles/NAME` | member | `{base, text}` or `{base, patch}`, with a `topic` to set or change it. `base` is the version that was edited, or 0 for a new article. Returns `{version}`, or 409 `conflict` with `latest` if someone else got there first, or 409 `unknown_base` if the server doesn't have that base. It's safe to send again |
 | `GET /articles/NAME?version=N` | member | Returns `{version, topic, author, text}`, by default the latest, with no budget |
 | `PUT /articles/NAME/urgent` | moderator | `{version}` makes the article urgent for everyone who lacks that version. `DELETE` undoes it |
 | `POST /invitations` | moderator | Returns `{invitation}`, which works once, within 30 days |
@@ -42,15 +42,19 @@ Names of articles and topics are 1 to 48 of `a-z`, `0-9` and `-`. The handbook h
 
 A **patch** is a list of `[keep, drop, "insert"]`. Starting at the top of the old text, each keeps so many bytes of UTF-8, drops so many, and writes its text. The rest is kept.
 
+**Give a version with its text's CRC,** as in `"2:74763446"`: a version of 1 or more, a colon, and eight lowercase hex digits, both written as in a frame. That works for a value in `held`, a `partial`'s `version` and an edit's `base`, and any other string there gets 400. If the server has no such version with that CRC, a held copy counts as no copy, a `partial` starts again, and an edit gets `unknown_base`, with nothing saved or recorded.
+
+A bare number works in those places too, and the two forms may be mixed. But **bare numbers aren't safe across a restore from a backup,** since the server then uses its numbers again for other texts. You could miss a correction, or garble an article with a patch.
+
 ## A sync
 
 | Field | Meaning |
 |-|-|
 | `budget` | The most bytes that the reply's body may have, and the only field that's required. Under 256 is refused, and over 1,048,576 is accepted as that |
-| `held` | `{"fan-motor": 1}`: the versions that you have |
+| `held` | `{"fan-motor": "1:218aa448"}`: the versions that you have |
 | `topics` | `["fans", "radios"]`: the most wanted first |
 | `editing` | `["fan-motor"]`: articles that you have unsent changes to |
-| `partial` | `{"radio": {"from": 0, "version": 3, "offset": 900}}`: payloads of which you have the first `offset` bytes |
+| `partial` | `{"radio": {"from": 0, "version": "3:9007ddb2", "offset": 900}}`: payloads of which you have the first `offset` bytes |
 | `noticed` | `{"pump": 4}`: notices that you've had, and needn't pay for again |
 
 Each article that you lack is one update, however many edits it has had. They're served in this order of REASON, and within each level, the longest waiting first:
@@ -74,10 +78,11 @@ The reply is frames, then notices, and then one last line:
 test/club.py has a small client.
 
 ## What's proved, and what's tested
-The proofs assume that the store and the other libraries work as they say, and that the version that you hold is the one that this server has under that number. A restore from a backup can break that (see NOTES.md).
+The proofs assume that the store and the other libraries work as they say, and that your text of a version is this server's if the number and any CRC that you give match. A restore can break that for a bare number. With a CRC, two texts match by chance about once in four billion.
 
 **Proved of every sync that's answered,** from the fields of its request to the bytes of its body. src/promises.stet has the exact terms.
 - The body is no larger than the accepted budget, which is no larger than the one requested. It's frames, notices and a last line, as described above, and nothing else.
+- A held copy or a begun transfer that's given with a CRC counts if the saved text of that version has that CRC, and is otherwise treated as absent.
 - Each payload is the saved text, or a patch that turns the saved text of the version that you hold into exactly that. That version is the one in `held`, or the one that the frame before has just given you. The header has the right topic and CRC.
 - Each article that you lack is one update. It has the importance described above, and has waited since the first edit that you lack. The frames serve the first updates in that order, skip none, and finish each before the next. LEFT counts the rest.
 - If you lack anything, the reply finishes a payload or has at least 32 bytes of one. Its complete frames stop only at one that doesn't fit beside the longest last line, or at the limits on a sync's work in NOTES.md, and no transfers are queued past those limits.
@@ -90,16 +95,16 @@ The proofs assume that the store and the other libraries work as they say, and t
 - Only a caller with a moderator's role can change what's urgent.
 - All but `/join`, `/login` and `/healthz` require a caller who has signed in.
 
-**Proved of the code that saves an edit:** the saved text and topic are those that were asked for, and an uploaded patch is applied to its `base` as described above. An edit makes a new version only if it started from the latest, and then it does, unless the handbook or the article is full. One that's refused as a conflict is recorded for its author.
+**Proved of the code that saves an edit:** the saved text and topic are those that were asked for, and an uploaded patch is applied to its `base` as described above. A `base` whose CRC isn't that of the saved text is refused before anything is saved or recorded. An edit makes a new version only if it started from the latest, and then it does, unless the handbook or the article is full. One that's refused as a conflict is recorded for its author.
 
 **Only tested:**
 - That the patch which is found is short. In prose, hex dumps and five other kinds of text, it's within a tenth and 20 bytes of the edits that were made. Those texts are random. It can be several times longer if text was moved, or if most lines are identical.
 - That a patch has the same bytes after an upgrade. src/patches.tests has checksums of 1,700 patches, so a change to the comparison, or to the library under it, fails if it alters one of those.
 - That a sync is answered at all, without a panic and in time, though the step that packs the reply is proved never to panic. The scripts in test/ run the built server at its largest sizes.
 - That as many notices are sent as there's room for, and how much a piece has beyond those 32 bytes.
-- Reading a request's JSON, the few lines that pass an edit to the proved code and word its reply, and that a refusal fits the smallest budget.
+- Reading a request's JSON, including a version with a CRC, the few lines that pass an edit to the proved code and word its reply, and that a refusal fits the smallest budget.
 - That a moderator's mark is saved as asked, and what `GET /articles/NAME` returns.
 - Who gets a token or a role, and that a stranger or a barred member can't tell which articles exist.
 - Crashes, disk faults and simultaneous edits.
 
-Long stories of edits, urgent marks, syncs and dropped connections are also compared with a plain model.
+Long stories of edits, urgent marks, syncs, dropped connections and lost versions are also compared with a plain model.

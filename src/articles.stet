@@ -109,10 +109,8 @@ fn draft_of(state: State, name: Name, author_id: Str, sent: Submission) -> Draft
     result.author_id == author_id and is_meant(result, sent, state, name)
   }
 
-  base = sent.base.number()
-  if base > state.latest(name) {
-    fail error.conflict("The article has no such version.", code: "unknown_base")
-  }
+  base = references.look_up(sent.base, state, name)
+    else fail error.conflict("The article has no such version.", code: "unknown_base")
 
   text = match (sent.text, sent.patch) {
     (some(whole), none) => whole

@@ -44,3 +44,17 @@ pub spec fn is_known(given: Reference, state: State, name: Name) -> Bool {
       and crc.crc32(0, text) == checked.checksum
   }
 }
+
+// Returns none unless the server has the text that a member means. CRCs aren't stored, as working
+// them out for the largest handbook takes well under a second.
+pub fn look_up(given: Reference, state: State, name: Name) -> Version? {
+  claim result == if is_known(given, state, name) { some(given.number()) } else { none }
+
+  if given.number() > state.latest(name) { return none }
+  if given is :checked(checked)
+      and crc.crc32(0, state.text(name, checked.version)) != checked.checksum {
+    return none
+  }
+
+  given.number()
+}

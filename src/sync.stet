@@ -84,13 +84,8 @@ fn updates_for(state: State, member_id: Str, wishes: Wishes) -> List<Update> {
         == if is_done and is_behind(state, wishes, other) { 1 } else { 0 }
     }
 
-    // A member can be ahead if the server was restored from a backup. No patch fits their copy.
-    held = if wishes.held.get(name)?.number() is some(version) and version <= article.latest {
-      version
-    } else {
-      0
-    }
-
+    // A restore from a backup can lose the version that a member holds. No patch fits their copy.
+    held = references.look_up(wishes.held.get(name) else :bare(0), state, name) else 0
     if held == article.latest { continue }
 
     is_urgent = state.urgent.get(name) is some(correction) and held < correction
@@ -205,7 +200,7 @@ fn resume(state: State, update: Update, partial: Partial) -> Transfer? {
     }
   }
 
-  version = partial.version.number()
+  version = try references.look_up(partial.version, state, update.name)
   if not update.held < version <= update.latest { return none }
   if partial.from != 0 and partial.from != update.held { return none }
 
