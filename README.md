@@ -100,7 +100,7 @@ The proofs assume that the store and the other libraries work as they say, and t
 **Only tested:**
 - That the patch which is found is short. In prose, hex dumps and five other kinds of text, it's within a tenth and 20 bytes of the edits that were made. Those texts are random. It can be several times longer if text was moved, or if most lines are identical.
 - That a patch has the same bytes after an upgrade. src/patches.tests has checksums of 1,700 patches, so a change to the comparison, or to the library under it, fails if it alters one of those.
-- That a sync is answered at all, without a panic and in time, though the step that packs the reply is proved never to panic. The scripts in test/ run the built server at its largest sizes.
+- That a sync is answered at all, without a panic and in time, though the step that packs the reply is proved never to panic. The scripts in test/ run the built server at its largest sizes. A sync reads each text whose CRC it's given. For 5,000 of the largest articles that's 1.3 GB, which took 0.2 s from the system's cache, and would take longer from a slow disk.
 - That as many notices are sent as there's room for, and how much a piece has beyond those 32 bytes.
 - Reading a request's JSON, including a version with a CRC, the few lines that pass an edit to the proved code and word its reply, and that a refusal fits the smallest budget.
 - That a moderator's mark is saved as asked, and what `GET /articles/NAME` returns.

@@ -1,0 +1,53 @@
+#!/usr/bin/env python3
+"""A sync is answered in time when it gives a CRC for 5,000 of the largest articles."""
+import os
+import random
+import shutil
+import sys
+import time
+from concurrent.futures import ThreadPoolExecutor
+
+import club
+
+LARGEST = 256 << 10
+random.seed(1)
+
+if shutil.disk_usage(".").free < 4 << 30:
+    with open(os.environ["SKIP_FILE"], "w") as reason:
+        reason.write("the largest handbook needs 4 GB of free disk")
+    sys.exit()
+
+names = [f"{i:048}" for i in range(5_000)]
+prose = "".join(random.choices("abcdefgh  " * 20 + "\n", k=LARGEST - 48))
+
+
+def save(token, name, base, text):
+    """Returns the new version, with its CRC."""
+    saved = club.ok("PUT", "/articles/" + name, token, {"base": base, "topic": "t", "text": text})
+    return club.with_crc(saved["version"], text.encode())
+
+
+def articles_left(label, token, held):
+    began = time.monotonic()
+    status, body = club.call("POST", "/sync", token, {"budget": 1 << 20, "held": held})
+    print(f"{label}: {time.monotonic() - began:.2f} s")
+    assert status == 200, (status, body)
+    return int(body.split()[-2])
+
+
+server = club.start()
+try:
+    ana, beto = club.sign_up("ana"), club.sign_up("beto")
+    with ThreadPoolExecutor(8) as pool:
+        held = dict(zip(names, pool.map(lambda name: save(ana, name, 0, name + prose), names)))
+    assert articles_left("up to date", beto, held) == 0
+
+    # Three whole copies fit the largest budget.
+    assert articles_left("all lost", beto, dict.fromkeys(names, "1:00000000")) == 4_997
+
+    # This sync also compares as much text as one may.
+    for name in names[:140]:
+        save(beto, name, held[name], name + "x" + prose[1:])
+    assert articles_left("one typo", beto, held) == 12
+finally:
+    server.kill()
