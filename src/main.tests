@@ -510,6 +510,60 @@ test "an urgent notice is repeated until the correction is on its way" with scen
   })
 }
 
+// The headers that a member gets if they have the first `offset` bytes of version 1 of `tv`.
+fn headers_after(member: TestClient, offset: Int) -> List<Text> {
+  body = `{"budget":5000,"partial":{"tv":{"from":0,"version":1,"offset":IT}}}`
+  reply = member.post("/sync", body.replace("IT", "{offset}"))
+  reply.body.lines().filter(line => line.contains(" tv ")).map(line => Text(line))
+}
+
+test "a transfer of the text that an urgent rewrite corrects is dropped" with scenarios {
+  with_server(() => {
+    (admin, ana) = (log_in("admin"), sign_up("ana"))
+    _ = save(admin, "tv", 0, "fix ".repeat(250), topic: "tv")
+    _ = save(admin, "tv", 1, "b".repeat(1_000), topic: "tv")
+    expect headers_after(ana, 400) == [
+      "whole tv 0 1 tv routine 9007ddb2 400+600/1000 2",
+      "whole tv 0 2 tv routine b604a24f 1000",
+    ]
+
+    _ = mark_urgent(admin, "tv", 1)
+    expect headers_after(ana, 400)
+      == ["whole tv 0 1 tv urgent 9007ddb2 400+600/1000 2", "whole tv 0 2 tv urgent b604a24f 1000"]
+
+    _ = mark_urgent(admin, "tv", 2)
+    expect headers_after(ana, 400) == ["whole tv 0 2 tv urgent b604a24f 1000"]
+  })
+}
+
+test "an uncorrected text is finished if that costs no more than starting again" with scenarios {
+  with_server(() => {
+    (admin, ana) = (log_in("admin"), sign_up("ana"))
+    _ = save(admin, "tv", 0, "fix ".repeat(250), topic: "tv")
+    _ = save(admin, "tv", 1, "Unplug. {"fix ".repeat(250)}", topic: "tv")
+    _ = mark_urgent(admin, "tv", 2)
+
+    expect headers_after(ana, 55)
+      == ["whole tv 0 1 tv urgent 9007ddb2 55+945/1000 2", "patch tv 1 2 tv urgent c21ba320 18"]
+    expect headers_after(ana, 54) == ["whole tv 0 2 tv urgent c21ba320 1008"]
+  })
+}
+
+test "an urgent correction arrives though its article is rewritten before every sync"
+    with scenarios {
+  with_server(() => {
+    admin = log_in("admin")
+    var phone = Device {}
+    for base in 0..4 {
+      _ = save(admin, "motor", base, "{base}".repeat(450))
+      if base == 1 { _ = mark_urgent(admin, "motor", 2) }
+      _ = sync_device(admin, edit phone, 256)
+    }
+
+    expect phone.copies.get("motor")?.version == 2
+  })
+}
+
 // ## Versions that are given with a CRC
 
 // A restore has lost another version 2, whose CRC was 74763446. Returns a member.
