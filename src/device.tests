@@ -64,6 +64,7 @@ pub data Frame {
   start: Int,
   count: Int,
   total: Int,
+  size: Int,  // with its header and its newline
 }
 
 pub data Received { frames: List<Frame> = [], stale: List<Text> = [], left: Int = 0 }
@@ -113,6 +114,7 @@ fn Device.read(edit self, body: [u8], budget: Int) -> Received? {
           start,
           count,
           total,
+          size: line.size + 1 + count + 1,
         }
 
         if @collect(frame, checksum, body[at..].first_items(count)) is some(payload) {

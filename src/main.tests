@@ -6,7 +6,7 @@ import server/request_search
 import server/scenarios { Reply, TestClient, anonymous, day, kill, start, wait }
 import server/two_worlds
 import ./club { invite, join, log_in, mark_urgent, save, set_standing, sign_up, steps, sync_device }
-import ./device { Device }
+import ./device { Device, Frame }
 import ./model { Model, without_lost }
 
 fn with_server(scenario: fn()) { scenarios.run(main, settings: club.settings, scenario) }
@@ -768,24 +768,29 @@ fn take_step(step: Step, admin: TestClient, ana: TestClient, edit book: Model, e
   }
 }
 
-// What the latest version of an article costs a device that has just `held`, and no pieces.
-fn fresh_price(member: TestClient, book: Model, name: Str, held: Int) -> Int {
+// The frame that gives an article's latest version to a device that has just `held`, and no pieces.
+fn fresh_frame(member: TestClient, book: Model, name: Str, held: Int) -> Frame {
   var trial = Device {}
   if book.history(name).get(held - 1) is some(saved) {
     trial.copies[name] = device.Copy { version: held, topic: saved.topic, text: saved.text }
   }
 
-  frames = sync_device(member, edit trial, 1 << 20).frames.filter(frame => frame.name == name)
-  frames.sum(frame => "{frame.from}{frame.total}".size + frame.total)
+  sync_device(member, edit trial, 1 << 20).frames.filter(frame => frame.name == name)[0]
 }
 
-// Leaves out the pieces of any version that's further from the latest than the device's copy is.
+fn price(frame: Frame) -> Int { "{frame.from}{frame.total}".size + frame.total }
+
+// Leaves out the pieces of any version that's further from the latest than the device's copy is,
+// and those of an uncorrected text that would cost more in all than starting afresh.
 fn without_setbacks(member: TestClient, book: Model, phone: Device) -> Device {
   var pieces = copy phone.pieces
   pieces.retain((name, begun) => {
-    held = phone.copies.get(name)?.version else 0
-    begun.version == book.history(name).size
-      or fresh_price(member, book, name, begun.version) <= fresh_price(member, book, name, held)
+    if begun.version == book.history(name).size { return true }
+    fresh = fresh_frame(member, book, name, phone.copies.get(name)?.version else 0)
+    following = fresh_frame(member, book, name, begun.version)
+    delays_correction = book.is_uncorrected(name, begun.version)
+      and fresh.size < book.size_of_rest(name, begun) + following.size
+    price(following) <= price(fresh) and not delays_correction
   })
 
   Device { ..phone, pieces }

@@ -1,6 +1,6 @@
 // A slow, plain handbook, written from SPEC.md and NOTES.md. It says what one member's device
 // should get, and calls none of the server's code.
-import ./device { Device, Received }
+import ./device { Device, Pieces, Received }
 
 pub data Edit { name: Text, topic: Text, text: Text }
 
@@ -53,6 +53,19 @@ pub fn Model.due(self, phone: Device) -> List<(Text, Text)> {
   }
 
   due
+}
+
+pub fn Model.is_uncorrected(self, name: Str, version: Int) -> Bool {
+  lacks_one(@urgent, name, version)
+}
+
+// The size of the frame that finishes a transfer of an uncorrected text.
+pub fn Model.size_of_rest(self, name: Str, begun: Pieces) -> Int {
+  history = @history(name)
+  left = begun.total - begun.bytes.size
+  range = if left == begun.total { "{left}" } else { "{begun.bytes.size}+{left}/{begun.total}" }
+  about = "{name} {begun.from} {begun.version} {history[begun.version - 1].topic}"
+  "whole {about} urgent {begun.checksum} {range} {history.size}\n".size + left + 1
 }
 
 fn lacks_one(versions: [(Text, Int)], name: Str, held: Int) -> Bool {

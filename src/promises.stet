@@ -107,6 +107,30 @@ spec fn costs_at_least(price: Int, update: Update, state: State, held: Version) 
   }
 }
 
+// The bytes of a frame that has all that's left of a transfer, with its header and its newline.
+spec fn frame_bytes(transfer: Transfer) -> Int { transfer.framed(transfer.remaining()).size }
+
+// Whether a transfer is all of some way from `held` to an update's latest version.
+spec fn is_direct(transfer: Transfer, update: Update, state: State, held: Version) -> Bool {
+  transfer.update == update
+    and transfer.start == 0
+    and transfer.version == update.latest
+    and fits(transfer, state, held)
+}
+
+spec fn is_uncorrected(state: State, name: Name, version: Version) -> Bool {
+  version < (state.urgent.row(name) else 0)
+}
+
+// Whether these two take no more bytes than any one frame that could have been sent instead.
+spec fn is_worth_finishing(begun: Transfer, rest: Transfer, state: State) -> Bool {
+  every fresh: Transfer {
+    if is_direct(fresh, rest.update, state, rest.update.held) {
+      frame_bytes(begun) + frame_bytes(rest) <= frame_bytes(fresh)
+    }
+  }
+}
+
 spec fn resumes(transfer: Transfer, partial: Partial?, state: State) -> Bool {
   partial is some(begun)
     and references.is_known(begun.version, state, transfer.update.name)
@@ -153,13 +177,16 @@ spec fn may_begin(transfer: Transfer, state: State, partial: Partial?) -> Bool {
 }
 
 // Whether this brings a member up to date once they've finished `earlier`, and costs no more than
-// it would have from the copy that `earlier` replaced.
+// it would have from the copy that `earlier` replaced. If `earlier` is a text that an urgent
+// correction replaces, that goes for the two together.
 spec fn may_follow(transfer: Transfer, earlier: Transfer, state: State) -> Bool {
   opaque
 
   fits(transfer, state, earlier.version)
     and is_fresh(transfer, state, earlier.version)
     and costs_at_least(price_of(transfer), transfer.update, state, transfer.update.held)
+    and (not is_uncorrected(state, transfer.update.name, earlier.version)
+      or is_worth_finishing(earlier, transfer, state))
 }
 
 // Whether these are one or two transfers that end at an update's latest version.
@@ -288,6 +315,7 @@ spec fn serves(
   accepted = min(wishes.budget, 1_048_576)
   stale = updates.filter(update => is_owed_notice(update, wishes))
   serves_front(queue, updates, state, wishes)
+    and (queue.is_empty() or queue[queue.size - 1].is_latest())
     and is_long_enough(queue, updates, state, wishes, accepted)
     and budget.packs(body, queue, stale, updates.size, accepted)
 }

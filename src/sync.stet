@@ -125,6 +125,7 @@ fn first_transfers(
   accepted: Budget,
 ) -> List<Transfer> {
   claim serves_front(result, updates, state, wishes)
+  claim result.is_empty() or result[result.size - 1].is_latest()
   claim finished(result) <= updates.size and result.size <= 2 * updates.size
   claim is_long_enough(result, updates, state, wishes, accepted)
   claim is_short_enough(result, updates, state, wishes, accepted)
