@@ -2,7 +2,6 @@
 
 ## Open questions about the spec
 - **How much disk may one member use?** Here, about 1.3 GB of text a day, for good. Each version is stored whole, even if its edit was a 20-byte request that changed nothing. The alternatives are a daily quota of bytes, which would slow a large import, or storing patches.
-- **Should a transfer be finished once its article has been rewritten?** Here it is, so that an article that keeps changing still arrives. That can double the bytes, and if the rewrite is an urgent correction, the member gets the uncorrected text first. The alternative is to start again whenever that's cheaper in all.
 - **Who may appoint a moderator, and replace a password?** Here any moderator can appoint another, who stays one if the first is barred. No route changes a password, so a member whose password is lost or stolen has to be barred, and join under a new name.
 - **Which comes first, an urgent correction or a conflict?** The spec gives both priority. Urgent corrections go first here, since one may be about safety.
 - **What is a conflict with a member's own work?** Here it's a newer version of an article that they have unsent changes to, or that made the server refuse their edit. A later edit that builds on their saved one isn't a conflict.
@@ -20,13 +19,14 @@
 6. Nobody's edit replaces one that they hadn't seen, and a saved version never changes.
 7. Only a moderator can make a correction urgent, and only members can read or edit.
 8. When I give a copy's CRC, the server never takes it for a text with another CRC, in a sync or an edit. Across a restore from a backup, the rules above depend on my giving it.
+9. Having part of the uncorrected text never makes an urgent correction cost me more than starting afresh. The cost is the bytes of its frames, as if the budget were ample.
 
 ## Other rules that a user would notice
 - The budget counts a reply's body. It doesn't count HTTP headers, or the request.
 - The first update that doesn't fit in what's left of the budget is sent in part, if at least 32 of its bytes fit. No later update passes it, however small.
 - Notices never displace a complete update, and take at most a quarter of the room that a piece could have had. So some may wait for a later sync.
 - An article that I don't hold gets a notice only if it's urgent or a conflict. An urgent notice is repeated even if I list it in `noticed`.
-- A `partial` starts again if it doesn't follow from what I hold, if what's left of it is no smaller than a fresh transfer, or if the latest version would cost more after it than from the copy that I hold.
+- A `partial` starts again if it doesn't follow from what I hold, if what's left of it is no smaller than a fresh transfer, or if the latest version would cost more after it than from the copy that I hold, as well as for a wrong CRC or an urgent correction (README.md). Otherwise it's finished even if its article has been rewritten, so that one which keeps changing still arrives.
 - Patches to a version are always found in the way that was current when it was saved, so an upgrade never spoils one that I have in part. For versions that the first release saved, that's by lines and words alone.
 - A name that the server doesn't have is ignored in a sync.
 - One sync stops after comparing about 64 MiB of text, or before a fifth article that's listed in `partial`, even if it has budget left. `end` then says how many articles remain.

@@ -74,6 +74,7 @@ The reply is frames, then notices, and then one last line:
 - RANGE is `SIZE` for a complete payload, or `START+COUNT/SIZE` for a piece, which may end inside a character. Keep the pieces, and list them in `partial` until you have SIZE bytes. Do the same with a frame that a dropped connection cut short. A frame that starts at 0 replaces any pieces that you have of that article.
 - CRC is the CRC-32 of the finished text, in hex. If yours differs, drop your copy and its pieces, and sync again.
 - LATEST is there if the article has been edited since its transfer began. The transfer is finished, and the next frame for that article brings it up to date.
+- A transfer of a version that's older than the article's urgent mark starts again if one fresh frame is smaller than its rest and that next frame together. Each frame counts whole, with its header and newline, as if the budget were ample. A tie finishes the transfer.
 
 test/club.py has a small client.
 
@@ -86,7 +87,8 @@ The proofs assume that the store and the other libraries work as they say, and t
 - Each payload is the saved text, or a patch that turns the saved text of the version that you hold into exactly that. That version is the one in `held`, or the one that the frame before has just given you. The header has the right topic and CRC.
 - Each article that you lack is one update. It has the importance described above, and has waited since the first edit that you lack. The frames serve the first updates in that order, skip none, and finish each before the next. LEFT counts the rest.
 - If you lack anything, the reply finishes a payload or has at least 32 bytes of one. Its complete frames stop only at one that doesn't fit beside the longest last line, or at the limits on a sync's work in NOTES.md, and no transfers are queued past those limits.
-- A resumed payload goes on from your offset, with the same bytes as before, whatever has been edited since. One that follows from what you hold starts again only if that leaves you no more of a payload to fetch, or if finishing it would make the latest version cost more than it does from your own copy. In that last case it always starts again. This proof is about one release of the server.
+- A resumed payload goes on from your offset, with the same bytes as before, whatever has been edited since. One that follows from what you hold starts again only if that leaves you no more of a payload to fetch, if finishing it would make the latest version cost more than it does from your own copy, or if it's older than an urgent mark and a fresh frame is smaller, as described above. This proof is about one release of the server.
+- In those last two cases it always starts again. So having part of an uncorrected text never makes the frames of an urgent correction larger than a fresh one, if the budget is ample.
 - A transfer that starts afresh is the smaller of the whole copy and the patch that was found, headers included.
 - The notices are true, and are the first of those that you're owed.
 

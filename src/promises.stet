@@ -149,8 +149,22 @@ spec fn can_finish(begun: Partial, payload: [u8], update: Update, state: State) 
     and begun.offset < payload.size
 }
 
+// Whether `fresh` takes fewer bytes than finishing `partial` and going on from there, in any way.
+spec fn beats_finishing(fresh: Transfer, partial: Partial, state: State) -> Bool {
+  every begun: Transfer {
+    every rest: Transfer {
+      if begun.update == fresh.update
+          and fits(begun, state, fresh.update.held)
+          and resumes(begun, partial, state)
+          and is_direct(rest, fresh.update, state, begun.version) {
+        frame_bytes(fresh) < frame_bytes(begun) + frame_bytes(rest)
+      }
+    }
+  }
+}
+
 // Whether the member has no more to fetch than was left of the payload that they'd begun, unless
-// finishing that would have left them more to fetch than this.
+// finishing that would have left them more to fetch than this, or made a correction cost more.
 spec fn loses_nothing(transfer: Transfer, state: State, partial: Partial?) -> Bool {
   begun = partial else return true
   every payload: List<u8> {
@@ -163,6 +177,8 @@ spec fn loses_nothing(transfer: Transfer, state: State, partial: Partial?) -> Bo
             state,
             begun.version.number(),
           ))
+        or (is_uncorrected(state, transfer.update.name, begun.version.number())
+          and beats_finishing(transfer, begun, state))
     }
   }
 }

@@ -166,6 +166,7 @@ fn first_transfers(
 // A transfer that has begun is finished even if its version is no longer the latest, and another
 // follows it. Otherwise a large article that's often edited might never arrive. But it's dropped if
 // the member's own copy is nearer to the latest version, as it is when an edit has been undone.
+// And the text that an urgent correction replaces is finished only if that costs no more in all.
 fn transfers_for(state: State, update: Update, partial: Partial?) -> List<Transfer> {
   require update.held < update.latest
   claim 1 <= result.size <= 2 and may_begin(result[0], state, partial)
@@ -177,13 +178,23 @@ fn transfers_for(state: State, update: Update, partial: Partial?) -> List<Transf
   if begun.is_latest() { return [begun] }
 
   rest = to_latest(state, update, begun.version)
-  if rest.frame_size() > fresh.frame_size() { [fresh] } else { [begun, rest] }
+  if rest.frame_size() > fresh.frame_size() { return [fresh] }
+  if state.urgent.get(update.name) is some(correction)
+      and begun.version < correction
+      and fresh.frame_size() < begun.frame_size() + rest.frame_size() {
+    return [fresh]
+  }
+
+  [begun, rest]
 }
 
 fn to_latest(state: State, update: Update, held: Version) -> Transfer {
   require held < update.latest
   claim result.update == update and fits(result, state, held)
   claim is_fresh(result, state, held)
+  claim every other: Transfer {
+    if is_direct(other, update, state, held) { frame_bytes(result) <= frame_bytes(other) }
+  }
 
   base = if held > 0 { some(edition(state, update.name, held)) } else { none }
   transfers.cheapest(update, base, edition(state, update.name, update.latest))
@@ -198,6 +209,14 @@ fn resume(state: State, update: Update, partial: Partial) -> Transfer? {
   claim every payload: List<u8> {
     if can_finish(partial, payload, update, state) {
       result is some(begun) and begun.payload == payload
+    }
+  }
+
+  claim every other: Transfer {
+    if other.update == update
+        and fits(other, state, update.held)
+        and resumes(other, partial, state) {
+      result == other
     }
   }
 
