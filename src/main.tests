@@ -52,6 +52,39 @@ test "a moderator can bar a member and let them back, but can't bar the admin" w
   })
 }
 
+test "only the admin can make a moderator" with scenarios {
+  with_server(() => {
+    (admin, ana, beto) = (log_in("admin"), sign_up("ana"), sign_up("beto"))
+    expect set_standing(admin, "ana", "moderator") == 204
+    for name in ["beto", "ana", "admin", "nobody"] {
+      expect set_standing(ana, name, "moderator") == 403
+    }
+
+    expect beto.post("/invitations", "").status() == 403
+
+    expect set_standing(ana, "beto", "barred") == 204
+    expect set_standing(ana, "beto", "moderator") == 403
+    expect anonymous().post("/login", "name=beto&password=beto+password", :form).status() == 403
+    expect set_standing(ana, "beto", "member") == 204
+    expect log_in("beto").post("/invitations", "").status() == 403
+
+    expect set_standing(admin, "beto", "moderator") == 204
+    expect log_in("beto").post("/invitations", "").status() == 201
+  })
+}
+
+test "a barred moderator whom another reinstates is an ordinary member" with scenarios {
+  with_server(() => {
+    (admin, ana, _) = (log_in("admin"), sign_up("ana"), sign_up("beto"))
+    for name in ["ana", "beto"] { expect set_standing(admin, name, "moderator") == 204 }
+    expect set_standing(admin, "beto", "barred") == 204
+
+    expect set_standing(ana, "beto", "moderator") == 403
+    expect set_standing(ana, "beto", "member") == 204
+    expect log_in("beto").post("/invitations", "").status() == 403
+  })
+}
+
 // ## Editing
 
 test "an edit has to start from the latest version" with scenarios {
