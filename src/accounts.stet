@@ -10,7 +10,7 @@ import server/rate
 import server/saved_state
 import server/verbs { Verbs }
 import ./state { database, Invitation, State }
-import ./terms { moderator_role }
+import ./terms { admin_role, moderator_role }
 
 const invitation_lifetime = 30 * 24h
 const invitation_rate = rate.Rate { name: "invitations", n: 200, per: 24h }
@@ -99,7 +99,14 @@ fn set_standing(caller: Staff<Text>, request: Request, name: Str, sent: NewStand
     }
 
     role = if sent.standing is :moderator { moderator_role } else { 0 }
-    members.set_role(edit tx, id, role, permission, database)
+    give_role(edit tx, id, role, permission)
     http.empty(204)
   })
+}
+
+fn give_role(edit tx: saved_state.Tx, id: Str, role: Int, permission: members.Permission) {
+  // Nobody becomes a moderator unless the admin makes them one.
+  proved require role < moderator_role or tx.role >= admin_role
+
+  members.set_role(edit tx, id, role, permission, database)
 }

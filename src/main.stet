@@ -18,6 +18,9 @@ import ./state { database }
 import ./sync
 import ./terms { admin_role, moderator_role }
 
+// `give_role` says who may give which role, so no other code may set one.
+claim never uses members.set_role except [accounts.give_role]
+
 fn add_routes(edit router: http.Router<Text>) {
   // A stranger can reach only these routes, whatever is added later.
   claim before http.Router.adds(_, route, _) {

@@ -1,7 +1,7 @@
 // The stored data, and the rules that every change to it has to follow.
 import server/saved_state { Tx }
 import server/store
-import ./terms { ArticleText, Comparison, Name, Version, max_articles, moderator_role }
+import ./terms { ArticleText, Comparison, Name, Version, admin_role, max_articles, moderator_role }
 
 pub data Article { latest: Version }
 
@@ -122,6 +122,11 @@ pub State is saved_state.Stored {
     by_moderator = urgent.all_changes(before.urgent, (_, _, _) => tx.role >= moderator_role)
     kept_urgent = tx.keeps_rule("only a moderator decides what's urgent", by_moderator)
     proved require kept_urgent
+
+    // A proof doesn't know that `new_roles` starts out empty, so `give_role` has this rule's proof.
+    by_admin =
+      tx.role >= admin_role or tx.members.new_roles().all(given => given.role < moderator_role)
+    tx.guard_rule("only the admin makes a moderator", by_admin)
 
     if not tx.skips_proof {
       proved require if before.is_valid() { after.is_valid() and is_later(after, before) }

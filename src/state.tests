@@ -1,5 +1,6 @@
 // These tests break each rule in `State.rules` on purpose. The routes never do, so nothing else
 // would notice if a rule were weakened.
+import server/members
 
 fn put_version(edit state: State, version: Version, author_id: Str) {
   state.articles.put("motor", Article { latest: version })
@@ -67,4 +68,13 @@ test "a version names the member who saved it" {
 test "only a moderator decides what's urgent" {
   expect not is_allowed("ana", state => state.urgent.put("motor", 1))
   expect is_allowed("ana", state => state.urgent.put("motor", 1), role: moderator_role)
+}
+
+test "only the admin makes a moderator" {
+  (role, given) = (each(0..=admin_role), each(0..=admin_role))
+  var tx = saved_state.fake_tx("ana", Moment.epoch(), role)
+  beto = members.add_account(edit tx, "beto", members.no_password(), database).to_member()
+  members.set_role(edit tx, beto.id, given, members.allowed_by_app(), database)
+  saved_state.run_rules(State {}, State {}, edit tx)
+  expect (tx.broken_rule is none) == (role == 2 or given == 0)
 }
