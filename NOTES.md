@@ -2,7 +2,6 @@
 
 ## Open questions about the spec
 - **How much disk may one member use?** Here, about 1.3 GB of text a day, for good. Each version is stored whole, even if its edit was a 20-byte request that changed nothing. The alternatives are a daily quota of bytes, which would slow a large import, or storing patches.
-- **Who may appoint a moderator, and replace a password?** Here any moderator can appoint another, who stays one if the first is barred. No route changes a password, so a member whose password is lost or stolen has to be barred, and join under a new name.
 - **Which comes first, an urgent correction or a conflict?** The spec gives both priority. Urgent corrections go first here, since one may be about safety.
 - **What is a conflict with a member's own work?** Here it's a newer version of an article that they have unsent changes to, or that made the server refuse their edit. A later edit that builds on their saved one isn't a conflict.
 - **Are the wanted topics ranked?** Here they are, in the order that the request lists them.
@@ -20,6 +19,7 @@
 7. Only a moderator can make a correction urgent, and only members can read or edit.
 8. When I give a copy's CRC, the server never takes it for a text with another CRC, in a sync or an edit. Across a restore from a backup, the rules above depend on my giving it.
 9. Having part of the uncorrected text never makes an urgent correction cost me more than starting afresh. The cost is the bytes of its frames, as if the budget were ample.
+10. Nobody becomes a moderator unless the admin makes them one.
 
 ## Other rules that a user would notice
 - The budget counts a reply's body. It doesn't count HTTP headers, or the request.
@@ -35,4 +35,5 @@
 - Articles and versions are never deleted, but an article can be emptied.
 - A member may send 5,000 edits a day, and a moderator may make 200 invitations a day. Refused edits count, and a restart of the server clears both counts.
 - A token lasts 30 days.
+- Barring a moderator ends their standing, so only the admin can make them one again.
 - An invitation works only while its maker is a moderator, and works again if they're reinstated. A barred member's edits stay.

@@ -36,7 +36,7 @@ Requests are JSON. All but `/join`, `/login` and `/healthz` need a bearer token.
 | `POST /invitations` | moderator | Returns `{invitation}`, which works once, within 30 days |
 | `POST /join` | anyone | `{name, password, invitation}`, and returns a `token` |
 | `POST /login`, `POST /logout` | member | `{name, password}` to log in, which returns a `token` |
-| `PUT /members/NAME` | moderator | `{standing}`, which is `moderator`, `member` or `barred`. Only the admin can change another moderator's |
+| `PUT /members/NAME` | moderator | `{standing}`, which is `moderator`, `member` or `barred`. Only the admin can give `moderator`, or change a moderator's standing. Anyone else gets 403 |
 
 Names of articles and topics are 1 to 48 of `a-z`, `0-9` and `-`. The handbook holds 5,000 articles of up to 256 KiB each.
 
@@ -95,6 +95,7 @@ The proofs assume that the store and the other libraries work as they say, and t
 **Proved of every route,** including any that's added later:
 - None can change a saved version, skip one, or save one under another member's name. A later edit always counts as later for the wait.
 - Only a caller with a moderator's role can change what's urgent.
+- Only a caller with the admin's role can give a member a moderator's role.
 - All but `/join`, `/login` and `/healthz` require a caller who has signed in.
 
 **Proved of the code that saves an edit:** the saved text and topic are those that were asked for, and an uploaded patch is applied to its `base` as described above. A `base` whose CRC isn't that of the saved text is refused before anything is saved or recorded. An edit makes a new version only if it started from the latest, and then it does, unless the handbook or the article is full. One that's refused as a conflict is recorded for its author.
@@ -106,7 +107,7 @@ The proofs assume that the store and the other libraries work as they say, and t
 - That as many notices are sent as there's room for, and how much a piece has beyond those 32 bytes.
 - Reading a request's JSON, including a version with a CRC, the few lines that pass an edit to the proved code and word its reply, and that a refusal fits the smallest budget.
 - That a moderator's mark is saved as asked, and what `GET /articles/NAME` returns.
-- Who gets a token or a role, and that a stranger or a barred member can't tell which articles exist.
+- Who gets a token or the admin's role, who can bar or demote whom, and that a stranger or a barred member can't tell which articles exist.
 - Crashes, disk faults and simultaneous edits.
 
 Long stories of edits, urgent marks, syncs, dropped connections and lost versions are also compared with a plain model.

@@ -89,6 +89,10 @@ data NewStanding is Json { standing: Standing }
 // `as_staff` only covers those of a lower role, so it takes the admin to demote a moderator.
 fn set_standing(caller: Staff<Text>, request: Request, name: Str, sent: NewStanding) -> Response {
   database.write(request, caller, (_, tx) => {
+    if sent.standing is :moderator and tx.role < admin_role {
+      fail error.forbidden("Only the admin can make a moderator.")
+    }
+
     id = error.found(tx.members.by_name(name)).id
     permission = members.as_staff(caller)
     if sent.standing is :barred {
