@@ -1,13 +1,7 @@
 # Notes
 
 ## Open questions about the spec
-- **How much disk may one member use?** Here, about 1.3 GB of text a day, for good. Each version is stored whole, even if its edit was a 20-byte request that changed nothing. The alternatives are a daily quota of bytes, which would slow a large import, or storing patches.
-- **Which comes first, an urgent correction or a conflict?** The spec gives both priority. Urgent corrections go first here, since one may be about safety.
-- **What is a conflict with a member's own work?** Here it's a newer version of an article that they have unsent changes to, or that made the server refuse their edit. A later edit that builds on their saved one isn't a conflict.
-- **Are the wanted topics ranked?** Here they are, in the order that the request lists them.
-- **Since when has an update been waiting?** Here, since the first edit that the member lacks, so another edit never sends an article to the back.
-- **Who is a member?** Here, whoever a moderator has invited.
-- **Does "the smaller of a patch or a full copy" mean the shortest patch there is?** That would take too long to find. Here it's the one that comes from comparing lines, then words, and then runs of 16 bytes. Text that was moved is sent again, and hundreds of edits among identical lines, as in a dump of blank memory, can cost several times their size.
+- **Should rule 9 outrank the limit on a sync's work?** Here a sync still stops before a fifth article that's listed in `partial`, even if those transfers start again, since weighing each one can take a second. So a member with five or more begun transfers may need an extra sync for an urgent correction, though its frames are no larger.
 
 ## Rules that must always hold
 1. A sync never sends me a body larger than the budget that it accepted.
@@ -22,6 +16,17 @@
 10. Nobody becomes a moderator unless the admin makes them one.
 
 ## Other rules that a user would notice
+The owner has settled these:
+- An urgent correction comes before a conflict.
+- A conflict is a newer version of an article that I have unsent changes to, or that made the server refuse my edit. A later edit that builds on my saved one isn't a conflict.
+- The wanted topics are ranked, in the order that the request lists them.
+- An update has waited since the first edit that I lack, so another edit never sends an article to the back.
+- A member is whoever a moderator has invited.
+- A patch isn't always the shortest there is. It's the one that comes from comparing lines, then words, and then runs of 16 bytes. Text that was moved is sent again, and hundreds of edits among identical lines can cost several times their size.
+- There's no quota of disk, since members are invited and can be barred.
+- A password can't be changed.
+
+The rest:
 - The budget counts a reply's body. It doesn't count HTTP headers, or the request.
 - The first update that doesn't fit in what's left of the budget is sent in part, if at least 32 of its bytes fit. No later update passes it, however small.
 - Notices never displace a complete update, and take at most a quarter of the room that a piece could have had. So some may wait for a later sync.

@@ -40,6 +40,8 @@ Requests are JSON. All but `/join`, `/login` and `/healthz` need a bearer token.
 
 Names of articles and topics are 1 to 48 of `a-z`, `0-9` and `-`. The handbook holds 5,000 articles of up to 256 KiB each.
 
+There's no quota of disk. Every version is kept whole, so one member can add about 1.3 GB a day until they're barred. Nor can a password be changed, so a member whose password is lost or stolen has to be barred, and join under a new name.
+
 A **patch** is a list of `[keep, drop, "insert"]`. Starting at the top of the old text, each keeps so many bytes of UTF-8, drops so many, and writes its text. The rest is kept.
 
 **Give a version with its text's CRC,** as in `"2:74763446"`: a version of 1 or more, a colon, and eight lowercase hex digits, both written as in a frame. That works for a value in `held`, a `partial`'s `version` and an edit's `base`, and any other string there gets 400. If the server has no such version with that CRC, a held copy counts as no copy, a `partial` starts again, and an edit gets `unknown_base`, with nothing saved or recorded.
@@ -98,7 +100,7 @@ The proofs assume that the store and the other libraries work as they say, and t
 - Only a caller with the admin's role can give a member a moderator's role.
 - All but `/join`, `/login` and `/healthz` require a caller who has signed in.
 
-**Proved of the code that saves an edit:** the saved text and topic are those that were asked for, and an uploaded patch is applied to its `base` as described above. A `base` whose CRC isn't that of the saved text is refused before anything is saved or recorded. An edit makes a new version only if it started from the latest, and then it does, unless the handbook or the article is full. One that's refused as a conflict is recorded for its author.
+**Proved of the code that saves an edit:** the saved text and topic are those that were asked for, and an uploaded patch is applied to its `base` as described above. An edit gets no further if its `base` has a CRC that isn't the saved text's. An edit makes a new version only if it started from the latest, and then it does, unless the handbook or the article is full. One that's refused as a conflict is recorded for its author.
 
 **Only tested:**
 - That the patch which is found is short. In prose, hex dumps and five other kinds of text, it's within a tenth and 20 bytes of the edits that were made. Those texts are random. It can be several times longer if text was moved, or if most lines are identical.
@@ -106,6 +108,7 @@ The proofs assume that the store and the other libraries work as they say, and t
 - That a sync is answered at all, without a panic and in time, though the step that packs the reply is proved never to panic. The scripts in test/ run the built server at its largest sizes. A sync reads each text whose CRC it's given. For 5,000 of the largest articles that's 1.3 GB, which took 0.2 s from the system's cache, and would take longer from a slow disk.
 - That as many notices are sent as there's room for, and how much a piece has beyond those 32 bytes.
 - Reading a request's JSON, including a version with a CRC, the few lines that pass an edit to the proved code and word its reply, and that a refusal fits the smallest budget.
+- That an edit whose `base` has the right CRC is treated like one with the bare number.
 - That a moderator's mark is saved as asked, and what `GET /articles/NAME` returns.
 - Who gets a token or the admin's role, who can bar or demote whom, and that a stranger or a barred member can't tell which articles exist.
 - Crashes, disk faults and simultaneous edits.
