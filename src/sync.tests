@@ -24,3 +24,8 @@ test "a patch that the first release began is finished with the same bytes" {
   reply = reply_to(saved_by_first_release(), "ana", wishes).utf8_lossy()
   expect reply.ends_with(" 11+105/116\nb{"0".repeat(100)}b\"]]\nend 0 256\n")
 }
+
+test "a version that the first release saved can be given with its CRC" {
+  wishes = json.decode<Wishes>(`{"budget":256,"held":{"motor":"2:f89c8d05"}}`)
+  expect reply_to(saved_by_first_release(), "ana", wishes) == "end 0 256\n".bytes
+}
