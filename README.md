@@ -85,7 +85,7 @@ The proofs assume that the store and the other libraries work as they say, and t
 
 **Proved of every sync that's answered,** from the fields of its request to the bytes of its body. src/promises.stet has the exact terms.
 - The body is no larger than the accepted budget, which is no larger than the one requested. It's frames, notices and a last line, as described above, and nothing else.
-- A held copy or a begun transfer that's given with a CRC counts if the saved text of that version has that CRC, and is otherwise treated as absent.
+- A held copy or a begun transfer that's given with a CRC counts if the saved text of that version has that CRC. Otherwise the copy counts as none, and the transfer starts again.
 - Each payload is the saved text, or a patch that turns the saved text of the version that you hold into exactly that. That version is the one in `held`, or the one that the frame before has just given you. The header has the right topic and CRC.
 - Each article that you lack is one update. It has the importance described above, and has waited since the first edit that you lack. The frames serve the first updates in that order, skip none, and finish each before the next. LEFT counts the rest.
 - If you lack anything, the reply finishes a payload or has at least 32 bytes of one. Its complete frames stop only at one that doesn't fit beside the longest last line, or at the limits on a sync's work in NOTES.md, and no transfers are queued past those limits.
