@@ -1,7 +1,7 @@
 # Notes
 
 ## Open questions about the spec
-- **Should rule 9 outrank the limit on a sync's work?** Here a sync still stops before a fifth article that's listed in `partial`, even if those transfers start again, since weighing each one can take a second. So a member with five or more begun transfers may need an extra sync for an urgent correction, though its frames are no larger.
+None.
 
 ## Rules that must always hold
 1. A sync never sends me a body larger than the budget that it accepted.
@@ -14,6 +14,9 @@
 8. When I give a copy's CRC, the server never takes it for a text with another CRC, in a sync or an edit. Across a restore from a backup, the rules above depend on my giving it.
 9. Having part of the uncorrected text never makes an urgent correction cost me more than starting afresh. The cost is the bytes of its frames, as if the budget were ample.
 10. Nobody becomes a moderator unless the admin makes them one.
+11. A bookmark gets me just the frames and notices that listing all it stands for would get.
+12. No lost reply, crash, restore or other device makes a bookmark stand for a text that I don't have.
+13. With its bookmark, a reply still fits my budget and brings me closer.
 
 ## Other rules that a user would notice
 The owner has settled these:
@@ -25,6 +28,7 @@ The owner has settled these:
 - A patch isn't always the shortest there is. It's the one that comes from comparing lines, then words, and then runs of 16 bytes. Text that was moved is sent again, and hundreds of edits among identical lines can cost several times their size.
 - There's no quota of disk, since members are invited and can be barred.
 - A password can't be changed.
+- The limit on a sync's work outranks rule 9. With five or more begun transfers, I may need an extra sync for an urgent correction, though its frames are no larger.
 
 The rest:
 - The budget counts a reply's body. It doesn't count HTTP headers, or the request.
@@ -35,6 +39,11 @@ The rest:
 - Patches to a version are always found in the way that was current when it was saved, so an upgrade never spoils one that I have in part. For versions that the first release saved, that's by lines and words alone.
 - A name that the server doesn't have is ignored in a sync.
 - One sync stops after comparing about 64 MiB of text, or before a fifth article that's listed in `partial`, even if it has budget left. `end` then says how many articles remain.
+- If one of my device's two bookmarks already stands for what a reply leaves me with, I get those digits again. Any other bookmark is random.
+- A sync with `device` and no bookmark leaves that device only the bookmark that it's given.
+- If another sync displaces my bookmark while my reply is being worked out, I get 409 `unknown_bookmark`.
+- A server that's too short of memory to save a bookmark answers as it does when the disk is full. Any other failure to save one gets a 5xx, and the bookmark that I sent still works.
+- A `device` or a `bookmark` that's null gets 400.
 - Edits are never merged for me. A refused edit isn't kept, so I merge it on my device and send it again.
 - An article keeps one urgent mark, on the latest version that was marked, until a moderator removes it.
 - Articles and versions are never deleted, but an article can be emptied.
