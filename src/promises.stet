@@ -10,14 +10,32 @@ spec fn held_version(state: State, wishes: Wishes, name: Name) -> Int {
   if references.is_known(listed, state, name) { listed.number() } else { 0 }
 }
 
-spec fn is_behind(state: State, wishes: Wishes, name: Name) -> Bool {
-  state.articles.row(name) is some(article) and held_version(state, wishes, name) < article.latest
+spec fn noticed_version(state: State, wishes: Wishes, name: Name) -> Version? {
+  if state.articles.row(name) is none { none } else { wishes.noticed.get(name) }
+}
+
+// Whether these are the copies and notices that a sync starts from.
+spec fn is_start(start: Holdings, state: State, wishes: Wishes) -> Bool {
+  every name: Name {
+    start.held(name) == held_version(state, wishes, name)
+      and start.notices.get(name) == noticed_version(state, wishes, name)
+  }
+}
+
+spec fn is_behind(state: State, start: Holdings, name: Name) -> Bool {
+  state.articles.row(name) is some(article) and start.held(name) < article.latest
 }
 
 // Whether an update is one that the member lacks, with the right importance and wait.
-spec fn is_due(update: Update, state: State, member_id: Str, wishes: Wishes) -> Bool {
+spec fn is_due(
+  update: Update,
+  state: State,
+  member_id: Str,
+  wishes: Wishes,
+  start: Holdings,
+) -> Bool {
   state.articles.row(update.name)?.latest == update.latest
-    and update.held == held_version(state, wishes, update.name)
+    and update.held == start.held(update.name)
     and update.held < update.latest
     and state.revisions.row((update.name, update.held + 1))?.sequence == update.waiting_since
     and has_importance(update, state, member_id, wishes)
@@ -38,10 +56,16 @@ spec fn has_importance(update: Update, state: State, member_id: Str, wishes: Wis
 }
 
 // Whether there's just one update for each article that the member lacks.
-spec fn are_all_due(updates: [Update], state: State, member_id: Str, wishes: Wishes) -> Bool {
-  every update in updates { is_due(update, state, member_id, wishes) } and every name: Name {
+spec fn are_all_due(
+  updates: [Update],
+  state: State,
+  member_id: Str,
+  wishes: Wishes,
+  start: Holdings,
+) -> Bool {
+  every update in updates { is_due(update, state, member_id, wishes, start) } and every name: Name {
     updates.count(update => update.name == name)
-      == if is_behind(state, wishes, name) { 1 } else { 0 }
+      == if is_behind(state, start, name) { 1 } else { 0 }
   }
 }
 
@@ -315,9 +339,9 @@ spec fn is_short_enough(
     }
 }
 
-spec fn is_owed_notice(update: Update, wishes: Wishes) -> Bool {
+spec fn is_owed_notice(update: Update, start: Holdings) -> Bool {
   matters = update.held > 0 or update.reason is :conflict
-  update.reason is :urgent or (matters and wishes.noticed.get(update.name) != update.latest)
+  update.reason is :urgent or (matters and start.notices.get(update.name) != update.latest)
 }
 
 // Whether the body has the front of this queue, which has the front of these updates.
@@ -327,9 +351,10 @@ spec fn serves(
   queue: [Transfer],
   state: State,
   wishes: Wishes,
+  start: Holdings,
 ) -> Bool {
   accepted = min(wishes.budget, 1_048_576)
-  stale = updates.filter(update => is_owed_notice(update, wishes))
+  stale = updates.filter(update => is_owed_notice(update, start))
   serves_front(queue, updates, state, wishes)
     and (queue.is_empty() or queue[queue.size - 1].is_latest())
     and is_long_enough(queue, updates, state, wishes, accepted)
@@ -337,10 +362,12 @@ spec fn serves(
 }
 
 spec fn is_right_reply(body: [u8], state: State, member_id: Str, wishes: Wishes) -> Bool {
-  any updates: List<Update> {
-    are_all_due(updates, state, member_id, wishes)
-      and priority.is_in_order(updates)
-      and any queue: List<Transfer> { serves(body, updates, queue, state, wishes) }
+  any start: Holdings {
+    is_start(start, state, wishes) and any updates: List<Update> {
+      are_all_due(updates, state, member_id, wishes, start)
+        and priority.is_in_order(updates)
+        and any queue: List<Transfer> { serves(body, updates, queue, state, wishes, start) }
+    }
   }
 }
 

@@ -4,6 +4,7 @@ import json { Json }
 import server/http { Request, Response, SignedIn }
 import server/verbs { Verbs }
 import ./budget { Budget, Requested }
+import ./holdings { Holdings }
 import ./patches { Hunk }
 import ./priority { Update }
 import ./references { Reference }
@@ -49,13 +50,31 @@ fn reply_to(state: State, member_id: Str, wishes: Wishes) -> List<u8> {
   claim is_right_reply(result, state, member_id, wishes)
 
   accepted = budget.accept(wishes.budget)
-  updates = priority.in_order(updates_for(state, member_id, wishes))
-  stale = updates.filter(update => needs_notice(update, wishes.noticed.get(update.name)))
+  start = starting_point(state, wishes)
+  updates = priority.in_order(updates_for(state, member_id, wishes, start))
+  stale = updates.filter(update => needs_notice(update, start.notices.get(update.name)))
   queue = first_transfers(state, wishes, updates, accepted)
   body = budget.pack(queue, stale, updates.size, accepted)
-  prove are_all_due(updates, state, member_id, wishes)
-  prove stale == updates.filter(update => is_owed_notice(update, wishes))
+  prove are_all_due(updates, state, member_id, wishes, start)
+  prove stale == updates.filter(update => is_owed_notice(update, start))
   body
+}
+
+fn starting_point(state: State, wishes: Wishes) -> Holdings {
+  claim is_start(result, state, wishes)
+
+  var start = Holdings {}
+
+  // A restore from a backup can lose the version that a member holds. No patch fits their copy.
+  for name, given in wishes.held {
+    start.hold(name, references.look_up(given, state, name) else 0)
+  }
+
+  for name, version in wishes.noticed {
+    if state.articles.has(name) { start.notices[name] = version }
+  }
+
+  start
 }
 
 // A member only pays to hear about a copy that they hold or are working on, and only once for each
@@ -68,8 +87,8 @@ fn needs_notice(update: Update, noticed: Version?) -> Bool {
   }
 }
 
-fn updates_for(state: State, member_id: Str, wishes: Wishes) -> List<Update> {
-  claim are_all_due(result, state, member_id, wishes)
+fn updates_for(state: State, member_id: Str, wishes: Wishes, start: Holdings) -> List<Update> {
+  claim are_all_due(result, state, member_id, wishes, start)
 
   editing = Set.of(wishes.editing)
   ranks = ranks_of(wishes.topics)
@@ -77,15 +96,15 @@ fn updates_for(state: State, member_id: Str, wishes: Wishes) -> List<Update> {
   var updates = List<Update>()
   articles = state.articles.all().to_list()
   for at, (name, article) in articles {
-    invariant every update in updates { is_due(update, state, member_id, wishes) }
+    invariant every update in updates { is_due(update, state, member_id, wishes, start) }
     invariant every other: Name {
       is_done = any i in 0..at { articles[i].0 == other }
       updates.count(update => update.name == other)
-        == if is_done and is_behind(state, wishes, other) { 1 } else { 0 }
+        == if is_done and is_behind(state, start, other) { 1 } else { 0 }
     }
 
-    // A restore from a backup can lose the version that a member holds. No patch fits their copy.
-    held = references.look_up(wishes.held.get(name) else :bare(0), state, name) else 0
+    held = start.held(name)
+    if held > article.latest { panic("only a saved version counts as a copy") }
     if held == article.latest { continue }
 
     is_urgent = state.urgent.get(name) is some(correction) and held < correction
