@@ -30,17 +30,22 @@ fn last_line(left: Count, budget: Budget) -> Text {
 const min_piece = 32
 
 // Whether `body` is a fair reply for this queue. How many notices fit is only tested.
-pub spec fn packs(body: [u8], queue: [Transfer], stale: [Update], due: Int, budget: Int) -> Bool {
+pub spec fn Layout.packs(
+  self,
+  body: [u8],
+  queue: [Transfer],
+  stale: [Update],
+  due: Int,
+  budget: Int,
+) -> Bool {
   opaque
 
-  any layout: Layout {
-    layout.describes(body, queue, stale, due, budget) and layout.makes_progress(queue, budget)
-  }
+  @describes(body, queue, stale, due, budget) and @makes_progress(queue, budget)
 }
 
 // A reply finishes the first `sent` transfers of its queue, has `piece` bytes of the next, and then
-// has `lines`, which are the first of the notices that are owed.
-spec data Layout { sent: Int, piece: Int, lines: List<u8> }
+// has notices of `told`, which are the first of those that are owed.
+pub data Layout { sent: Size, piece: Size, told: List<Update> }
 
 // Whether `body` is just that, and its last line.
 spec fn Layout.describes(
@@ -54,11 +59,11 @@ spec fn Layout.describes(
   framed = if @piece > 0 { @sent + 1 } else { @sent }
   if not 0 <= @sent <= framed <= queue.size { return false }
   if @piece > 0 and @piece >= queue[@sent].remaining() { return false }
-  if not tells_first(@lines, without_frames(stale, queue[..framed])) { return false }
+  if not @told.is_prefix_of(without_frames(stale, queue[..framed])) { return false }
 
   piece = if @piece > 0 { queue[@sent].framed(@piece) } else { [] }
   left = due - queue[..@sent].count(transfer => transfer.is_latest())
-  body == whole_frames(queue[..@sent]) + piece + @lines + "end {left} {budget}\n".bytes
+  body == whole_frames(queue[..@sent]) + piece + notice_lines(@told) + "end {left} {budget}\n".bytes
 }
 
 // Whether the frames stop only at a transfer that doesn't fit, and never before they've begun.
@@ -83,18 +88,14 @@ spec fn notice_lines(told: [Update]) -> [u8] {
   told.flat_map(update => "stale {update.name} {update.latest} {update.reason.name}\n".bytes)
 }
 
-spec fn tells_first(lines: [u8], owed: [Update]) -> Bool {
-  any count in 0..=owed.size { lines == notice_lines(owed[..count]) }
-}
-
-// Returns a reply's body. `due` is how many articles the member lacks, and `queue` has the first of
-// them, in order. The first that doesn't fit is sent in part, and nothing passes it. Those of
-// `stale` that get no frame get a notice, while there's room.
-pub fn pack(queue: [Transfer], stale: [Update], due: Count, budget: Budget) -> List<u8> {
+// Returns a reply's body, and what's in it. `due` is how many articles the member lacks, and
+// `queue` has the first of them, in order. The first that doesn't fit is sent in part, and nothing
+// passes it. Those of `stale` that get no frame get a notice, while there's room.
+pub fn pack(queue: [Transfer], stale: [Update], due: Count, budget: Budget) -> (List<u8>, Layout) {
   proved require queue.count(transfer => transfer.is_latest()) <= due and queue.size <= 2 * due
   claim never panics
-  claim result.size <= budget
-  claim packs(result, queue, stale, due, budget)
+  claim result.0.size <= budget and result.1.sent <= queue.size
+  claim result.1.packs(result.0, queue, stale, due, budget)
 
   room = budget - max_last_line
   var body = List<u8>(), sent = 0
@@ -107,49 +108,41 @@ pub fn pack(queue: [Transfer], stale: [Update], due: Count, budget: Budget) -> L
   }
 
   spare = room - body.size
-  spec var layout = Layout { sent, piece: 0, lines: [] }
-  if queue.get(sent) is some(next) and spare - next.piece_overhead() >= min_piece {
+  layout = if queue.get(sent) is some(next) and spare - next.piece_overhead() >= min_piece {
     // Notices get at most a quarter, so that they can't keep the article from arriving.
     shared = spare - next.piece_overhead()
-    lines = notices(stale, queue[..sent + 1], min(shared / 4, shared - min_piece))
+    (lines, told) = notices(stale, queue[..sent + 1], min(shared / 4, shared - min_piece))
     body.extend(next.frame(shared - lines.size))
     body.extend(lines)
-    spec layout = Layout { sent, piece: shared - lines.size, lines: lines.bytes }
+    Layout { sent, piece: shared - lines.size, told }
   } else {
-    lines = notices(stale, queue[..sent], spare)
+    (lines, told) = notices(stale, queue[..sent], spare)
     body.extend(lines)
-    spec layout = Layout { sent, piece: 0, lines: lines.bytes }
+    Layout { sent, piece: 0, told }
   }
 
   left = due - queue[..sent].count(transfer => transfer.is_latest())
   body.extend(last_line(left, budget))
   prove layout.describes(body, queue, stale, due, budget)
   prove layout.makes_progress(queue, budget)
-  body
+  (body, layout)
 }
 
-fn notices(stale: [Update], framed: [Transfer], room: Size) -> Text {
-  claim result.size <= room
-  spec owed = without_frames(stale, framed)
-  claim tells_first(result.bytes, owed)
+fn notices(stale: [Update], framed: [Transfer], room: Size) -> (Text, List<Update>) {
+  claim result.0.size <= room and result.0.bytes == notice_lines(result.1)
+  claim result.1.is_prefix_of(without_frames(stale, framed))
 
   has_frame = Set.of(framed.map(transfer => transfer.update.name))
-  var lines = ""
+  var lines = "", told = List<Update>()
   for at, update in stale {
-    invariant lines.bytes == notice_lines(without_frames(stale[..at], framed))
+    invariant told == without_frames(stale[..at], framed) and lines.bytes == notice_lines(told)
 
     if has_frame.has(update.name) { continue }
     line = "stale {update.name} {update.latest} {update.reason.name}\n"
-    proof prefix_is_first(without_frames(stale[..at], framed), owed)
-    if lines.size + line.size > room { return lines }
+    if lines.size + line.size > room { break }
     lines.add(line)
+    told.push(update)
   }
 
-  proof prefix_is_first(owed, owed)
-  lines
-}
-
-proof fn prefix_is_first(told: [Update], owed: [Update]) {
-  require told.is_prefix_of(owed)
-  claim tells_first(notice_lines(told), owed)
+  (lines, told)
 }

@@ -29,7 +29,7 @@ fn many_stale() -> List<Update> {
 }
 
 test "the smallest budget carries a piece after the longest header" {
-  body = pack([longest_transfer(2_000_000, 1_000_000)], many_stale(), 5_000, 256)
+  (body, _) = pack([longest_transfer(2_000_000, 1_000_000)], many_stale(), 5_000, 256)
   expect body.size <= 256 and body.count(byte => byte == '#') >= 32
 }
 
@@ -37,8 +37,14 @@ test "a reply fits at every size around its budget" {
   (start, stale) = (each(0, 1, 10), many_stale())
   for size in 10..1_100 {
     for budget in [256, 290, 1_200] {
-      body = pack([longest_transfer(size, start), longest_transfer(50, 0)], stale, 5_000, budget)
+      (body, _) =
+        pack([longest_transfer(size, start), longest_transfer(50, 0)], stale, 5_000, budget)
       expect body.size <= budget and body.count(byte => byte == '#') >= min(size - start, 32)
     }
   }
+}
+
+test "a layout has just the notices that fit" {
+  (body, layout) = pack([longest_transfer(2_000, 0)], many_stale(), 5_000, 500)
+  expect layout.told == many_stale()[..4] and body.utf8_lossy().count("stale ") == 4
 }

@@ -344,9 +344,10 @@ spec fn is_owed_notice(update: Update, start: Holdings) -> Bool {
   update.reason is :urgent or (matters and start.notices.get(update.name) != update.latest)
 }
 
-// Whether the body has the front of this queue, which has the front of these updates.
+// Whether the body has the front of this queue, which has the front of these updates, and the
+// holdings have gained just what's in the body.
 spec fn serves(
-  body: [u8],
+  reply: Reply,
   updates: [Update],
   queue: [Transfer],
   state: State,
@@ -358,15 +359,19 @@ spec fn serves(
   serves_front(queue, updates, state, wishes)
     and (queue.is_empty() or queue[queue.size - 1].is_latest())
     and is_long_enough(queue, updates, state, wishes, accepted)
-    and budget.packs(body, queue, stale, updates.size, accepted)
+    and any layout: budget.Layout {
+      layout.packs(reply.body, queue, stale, updates.size, accepted)
+        and layout.sent <= queue.size
+        and reply.holdings.follows(start, queue[..layout.sent], layout.told)
+    }
 }
 
-spec fn is_right_reply(body: [u8], state: State, member_id: Str, wishes: Wishes) -> Bool {
+spec fn is_right_reply(reply: Reply, state: State, member_id: Str, wishes: Wishes) -> Bool {
   any start: Holdings {
     is_start(start, state, wishes) and any updates: List<Update> {
       are_all_due(updates, state, member_id, wishes, start)
         and priority.is_in_order(updates)
-        and any queue: List<Transfer> { serves(body, updates, queue, state, wishes, start) }
+        and any queue: List<Transfer> { serves(reply, updates, queue, state, wishes, start) }
     }
   }
 }

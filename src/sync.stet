@@ -38,15 +38,18 @@ fn sync(caller: SignedIn<Text>, request: Request, wishes: Wishes) -> Response {
   // What's sent is the reply for this caller and this request, with nothing added.
   claim before reply_to(_, member_id, asked) { member_id == caller.id and identical(asked, wishes) }
   claim if succeeds {
-    any reply_to returned built { result.bytes() == built }
+    any reply_to returned built { result.bytes() == built.body }
   }
 
-  body = database.read(request, state => reply_to(state, caller.id, wishes))
-  http.bytes(200, "application/octet-stream", body)
+  reply = database.read(request, state => reply_to(state, caller.id, wishes))
+  http.bytes(200, "application/octet-stream", reply.body)
 }
 
-fn reply_to(state: State, member_id: Str, wishes: Wishes) -> List<u8> {
-  claim result.size <= min(wishes.budget, 1_048_576)
+// `holdings` is what the device has once it has taken all of the body.
+data Reply { body: List<u8>, holdings: Holdings }
+
+fn reply_to(state: State, member_id: Str, wishes: Wishes) -> Reply {
+  claim result.body.size <= min(wishes.budget, 1_048_576)
   claim is_right_reply(result, state, member_id, wishes)
 
   accepted = budget.accept(wishes.budget)
@@ -54,10 +57,10 @@ fn reply_to(state: State, member_id: Str, wishes: Wishes) -> List<u8> {
   updates = priority.in_order(updates_for(state, member_id, wishes, start))
   stale = updates.filter(update => needs_notice(update, start.notices.get(update.name)))
   queue = first_transfers(state, wishes, updates, accepted)
-  body = budget.pack(queue, stale, updates.size, accepted)
+  (body, layout) = budget.pack(queue, stale, updates.size, accepted)
   prove are_all_due(updates, state, member_id, wishes, start)
   prove stale == updates.filter(update => is_owed_notice(update, start))
-  body
+  Reply { body, holdings: start.after(queue[..layout.sent], layout.told) }
 }
 
 fn starting_point(state: State, wishes: Wishes) -> Holdings {
