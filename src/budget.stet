@@ -1,6 +1,6 @@
 // Fits a sync's reply into the member's byte budget.
 import ./priority { Update }
-import ./terms { max_articles }
+import ./terms { Bookmark, max_articles }
 import ./transfers { Transfer }
 
 pub const min_budget = 256
@@ -26,6 +26,24 @@ fn last_line(left: Count, budget: Budget) -> Text {
   "end {left} {budget}\n"
 }
 
+// What a bookmark and its space add to the last line.
+pub const bookmark_bytes = 17
+
+// The part of a budget that's set aside for a bookmark.
+pub type Reserved = Int where 0 <= it <= bookmark_bytes
+
+pub spec fn bookmarked(body: [u8], bookmark: Bookmark) -> [u8] {
+  body[..max(body.size - 1, 0)] + " {bookmark}\n".bytes
+}
+
+// Puts a bookmark at the end of a body's last line.
+pub fn with_bookmark(body: [u8], bookmark: Bookmark) -> List<u8> {
+  require body.last() == '\n'
+  claim result == bookmarked(body, bookmark) and result.size == body.size + bookmark_bytes
+
+  concat([body[..body.size - 1], " {bookmark}\n"])
+}
+
 // A smaller piece isn't worth its header. The smallest budget has room for this after any header.
 const min_piece = 32
 
@@ -37,10 +55,11 @@ pub spec fn Layout.packs(
   stale: [Update],
   due: Int,
   budget: Int,
+  reserved: Int,
 ) -> Bool {
   opaque
 
-  @describes(body, queue, stale, due, budget) and @makes_progress(queue, budget)
+  @describes(body, queue, stale, due, budget) and @makes_progress(queue, budget - reserved)
 }
 
 // A reply finishes the first `sent` transfers of its queue, has `piece` bytes of the next, and then
@@ -91,13 +110,19 @@ spec fn notice_lines(told: [Update]) -> [u8] {
 // Returns a reply's body, and what's in it. `due` is how many articles the member lacks, and
 // `queue` has the first of them, in order. The first that doesn't fit is sent in part, and nothing
 // passes it. Those of `stale` that get no frame get a notice, while there's room.
-pub fn pack(queue: [Transfer], stale: [Update], due: Count, budget: Budget) -> (List<u8>, Layout) {
+pub fn pack(
+  queue: [Transfer],
+  stale: [Update],
+  due: Count,
+  budget: Budget,
+  reserved: Reserved,
+) -> (List<u8>, Layout) {
   proved require queue.count(transfer => transfer.is_latest()) <= due and queue.size <= 2 * due
   claim never panics
-  claim result.0.size <= budget and result.1.sent <= queue.size
-  claim result.1.packs(result.0, queue, stale, due, budget)
+  claim result.0.size <= budget - reserved and result.1.sent <= queue.size
+  claim result.1.packs(result.0, queue, stale, due, budget, reserved)
 
-  room = budget - max_last_line
+  room = budget - reserved - max_last_line
   var body = List<u8>(), sent = 0
   for at, transfer in queue {
     invariant sent == at and body == whole_frames(queue[..at])
@@ -124,7 +149,7 @@ pub fn pack(queue: [Transfer], stale: [Update], due: Count, budget: Budget) -> (
   left = due - queue[..sent].count(transfer => transfer.is_latest())
   body.extend(last_line(left, budget))
   prove layout.describes(body, queue, stale, due, budget)
-  prove layout.makes_progress(queue, budget)
+  prove layout.makes_progress(queue, budget - reserved)
   (body, layout)
 }
 

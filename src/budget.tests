@@ -29,22 +29,34 @@ fn many_stale() -> List<Update> {
 }
 
 test "the smallest budget carries a piece after the longest header" {
-  (body, _) = pack([longest_transfer(2_000_000, 1_000_000)], many_stale(), 5_000, 256)
-  expect body.size <= 256 and body.count(byte => byte == '#') >= 32
+  reserved = each(0, 17)
+  (body, _) = pack([longest_transfer(2_000_000, 1_000_000)], many_stale(), 5_000, 256, reserved)
+  expect body.size + reserved <= 256 and body.count(byte => byte == '#') >= 32
 }
 
 test "a reply fits at every size around its budget" {
-  (start, stale) = (each(0, 1, 10), many_stale())
+  (start, reserved, stale) = (each(0, 1, 10), each(0, 17), many_stale())
   for size in 10..1_100 {
     for budget in [256, 290, 1_200] {
-      (body, _) =
-        pack([longest_transfer(size, start), longest_transfer(50, 0)], stale, 5_000, budget)
-      expect body.size <= budget and body.count(byte => byte == '#') >= min(size - start, 32)
+      (body, _) = pack(
+        [longest_transfer(size, start), longest_transfer(50, 0)],
+        stale,
+        5_000,
+        budget,
+        reserved,
+      )
+      expect body.size + reserved <= budget
+        and body.count(byte => byte == '#') >= min(size - start, 32)
     }
   }
 }
 
 test "a layout has just the notices that fit" {
-  (body, layout) = pack([longest_transfer(2_000, 0)], many_stale(), 5_000, 500)
+  (body, layout) = pack([longest_transfer(2_000, 0)], many_stale(), 5_000, 500, 0)
   expect layout.told == many_stale()[..4] and body.utf8_lossy().count("stale ") == 4
+}
+
+test "a bookmark ends the last line, which still has the whole budget" {
+  (body, _) = pack([], [], 0, 256, bookmark_bytes)
+  expect with_bookmark(body, "0123456789abcdef") == "end 0 256 0123456789abcdef\n".bytes
 }

@@ -360,7 +360,7 @@ spec fn serves(
     and (queue.is_empty() or queue[queue.size - 1].is_latest())
     and is_long_enough(queue, updates, state, wishes, accepted)
     and any layout: budget.Layout {
-      layout.packs(reply.body, queue, stale, updates.size, accepted)
+      layout.packs(reply.body, queue, stale, updates.size, accepted, 0)
         and layout.sent <= queue.size
         and reply.holdings.follows(start, queue[..layout.sent], layout.told)
     }

@@ -57,7 +57,7 @@ fn reply_to(state: State, member_id: Str, wishes: Wishes) -> Reply {
   updates = priority.in_order(updates_for(state, member_id, wishes, start))
   stale = updates.filter(update => needs_notice(update, start.notices.get(update.name)))
   queue = first_transfers(state, wishes, updates, accepted)
-  (body, layout) = budget.pack(queue, stale, updates.size, accepted)
+  (body, layout) = budget.pack(queue, stale, updates.size, accepted, 0)
   prove are_all_due(updates, state, member_id, wishes, start)
   prove stale == updates.filter(update => is_owed_notice(update, start))
   Reply { body, holdings: start.after(queue[..layout.sent], layout.told) }

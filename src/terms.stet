@@ -19,6 +19,13 @@ pub type ArticleText = Text where it.size <= max_article_bytes
 // An article's versions count from 1. Version 0 stands for having no copy of it.
 pub type Version = Int where 0 <= it <= 999_999_999
 
+// What a device sends in place of listing all that it has.
+pub type Bookmark = Text where is_bookmark(it), "must be 16 lowercase hex digits"
+
+fn is_bookmark(text: Str) -> Bool {
+  text.size == 16 and text.bytes.all(byte => byte is '0'..='9' | 'a'..='f')
+}
+
 // How patches to a version are found. A member may have part of one, and its rest is worked out
 // afresh, so none of these may ever change its answers. A better way has to be a new case.
 pub type Comparison = by_words | by_runs

@@ -12,7 +12,8 @@ pub data Edition { version: Version, topic: Name, text: Text, comparison: Compar
 
 // `payload` is the text of `version` if `from` is 0, and otherwise a patch to the version `from`.
 // `checksum` is that of the text, so that a member can tell if their own copy was damaged.
-// `start` is how much of the payload they already have.
+// `start` is how much of the payload they already have. The bound on a payload only bounds the
+// digits in a header, as no patch between two articles comes near it.
 pub data Transfer {
   update: Update,
   from: Version,
@@ -21,7 +22,7 @@ pub data Transfer {
   checksum: u32,
   payload: List<u8>,
   start: Size = 0,
-} where start <= payload.size
+} where start <= payload.size < 10_000_000_000
 
 // Whether a member who holds `base` ends up with just `target`.
 pub spec fn Transfer.delivers(self, base: Edition?, target: Edition) -> Bool {
@@ -123,11 +124,11 @@ pub fn Transfer.frame_size(self) -> Int {
 
 // The most that a piece's frame takes, apart from its share of the payload.
 pub fn Transfer.piece_overhead(self) -> Int {
-  claim result <= 207  // So the smallest budget has room for a piece.
+  claim result <= 186  // So the smallest budget has room for a piece and a bookmark.
   claim @framed(@remaining()).size <= result + @remaining()
 
-  // No size has more than 17 digits.
-  prove decimal(@start).size <= 17 and decimal(@payload.size).size <= 17
+  // No size has more than 10 digits.
+  prove decimal(@start).size <= 10 and decimal(@payload.size).size <= 10
   proof smaller_is_no_longer(@remaining(), @payload.size)
   @header("{@start}+{@payload.size}/{@payload.size}").size + 1
 }
