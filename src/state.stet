@@ -1,7 +1,11 @@
 // The stored data, and the rules that every change to it has to follow.
 import server/saved_state { Tx }
 import server/store
-import ./terms { ArticleText, Comparison, Name, Version, admin_role, max_articles, moderator_role }
+import ./holdings { Holdings }
+import ./terms {
+  ArticleText, Bookmark, Comparison, Name, Version, admin_role, max_articles, max_devices,
+  moderator_role,
+}
 
 pub data Article { latest: Version }
 
@@ -16,6 +20,17 @@ pub data Revision {
 
 pub data Invitation { moderator_id: Text, expires: Moment }
 
+// `given` is the bookmark that a device was last given, and `sent` is the one that the same sync
+// sent, which it needs again if that reply was lost.
+pub data Device { name: Name, given: Bookmark, sent: Bookmark? }
+
+pub fn Device.bookmarks(self) -> List<Bookmark> {
+  if @sent is some(sent) and sent != @given { [sent, @given] } else { [@given] }
+}
+
+// The first is the one that has gone longest without being given a bookmark.
+pub type Devices = List<Device> where it.size <= max_devices
+
 // Every version is kept, since a member may come back holding any of them. Revisions and their
 // texts have the same keys: an article's name and a version.
 pub type State {
@@ -27,6 +42,10 @@ pub type State {
   // By member and article, the version that made the server refuse that member's last edit.
   pub conflicts: store.Table<(Text, Name), Version> = store.Table(),
   pub invitations: store.Table<[u8; 32], Invitation> = store.Table(),  // by their codes' hashes
+  pub devices: store.Table<Text, Devices> = store.Table(),             // by member
+  // By member, device and bookmark, what each bookmark in `devices` stands for. Its versions need
+  // no CRCs, since any backup that has the bookmark has those versions too.
+  pub bookmarks: store.Table<(Text, Name, Bookmark), Holdings, store.OnDisk> = store.Table(),
 }
 
 pub State is store.Tables
@@ -82,7 +101,8 @@ pub State is saved_state.Stored {
 
   fn rules(before: State, after: State, edit tx: Tx) {
     // A new table won't compile until it's listed here.
-    State { articles, revisions, texts, urgent, conflicts: _, invitations: _ } = after
+    State { articles, revisions, texts, urgent, devices, bookmarks, conflicts: _, invitations: _ } =
+      after
 
     history_is_fixed = revisions.all_old_rows(before.revisions, _ => false)
       and texts.all_old_rows(before.texts, _ => false)
@@ -122,6 +142,16 @@ pub State is saved_state.Stored {
     by_moderator = urgent.all_changes(before.urgent, (_, _, _) => tx.role >= moderator_role)
     kept_urgent = tx.keeps_rule("only a moderator decides what's urgent", by_moderator)
     proved require kept_urgent
+
+    same_meaning =
+      bookmarks.all_changes(before.bookmarks, (_, was, now) => was is none or now is none)
+    kept_meaning = tx.keeps_rule("a bookmark never changes its meaning", same_meaning)
+    proved require kept_meaning
+
+    by_owner = devices.all_changes(before.devices, (id, _, _) => id == tx.user_id)
+      and bookmarks.all_changes(before.bookmarks, ((id, _, _), _, _) => id == tx.user_id)
+    kept_owner = tx.keeps_rule("nobody adds or drops another member's bookmark", by_owner)
+    proved require kept_owner
 
     // A proof doesn't know that `new_roles` starts out empty, so `give_role` has this rule's proof.
     by_admin =

@@ -14,10 +14,14 @@ fn put_version(edit state: State, version: Version, author_id: Str) {
   state.texts.put(("motor", version), "Oil it.")
 }
 
-// Returns whether the rules let `user_id` make this edit, after Ana has saved one version.
+const anas_bookmark = "0123456789abcdef"
+
+// Returns whether the rules let `user_id` make this edit, after Ana has saved one version and been
+// given one bookmark.
 fn is_allowed(user_id: Str, make_edit: fn(edit State), role: Int = 0) -> Bool {
   var before = State {}
   put_version(edit before, 1, "ana")
+  before.bookmarks.put(("ana", "phone", anas_bookmark), Holdings {})
   var after = copy before, tx = saved_state.fake_tx(user_id, Moment.epoch(), role)
   make_edit(edit after)
   saved_state.run_rules(before, after, edit tx)
@@ -77,4 +81,20 @@ test "only the admin makes a moderator" {
   members.set_role(edit tx, beto.id, given, members.allowed_by_app(), database)
   saved_state.run_rules(State {}, State {}, edit tx)
   expect (tx.broken_rule is none) == (role == 2 or given == 0)
+}
+
+test "a bookmark never changes its meaning" {
+  other = Holdings { copies: Map.of_pairs([("motor", 1)]) }
+  expect not is_allowed("ana", state => state.bookmarks.put(("ana", "phone", anas_bookmark), other))
+}
+
+test "nobody adds or drops another member's bookmark" {
+  user_id = each("ana", "beto")
+  allowed = [
+    is_allowed(user_id, state => state.bookmarks.remove(("ana", "phone", anas_bookmark))),
+    is_allowed(user_id, state => state.bookmarks.put(("ana", "tv", anas_bookmark), Holdings {})),
+    is_allowed(user_id, state => state.devices.put("ana", [])),
+  ]
+
+  expect allowed.all(answer => answer == (user_id == "ana"))
 }

@@ -2,6 +2,7 @@
 
 pub const max_articles = 5_000
 pub const max_article_bytes = 256 << 10
+pub const max_devices = 4
 
 // An ordinary member's role is 0. The admin is a moderator who outranks the others.
 pub const moderator_role = 1
