@@ -3,7 +3,8 @@ import random
 import tasks
 import server/access_test { Customer }
 import server/request_search
-import server/scenarios { Reply, TestClient, anonymous, day, kill, start, wait }
+import server/scenarios { Reply, TestClient, anonymous, day, kill, set_disk_fault, start, wait }
+import server/scenarios_disk { disk_store_rows }
 import server/two_worlds
 import ./club { invite, join, log_in, mark_urgent, save, set_standing, sign_up, steps, sync_device }
 import ./device { Device, Frame }
@@ -715,6 +716,218 @@ test "an edit to a text with another CRC is refused, and leaves no trace" with s
   })
 }
 
+// ## Bookmarks
+
+// `lists` has any other fields of the request, as JSON.
+fn sync_by(
+  member: TestClient,
+  bookmark: Str?,
+  lists: Str = "",
+  budget: Int = 500,
+  name: Str = "phone",
+) -> Reply {
+  var fields: List<Text> = ["\"budget\":{budget}", "\"device\":\"{name}\""]
+  if bookmark is some(digits) { fields.push("\"bookmark\":\"{digits}\"") }
+  if not lists.is_empty() { fields.push(lists) }
+  member.post("/sync", "\{{fields.join(",")}}")
+}
+
+fn bookmark_of(reply: Reply) -> Text {
+  digits = reply.body.last_bytes(17).trim_end()
+  expect reply.status() == 200 and reply.body.ends_with(" {digits}\n")
+  expect digits.size == 16 and digits.bytes.all(digit => "0123456789abcdef".has(digit))
+  digits
+}
+
+// Expects a body of just `front` and a bookmark, which it returns.
+fn bookmark_after(reply: Reply, front: Str) -> Text {
+  expect reply.body == "{front} {bookmark_of(reply)}\n"
+  bookmark_of(reply)
+}
+
+fn is_unknown(reply: Reply) -> Bool {
+  reply.status() == 409 and reply.text_at("error") == "unknown_bookmark"
+}
+
+const first_fan = "whole fan 0 1 fans routine 218aa448 37\nUnplug the fan. Fit a 2 uF capacitor.\n"
+const first_pump = "whole pump 0 1 pumps routine 65b8c74f 15\nPrime the pump.\n"
+const fan_patch = "patch fan 1 2 fans routine 037070ba 12\n[[22,1,\"4\"]]\n"
+
+// Returns the admin and a member.
+fn club_with_fan_and_pump() -> (TestClient, TestClient) {
+  admin = log_in("admin")
+  _ = save(admin, "fan", 0, "Unplug the fan. Fit a 2 uF capacitor.")
+  _ = save(admin, "pump", 0, "Prime the pump.", topic: "pumps")
+  (admin, sign_up("ana"))
+}
+
+fn correct_fan(admin: TestClient) {
+  _ = save(admin, "fan", 1, "Unplug the fan. Fit a 4 uF capacitor.")
+}
+
+test "a bookmark stands for what a reply gave, and only a device gets one" with scenarios {
+  with_server(() => {
+    (_, ana) = club_with_fan_and_pump()
+    rows = disk_store_rows()
+    expect ana.post("/sync", `{"budget":500}`).body == "{first_fan}{first_pump}end 0 500\n"
+    expect disk_store_rows() == rows
+
+    a = bookmark_after(sync_by(ana, none), "{first_fan}{first_pump}end 0 500")
+    b = bookmark_after(sync_by(ana, a), "end 0 500")
+    _ = bookmark_after(sync_by(ana, b, budget: 5_000_000), "end 0 1048576")
+  })
+}
+
+test "a bookmark can be sent again after lost replies and a crash" with scenarios {
+  with_server(() => {
+    (admin, ana) = club_with_fan_and_pump()
+    a = bookmark_of(sync_by(ana, none))
+    b = bookmark_of(sync_by(ana, a))
+    correct_fan(admin)
+    var c = bookmark_after(sync_by(ana, b), "{fan_patch}end 0 500")
+
+    kill()
+    start([])
+    for _ in 0..10 { c = bookmark_after(sync_by(ana, b), "{fan_patch}end 0 500") }
+    d = bookmark_after(sync_by(ana, c), "end 0 500")
+    expect is_unknown(sync_by(ana, a)) and is_unknown(sync_by(ana, b))
+
+    wait(400 * day)
+    _ = bookmark_after(sync_by(log_in("ana"), d), "end 0 500")
+  })
+}
+
+test "an entry in held replaces the bookmark's, and an edit changes no bookmark" with scenarios {
+  with_server(() => {
+    (_, ana) = club_with_fan_and_pump()
+    d = bookmark_of(sync_by(ana, none))
+    for dropped in [`"held":{"pump":0}`, `"held":{"pump":"1:00000000"}`] {
+      _ = bookmark_after(sync_by(ana, d, dropped), "{first_pump}end 0 500")
+    }
+
+    _ = save(ana, "pump", 1, "Prime the pump twice.", topic: "pumps")
+    expect sync_by(ana, d).body.starts_with("patch pump 1 2 pumps routine c1be15e7 ")
+    e = bookmark_after(sync_by(ana, d, `"held":{"pump":"2:c1be15e7"}`), "end 0 500")
+    _ = bookmark_after(sync_by(ana, e), "end 0 500")
+  })
+}
+
+test "a version or a name that the server didn't have isn't remembered once it does"
+    with scenarios {
+  with_server(() => {
+    (admin, ana) = (log_in("admin"), sign_up("ana"))
+    _ = save(admin, "large", 0, steps(50))
+    for name in ["fan", "pump"] { _ = save(admin, name, 0, "First") }
+    lists = `"held":{"fan":2,"pump":"1:00000000","radio":1},"noticed":{"radio":1}`
+    bookmark = bookmark_of(sync_by(ana, none, lists))
+
+    _ = save(admin, "fan", 1, "Second")
+    _ = save(admin, "radio", 0, "First")
+    expect sync_by(ana, bookmark, `"editing":["large","radio"]`).contains("stale radio 1 conflict")
+    rest = sync_by(ana, bookmark, `"held":{"large":1}`)
+    expect ["fan 0 2", "pump 0 1", "radio 0 1"].all(frame => rest.contains("whole {frame}"))
+  })
+}
+
+fn tv_piece(reason: Str, offset: Int, count: Int) -> Text {
+  text = "fix ".repeat(250)
+  "whole tv 0 1 tv {reason} 9007ddb2 {offset}+{count}/1000\n{text[offset..offset + count]}\n"
+}
+
+// Returns the bookmark of a reply that has a piece of `tv`, and a notice of version 3 of `fan`.
+fn begin_tv(admin: TestClient, member: TestClient) -> Text {
+  correct_fan(admin)
+  f = bookmark_of(sync_by(member, none))
+  _ = save(admin, "tv", 0, "fix ".repeat(250), topic: "tv")
+  _ = save(admin, "fan", 2, "Oil it.")
+  front = "{tv_piece("routine", 0, 173)}stale fan 3 routine\nend 2 273"
+  bookmark_after(sync_by(member, f, budget: 273), front)
+}
+
+test "a bookmark covers notices but not pieces, and an urgent notice is repeated" with scenarios {
+  with_server(() => {
+    (admin, ana) = club_with_fan_and_pump()
+    g = begin_tv(admin, ana)
+    begun = `"partial":{"tv":{"from":0,"version":"1:9007ddb2","offset":173}}`
+    _ = bookmark_after(sync_by(ana, g, begun, 273), "{tv_piece("routine", 173, 191)}end 2 273")
+    _ = bookmark_after(sync_by(ana, g, budget: 273), "{tv_piece("routine", 0, 193)}end 2 273")
+    expect sync_by(ana, g, `"noticed":{"fan":0}`, 273).contains("stale fan 3 routine")
+
+    expect mark_urgent(admin, "tv", 1) == 204 and mark_urgent(admin, "fan", 3) == 204
+    front = "{tv_piece("urgent", 0, 175)}stale fan 3 urgent\nend 2 273"
+    _ = bookmark_after(sync_by(ana, g, budget: 273), front)
+  })
+}
+
+test "a bookmark that's malformed or isn't the device's is refused, and changes nothing"
+    with scenarios {
+  with_server(() => {
+    (_, ana) = club_with_fan_and_pump()
+    beto = sign_up("beto")
+    g = bookmark_of(sync_by(ana, none))
+    _ = bookmark_of(sync_by(beto, none))
+    rows = disk_store_rows()
+    for body in [
+      `{"budget":500,"bookmark":"IT"}`.replace("IT", g),
+      `{"budget":500,"device":null}`,
+      `{"budget":500,"device":"phone","bookmark":null}`,
+      `{"budget":500,"device":"phone","bookmark":1234567890123456}`,
+    ] {
+      expect ana.post("/sync", body).status() == 400
+    }
+
+    for name in ["Phone", "", "a".repeat(49)] {
+      expect sync_by(ana, none, name: name).status() == 400
+    }
+
+    for digits in ["0123456789abcde", "0123456789ABCDEF", "0123456789abcdeg", "{g}0", ""] {
+      expect sync_by(ana, digits).status() == 400
+    }
+
+    expect is_unknown(sync_by(ana, g, name: "laptop")) and is_unknown(sync_by(beto, g))
+    expect disk_store_rows() == rows
+    _ = bookmark_after(sync_by(ana, g), "end 0 500")
+  })
+}
+
+test "a fifth device replaces the one that has gone longest without a bookmark" with scenarios {
+  with_server(() => {
+    (_, ana) = club_with_fan_and_pump()
+    var given = Map<Text, Text>()
+    for name in ["phone", "d1", "d2", "d3"] {
+      given[name] = bookmark_of(sync_by(ana, none, name: name))
+    }
+
+    _ = bookmark_of(sync_by(ana, given["phone"]))
+    given["d4"] = bookmark_of(sync_by(ana, none, name: "d4"))
+
+    expect is_unknown(sync_by(ana, given["d1"], name: "d1"))
+    for name in ["d2", "d3", "d4", "phone"] {
+      _ = bookmark_after(sync_by(ana, given[name], name: name), "end 0 500")
+    }
+  })
+}
+
+test "with the disk full, a sync is answered without a bookmark" with scenarios {
+  with_server(() => {
+    (admin, ana) = club_with_fan_and_pump()
+    member = each(ana, admin)
+    g = begin_tv(admin, member)
+    expect mark_urgent(admin, "tv", 1) == 204 and mark_urgent(admin, "fan", 3) == 204
+
+    set_disk_fault(:full)
+    front = "{tv_piece("urgent", 0, 175)}stale fan 3 urgent\nend 2 273"
+    expect sync_by(member, g, budget: 273).body.starts_with(front)
+    tv = "whole tv 0 1 tv urgent 9007ddb2 1000\n{"fix ".repeat(250)}\n"
+    fan = "whole fan 0 3 fans urgent 2ca7f09c 7\nOil it.\n"
+    expect sync_by(member, g, `"held":{"pump":0}`, 5_000).body
+      == "{tv}{fan}{first_pump}end 0 5000\n"
+
+    set_disk_fault(:ok)
+    _ = bookmark_after(sync_by(member, g, budget: 5_000), "{tv}{fan}end 0 5000")
+  })
+}
+
 // ## Everything together
 
 type Subject = motor | radio | pump | refrigerator
@@ -943,7 +1156,11 @@ test "neither a stranger nor a barred member can tell that an article exists" wi
       outsiders: [beto, anonymous()],
       () => save(ana, "motor", 0, "Oil it."),
     )
-    for outsider in [beto, anonymous()] { _ = outsider.post("/sync", `{"budget":256}`) }
+    for outsider in [beto, anonymous()] {
+      _ = outsider.post("/sync", `{"budget":256}`)
+      _ = sync_by(outsider, none)
+      _ = outsider.delete("/articles/motor/urgent")
+    }
   })
 }
 

@@ -4,21 +4,31 @@ part of sync
 
 // ## Which updates are due
 
+// What the sync's bookmark stands for, if it's one of this member's and this device's.
+spec fn remembered(state: State, member_id: Str, wishes: Wishes) -> Holdings? {
+  state.bookmarks.row((member_id, try wishes.device, try wishes.bookmark))
+}
+
 // A version that the server doesn't have, or has with another CRC, counts as no copy.
-spec fn held_version(state: State, wishes: Wishes, name: Name) -> Int {
-  listed = wishes.held.get(name) else return 0
+spec fn held_version(state: State, member_id: Str, wishes: Wishes, name: Name) -> Int {
+  marked = remembered(state, member_id, wishes)?.held(name) else 0
+  listed = wishes.held.get(name) else return marked
   if references.is_known(listed, state, name) { listed.number() } else { 0 }
 }
 
-spec fn noticed_version(state: State, wishes: Wishes, name: Name) -> Version? {
-  if state.articles.row(name) is none { none } else { wishes.noticed.get(name) }
+spec fn noticed_version(state: State, member_id: Str, wishes: Wishes, name: Name) -> Version? {
+  if state.articles.row(name) is not none and wishes.noticed.get(name) is some(listed) {
+    return listed
+  }
+
+  (try remembered(state, member_id, wishes)).notices.get(name)
 }
 
 // Whether these are the copies and notices that a sync starts from.
-spec fn is_start(start: Holdings, state: State, wishes: Wishes) -> Bool {
+spec fn is_start(start: Holdings, state: State, member_id: Str, wishes: Wishes) -> Bool {
   every name: Name {
-    start.held(name) == held_version(state, wishes, name)
-      and start.notices.get(name) == noticed_version(state, wishes, name)
+    start.held(name) == held_version(state, member_id, wishes, name)
+      and start.notices.get(name) == noticed_version(state, member_id, wishes, name)
   }
 }
 
@@ -344,6 +354,11 @@ spec fn is_owed_notice(update: Update, start: Holdings) -> Bool {
   update.reason is :urgent or (matters and start.notices.get(update.name) != update.latest)
 }
 
+// A bookmark's bytes come out of the budget, even if it then can't be saved.
+spec fn set_aside(wishes: Wishes) -> Int {
+  if wishes.device is none { 0 } else { 17 }
+}
+
 // Whether the body has the front of this queue, which has the front of these updates, and the
 // holdings have gained just what's in the body.
 spec fn serves(
@@ -360,7 +375,7 @@ spec fn serves(
     and (queue.is_empty() or queue[queue.size - 1].is_latest())
     and is_long_enough(queue, updates, state, wishes, accepted)
     and any layout: budget.Layout {
-      layout.packs(reply.body, queue, stale, updates.size, accepted, 0)
+      layout.packs(reply.body, queue, stale, updates.size, accepted, set_aside(wishes))
         and layout.sent <= queue.size
         and reply.holdings.follows(start, queue[..layout.sent], layout.told)
     }
@@ -368,7 +383,7 @@ spec fn serves(
 
 spec fn is_right_reply(reply: Reply, state: State, member_id: Str, wishes: Wishes) -> Bool {
   any start: Holdings {
-    is_start(start, state, wishes) and any updates: List<Update> {
+    is_start(start, state, member_id, wishes) and any updates: List<Update> {
       are_all_due(updates, state, member_id, wishes, start)
         and priority.is_in_order(updates)
         and any queue: List<Transfer> { serves(reply, updates, queue, state, wishes, start) }

@@ -1,32 +1,39 @@
 // The route that brings a member's copy of the handbook up to date.
 import crc
+import error
 import json { Json }
 import server/http { Request, Response, SignedIn }
 import server/verbs { Verbs }
+import ./bookmarks
 import ./budget { Budget, Requested }
 import ./holdings { Holdings }
 import ./patches { Hunk }
 import ./priority { Update }
 import ./references { Reference }
 import ./state { database, State }
-import ./terms { Name, Version }
+import ./terms { Bookmark, Name, Version }
 import ./transfers { Edition, Transfer }
 
 part promises
 
 pub fn add_routes(edit router: http.Router<Text>) {
-  // The body may name every article in the handbook.
-  router.with(http.Options { max_body: 2_000_000, slow: :finish }, group => {
-    group.read("POST /sync", sync)
-  })
+  options = http.Options {
+    max_body: 2_000_000,  // The body may name every article in the handbook.
+    slow: :finish,
+    cancel_on_disconnect: true,  // An abandoned sync shouldn't displace its retry's bookmark.
+  }
+
+  router.with(options, group => group.write("POST /sync", sync))
 }
 
 // A transfer of which the member has the first `offset` bytes.
 data Partial { from: Version, version: Reference, offset: Size }
 
-// What a member has and wants. The server remembers none of it, so a lost reply does no harm.
-data Wishes is Json {
+// What a member has and wants. An entry in `held` or `noticed` replaces the bookmark's.
+data Wishes {
   budget: Requested,
+  device: Name? = none,
+  bookmark: Bookmark? = none,
   held: Map<Name, Reference> = Map(),
   topics: List<Name> = [],   // the most wanted first
   editing: List<Name> = [],  // the articles that they have unsent changes to
@@ -34,39 +41,74 @@ data Wishes is Json {
   noticed: Map<Name, Version> = Map(),  // the versions that earlier notices named
 }
 
+Wishes is Json { null_is_none = false }
+
 fn sync(caller: SignedIn<Text>, request: Request, wishes: Wishes) -> Response {
-  // What's sent is the reply for this caller and this request, with nothing added.
+  // What's sent is the reply for this caller and this request, with nothing added but a bookmark
+  // that was saved for that reply's holdings.
   claim before reply_to(_, member_id, asked) { member_id == caller.id and identical(asked, wishes) }
+  claim before bookmarks.save(member, device, sent, holdings) {
+    member.id == caller.id
+      and wishes.device == device
+      and wishes.bookmark == sent
+      and any reply_to returned built { identical(holdings, built.holdings) }
+  }
+
   claim if succeeds {
-    any reply_to returned built { result.bytes() == built.body }
+    any reply_to returned built {
+      result.bytes() == built.body or any bookmarks.save returned saved {
+        saved is some(bookmark) and result.bytes() == budget.bookmarked(built.body, bookmark)
+      }
+    }
+  }
+
+  claim if succeeds {
+    result.bytes() is some(body) and body.size <= min(wishes.budget, 1_048_576)
   }
 
   reply = database.read(request, state => reply_to(state, caller.id, wishes))
-  http.bytes(200, "application/octet-stream", reply.body)
+  body = if wishes.device is some(device)
+      and bookmarks.save(caller, device, wishes.bookmark, reply.holdings) is some(bookmark) {
+    budget.with_bookmark(reply.body, bookmark)
+  } else {
+    reply.body
+  }
+
+  http.bytes(200, "application/octet-stream", body)
 }
 
 // `holdings` is what the device has once it has taken all of the body.
 data Reply { body: List<u8>, holdings: Holdings }
 
 fn reply_to(state: State, member_id: Str, wishes: Wishes) -> Reply {
-  claim result.body.size <= min(wishes.budget, 1_048_576)
-  claim is_right_reply(result, state, member_id, wishes)
+  claim if succeeds {
+    result.body.size + set_aside(wishes) <= min(wishes.budget, 1_048_576)
+  }
+
+  claim if succeeds { is_right_reply(result, state, member_id, wishes) }
+  claim fails == (wishes.bookmark is not none and remembered(state, member_id, wishes) is none)
 
   accepted = budget.accept(wishes.budget)
-  start = starting_point(state, wishes)
+  reserved = if wishes.device is none { 0 } else { budget.bookmark_bytes }
+  start = starting_point(state, member_id, wishes)
   updates = priority.in_order(updates_for(state, member_id, wishes, start))
   stale = updates.filter(update => needs_notice(update, start.notices.get(update.name)))
   queue = first_transfers(state, wishes, updates, accepted)
-  (body, layout) = budget.pack(queue, stale, updates.size, accepted, 0)
+  (body, layout) = budget.pack(queue, stale, updates.size, accepted, reserved)
   prove are_all_due(updates, state, member_id, wishes, start)
   prove stale == updates.filter(update => is_owed_notice(update, start))
   Reply { body, holdings: start.after(queue[..layout.sent], layout.told) }
 }
 
-fn starting_point(state: State, wishes: Wishes) -> Holdings {
-  claim is_start(result, state, wishes)
+fn starting_point(state: State, member_id: Str, wishes: Wishes) -> Holdings {
+  claim if succeeds { is_start(result, state, member_id, wishes) }
+  claim fails == (wishes.bookmark is not none and remembered(state, member_id, wishes) is none)
 
   var start = Holdings {}
+  if wishes.bookmark is some(bookmark) {
+    device = error.check_field("device", wishes.device, "is needed with a bookmark")
+    start = bookmarks.look_up(state, member_id, device, bookmark)
+  }
 
   // A restore from a backup can lose the version that a member holds. No patch fits their copy.
   for name, given in wishes.held {

@@ -33,7 +33,7 @@ test "a version that the first release saved can be given with its CRC" {
 test "a sync starts from no copy of an unknown version, and from nothing of an unknown name" {
   body = `{"budget":256,"held":{"motor":IT,"radio":1},"noticed":{"motor":7,"radio":1}}`
   wishes = json.decode<Wishes>(body.replace("IT", each("0", "3", `"2:00000000"`)))
-  start = starting_point(saved_by_first_release(), wishes)
+  start = starting_point(saved_by_first_release(), "ana", wishes)
   expect start.copies.is_empty() and start.notices.size == 1 and start.notices.get("motor") == 7
 }
 
