@@ -7,7 +7,12 @@ pub data Copy { version: Int, topic: Text, text: Text }
 
 pub data Pieces { from: Int, version: Int, total: Int, checksum: Text, bytes: List<u8> }
 
+// A bookmark, and what the device had when it was given.
+pub data Bookmark { digits: Text, copies: Map<Text, Copy>, noticed: Map<Text, Int> }
+
 pub data Device {
+  name: Text? = none,  // Only a device with a name uses bookmarks.
+  bookmark: Bookmark? = none,
   copies: Map<Text, Copy> = Map(),
   pieces: Map<Text, Pieces> = Map(),
   noticed: Map<Text, Int> = Map(),
@@ -23,6 +28,8 @@ data Partial { from: Int, version: Given, offset: Int }
 
 data Request is Json {
   budget: Int,
+  device: Text?,
+  bookmark: Text?,
   held: Map<Text, Given>,
   topics: List<Text>,
   editing: List<Text>,
@@ -35,7 +42,13 @@ fn Device.given(self, name: Str, version: Int, checksum: Str) -> Given {
 }
 
 pub fn Device.request(self, budget: Int) -> Text {
-  held = Map.of_pairs(@copies.map((name, kept) => {
+  var copies = copy @copies, noticed = copy @noticed
+  if @bookmark is some(bookmark) {
+    copies.retain((name, kept) => bookmark.copies.get(name) != kept)
+    noticed.retain((name, version) => bookmark.noticed.get(name) != version)
+  }
+
+  held = Map.of_pairs(copies.map((name, kept) => {
     (name, @given(name, kept.version, crc.crc32(0, kept.text).hex(8)))
   }))
 
@@ -46,11 +59,13 @@ pub fn Device.request(self, budget: Int) -> Text {
 
   json.encode(Request {
     budget,
+    device: @name,
+    bookmark: @bookmark?.digits,
     held,
     topics: @topics,
     editing: @editing,
     partial,
-    noticed: @noticed,
+    noticed,
   })
 }
 
@@ -94,8 +109,13 @@ fn Device.read(edit self, body: [u8], budget: Int) -> Received? {
     line = body[at..].cut('\n').0.utf8_lossy()
     at += line.size + 1
     match line.split(' ').list() {
-      ["end", left, accepted] => {
+      ["end", left, accepted, ..] => {
         expect at == body.size and number(accepted) == min(budget, 1 << 20)
+        expect line.split(' ').count() == (if @name is none { 3 } else { 4 })
+        if line.split(' ').get(3) is some(digits) {
+          @bookmark = Bookmark { digits, copies: @copies, noticed: @noticed }
+        }
+
         return Received { ..received, left: number(left) }
       }
       ["stale", name, version, reason] => {

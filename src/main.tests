@@ -3,7 +3,9 @@ import random
 import tasks
 import server/access_test { Customer }
 import server/request_search
-import server/scenarios { Reply, TestClient, anonymous, day, kill, set_disk_fault, start, wait }
+import server/scenarios {
+  Reply, TestClient, anonymous, day, kill, power_loss, set_disk_fault, start, wait,
+}
 import server/scenarios_disk { disk_store_rows }
 import server/two_worlds
 import ./club { invite, join, log_in, mark_urgent, save, set_standing, sign_up, steps, sync_device }
@@ -928,6 +930,67 @@ test "with the disk full, a sync is answered without a bookmark" with scenarios 
   })
 }
 
+test "whatever fails, the bookmark that was sent still works, and so does one that was given"
+    with scenarios {
+  set_time_limit(120s)
+  with_server(() => {
+    (admin, ana) = club_with_fan_and_pump()
+    sent = bookmark_of(sync_by(ana, none))
+    correct_fan(admin)
+    reply = simulate(() => sync_by(ana, sent))
+
+    power_loss()
+    start([])
+    is_lost = each(true, false)
+    if is_lost or reply.end is not :status(200) or reply.body == "{fan_patch}end 0 500\n" {
+      _ = bookmark_after(sync_by(ana, sent), "{fan_patch}end 0 500")
+    } else {
+      _ = bookmark_after(sync_by(ana, bookmark_after(reply, "{fan_patch}end 0 500")), "end 0 500")
+    }
+  })
+}
+
+test "of one device's syncs at the same time, one bookmark is kept, with its own meaning"
+    with scenarios {
+  with_server(() => {
+    (admin, ana) = club_with_fan_and_pump()
+    sent = bookmark_of(sync_by(ana, none))
+    for i in 0..3 { _ = save(admin, "a{i}", 0, steps(20)) }
+
+    // The sync at `i` leaves `i + 1` of those articles unfinished, so the last gets `sent` again.
+    replies =
+      simulate(only: [], () => tasks.map_index(3, i => sync_by(ana, sent, budget: 1_156 - 450 * i)))
+    kept = disk_store_rows("bookmarks").size
+    next = replies.map(reply => sync_by(ana, bookmark_of(reply), budget: 5_000))
+    expect next.count(reply => is_unknown(reply)) == 2
+    for i, reply in next {
+      expect is_unknown(reply) or reply.body.count("whole ") == i + 1
+    }
+
+    expect kept == (if is_unknown(next[2]) { 2 } else { 1 })
+  })
+}
+
+test "devices that sync during an edit each get a bookmark for just what they have" with scenarios {
+  with_server(() => {
+    (admin, ana) = club_with_fan_and_pump()
+    replies = simulate(only: [], () => tasks.map_index(6, i => {
+      if i < 5 {
+        sync_by(ana, none, name: "d{i}")
+      } else {
+        save(admin, "fan", 1, "Unplug the fan. Fit a 4 uF capacitor.")
+      }
+    }))
+
+    next = List.filled_by(5, i => sync_by(ana, bookmark_of(replies[i]), name: "d{i}"))
+    expect next.count(reply => is_unknown(reply)) == 1
+    for i, reply in next {
+      frames = if replies[i].body.starts_with(first_fan) { fan_patch } else { "" }
+      if not is_unknown(reply) { _ = bookmark_after(reply, "{frames}end 0 500") }
+    }
+  })
+}
+
 // ## Everything together
 
 type Subject = motor | radio | pump | refrigerator
@@ -1042,12 +1105,26 @@ fn without_setbacks(member: TestClient, book: Model, phone: Device) -> Device {
   Device { ..phone, pieces }
 }
 
+fn frames_and_notices(body: [u8]) -> [u8] { body[..body[..body.size - 1].find_last('\n') else 0] }
+
+// A budget under 256 is refused, so near that, the full lists come from another device.
+fn check_like_listing(member: TestClient, phone: Device, budget: Int, body: [u8]) {
+  request = if budget - 17 >= 256 {
+    Device { ..phone, name: none, bookmark: none }.request(budget - 17)
+  } else {
+    Device { ..phone, name: "twin", bookmark: none }.request(budget)
+  }
+
+  expect frames_and_notices(member.post("/sync", request).bytes()) == frames_and_notices(body)
+}
+
 // Returns the reply's body.
 fn checked_sync(member: TestClient, book: Model, edit phone: Device, budget: Int) -> List<u8> {
   before = without_setbacks(member, book, without_lost(phone))
   reply = member.post("/sync", phone.request(budget))
   expect reply.status() == 200
   body = reply.bytes()
+  if phone.name is not none { check_like_listing(member, phone, budget, body) }
   received = phone.receive(body, budget)
   unused = budget - body.size + "end {received.left} {budget}\n".size
   book.check_sync(before, without_lost(phone), received, unused)
@@ -1055,10 +1132,10 @@ fn checked_sync(member: TestClient, book: Model, edit phone: Device, budget: Int
 }
 
 // A small sync follows each step, so that most edits find a transfer under way.
-fn check_story(story: [Step]) {
+fn check_story(story: [Step], device_name: Text? = none) {
   with_server(() => {
     (admin, ana) = (log_in("admin"), sign_up("ana"))
-    var book = Model {}, phone = Device {}
+    var book = Model {}, phone = Device { name: device_name }
     start_up = Subject.all.map(subject => Step.save_edit(subject, :fans, :append))
     for step in start_up { take_step(step, admin, ana, edit book, edit phone) }
     for step in story {
@@ -1104,6 +1181,17 @@ test "long stories agree with the model too" with scenarios {
   set_time_limit(120s)
   var rng = random.new(each(0..8))
   check_story(List.filled_by(80, _ => random_step(edit rng)))
+}
+
+test "a device that uses bookmarks agrees with the model" (story: Story) with scenarios {
+  set_time_limit(120s)
+  check_story(story, device_name: "phone")
+}
+
+test "long stories with bookmarks agree with the model too" with scenarios {
+  set_time_limit(120s)
+  var rng = random.new(each(8..16))
+  check_story(List.filled_by(80, _ => random_step(edit rng)), device_name: "phone")
 }
 
 test "a sync during other members' edits gets a version that was saved" with scenarios {
