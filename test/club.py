@@ -3,6 +3,7 @@ import io
 import json
 import os
 import re
+import shutil
 import subprocess
 import urllib.error
 import urllib.request
@@ -16,6 +17,22 @@ def start():
     server = subprocess.Popen([os.environ["PROGRAM"]], stdout=subprocess.PIPE, env=settings)
     assert server.stdout.readline(), "the server didn't start"
     return server
+
+
+def while_stopped(server, action):
+    server.terminate()
+    assert server.wait(10) == 0
+    action()
+    return start()
+
+
+def back_up():
+    shutil.copytree("data", "backup")
+
+
+def restore():
+    shutil.rmtree("data")
+    shutil.move("backup", "data")
 
 
 def call(method, path, token=None, body=None):
@@ -54,19 +71,28 @@ def with_crc(version, text):
 class Device:
     """A member's copy of the handbook, kept as README.md describes."""
 
-    def __init__(self, token):
+    def __init__(self, token, name=None):
         self.token = token
+        self.name = name  # Only a device with a name uses bookmarks.
+        self.bookmark = None
+        self.changed = set()  # the copies that the bookmark doesn't stand for
         self.copies = {}  # name: (version, text)
         self.pieces = {}  # name: (from, version, the bytes so far, the CRC)
+        self.last_line = []  # the words that ended the latest reply
 
     def sync(self, budget, **wishes):
         """Returns the size of the reply, and how many articles are left."""
-        held = {name: with_crc(version, text) for name, (version, text) in self.copies.items()}
+        listed = self.changed if self.bookmark else self.copies
+        held = {name: with_crc(*self.copies[name]) for name in listed}
         partial = {
             name: {"from": base, "version": f"{version}:{checksum}", "offset": len(have)}
             for name, (base, version, have, checksum) in self.pieces.items()
         }
         request = {"budget": budget, "held": held, "partial": partial, **wishes}
+        if self.name:
+            request["device"] = self.name
+        if self.bookmark:
+            request["bookmark"] = self.bookmark
         status, body = call("POST", "/sync", self.token, request)
         assert status == 200 and len(body) <= budget, (status, len(body), body[:200])
 
@@ -74,6 +100,9 @@ class Device:
         while (words := reply.readline().decode().split())[0] != "end":
             if words[0] != "stale":
                 self.take_frame(words, reply)
+        self.last_line = words
+        if len(words) == 4:
+            self.bookmark, self.changed = words[3], set()
         return len(body), int(words[1])
 
     def take_frame(self, words, reply):
@@ -98,3 +127,4 @@ class Device:
             text = b"".join(parts) + old[at:]
         assert zlib.crc32(text) == int(checksum, 16)
         self.copies[name] = (version, text)
+        self.changed.add(name)

@@ -1,35 +1,22 @@
 #!/usr/bin/env python3
 """A member who holds a version that a restore has lost is corrected, and can't garble the article."""
 import json
-import shutil
 
 import club
-
-
-def while_stopped(server, action):
-    server.terminate()
-    assert server.wait(10) == 0
-    action()
-    return club.start()
-
-
-def restore():
-    shutil.rmtree("data")
-    shutil.move("backup", "data")
 
 
 server = club.start()
 try:
     admin, ana = club.log_in_admin(), club.sign_up("ana")
     club.ok("PUT", "/articles/fan", admin, {"base": 0, "topic": "fans", "text": "Fit a 2 uF."})
-    server = while_stopped(server, lambda: shutil.copytree("data", "backup"))
+    server = club.while_stopped(server, club.back_up)
 
     club.ok("PUT", "/articles/fan", admin, {"base": 1, "text": "Oil it. Unplug the fan."})
     device = club.Device(ana)
     device.sync(500)
     lost = club.with_crc(*device.copies["fan"])
 
-    server = while_stopped(server, restore)
+    server = club.while_stopped(server, club.restore)
     club.ok("PUT", "/articles/fan", admin, {"base": 1, "text": "Unplug the fan."})
     club.ok("PUT", "/articles/fan/urgent", admin, {"version": 2})
 

@@ -1,0 +1,49 @@
+#!/usr/bin/env python3
+"""A bookmark that a restore has lost stays unknown, and an older one keeps its meaning."""
+import json
+
+import club
+
+CORRECTED = "Unplug the fan. Fit a 4 uF capacitor."
+
+
+def save(base, text):
+    club.ok("PUT", "/articles/fan", admin, {"base": base, "topic": "fans", "text": text})
+
+
+def sync(bookmark):
+    return club.call("POST", "/sync", ana, {"budget": 500, "device": "phone", "bookmark": bookmark})
+
+
+def is_unknown(bookmark):
+    status, body = sync(bookmark)
+    return status == 409 and json.loads(body)["error"] == "unknown_bookmark"
+
+
+server = club.start()
+try:
+    admin, ana = club.log_in_admin(), club.sign_up("ana")
+    device = club.Device(ana, "phone")
+    save(0, "Unplug the fan. Fit a 2 uF capacitor.")
+    device.sync(500)
+    backed_up = device.bookmark
+    server = club.while_stopped(server, club.back_up)
+
+    save(1, "Oil it.")
+    device.sync(500)
+    assert device.copies["fan"] == (2, b"Oil it.")
+    lost = device.bookmark
+
+    server = club.while_stopped(server, club.restore)
+    save(1, CORRECTED)
+    assert is_unknown(lost)
+    front, _, given = sync(backed_up)[1].decode().rstrip().rpartition(" ")
+    assert front == 'patch fan 1 2 fans routine 037070ba 12\n[[22,1,"4"]]\nend 0 500', front
+    assert given != lost and is_unknown(lost)
+
+    # The device recovers by sending its full lists.
+    device.bookmark = None
+    assert device.sync(500)[1] == 0
+    assert device.copies["fan"] == (2, CORRECTED.encode())
+finally:
+    server.kill()
