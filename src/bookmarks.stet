@@ -23,6 +23,14 @@ pub fn save(
   sent: Bookmark?,
   holdings: Holdings,
 ) -> Bookmark? {
+  claim before give(_, _, name, began, meaning, _) {
+    name == device and began == sent and identical(meaning, holdings)
+  }
+
+  claim if succeeds and result is some(saved) {
+    any give returned given { given == saved }
+  }
+
   // A counter would give the same digits again after a restore from a backup.
   fresh: Bookmark = codec.hex(Random.bytes(8))
   database.change(
@@ -57,6 +65,16 @@ fn give(
   }
 
   devices = state.devices.get(member_id) else []
+  kept = devices.first_where(device => device.name == name)?.bookmarks() else []
+  same = kept.first_where(bookmark => state.bookmarks.get((member_id, name, bookmark)) == holdings)
+  if same is none { state.bookmarks.insert((member_id, name, fresh), holdings) }
+  given = same else fresh
+  for bookmark in kept {
+    if bookmark != given and bookmark != sent {
+      state.bookmarks.remove((member_id, name, bookmark))
+    }
+  }
+
   var others = devices.filter(device => device.name != name)
   if others.size == max_devices {
     oldest = others.remove(0)
@@ -65,16 +83,6 @@ fn give(
     }
   }
 
-  var given = fresh
-  for bookmark in devices.first_where(device => device.name == name)?.bookmarks() else [] {
-    if state.bookmarks.get((member_id, name, bookmark)) == holdings {
-      given = bookmark
-    } else if bookmark != sent {
-      state.bookmarks.remove((member_id, name, bookmark))
-    }
-  }
-
-  if given == fresh { state.bookmarks.insert((member_id, name, fresh), holdings) }
   others.push(Device { name, given, sent })
   state.devices.put(member_id, others)
   given

@@ -1,4 +1,4 @@
-// What one device has of the handbook. A sync starts from this, and a bookmark stands for it.
+// What one device has of the handbook. A sync starts from this, and it's saved for each bookmark.
 import ./priority { Update }
 import ./terms { Name, Version }
 import ./transfers { Transfer }

@@ -110,12 +110,32 @@ fn starting_point(state: State, member_id: Str, wishes: Wishes) -> Holdings {
     start = bookmarks.look_up(state, member_id, device, bookmark)
   }
 
-  // A restore from a backup can lose the version that a member holds. No patch fits their copy.
+  spec marked = start
   for name, given in wishes.held {
+    invariant identical(start.notices, marked.notices)
+    invariant every other: Name {
+      start.held(other)
+        == if _rest.has(other) {
+          marked.held(other)
+        } else {
+          held_version(state, member_id, wishes, other)
+        }
+    }
+
+    // A restore from a backup can lose the version that a member holds. No patch fits their copy.
     start.hold(name, references.look_up(given, state, name) else 0)
   }
 
   for name, version in wishes.noticed {
+    invariant every other: Name {
+      start.notices.get(other)
+        == if _rest.has(other) {
+          marked.notices.get(other)
+        } else {
+          noticed_version(state, member_id, wishes, other)
+        }
+    }
+
     if state.articles.has(name) { start.notices[name] = version }
   }
 
