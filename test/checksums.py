@@ -27,12 +27,12 @@ def save(token, name, base, text):
     return club.with_crc(saved["version"], text.encode())
 
 
-def articles_left(label, token, held):
+def articles_left(label, token, held, **wishes):
     began = time.monotonic()
-    status, body = club.call("POST", "/sync", token, {"budget": 1 << 20, "held": held})
+    status, body = club.call("POST", "/sync", token, {"budget": 1 << 20, "held": held, **wishes})
     print(f"{label}: {time.monotonic() - began:.2f} s")
     assert status == 200, (status, body)
-    return int(body.split()[-2])
+    return int(body.splitlines()[-1].split()[1])
 
 
 server = club.start()
@@ -41,6 +41,7 @@ try:
     with ThreadPoolExecutor(8) as pool:
         held = dict(zip(names, pool.map(lambda name: save(ana, name, 0, name + prose), names)))
     assert articles_left("up to date", beto, held) == 0
+    assert articles_left("for a bookmark", beto, held, device="phone") == 0
 
     # Three whole copies fit the largest budget.
     assert articles_left("all lost", beto, dict.fromkeys(names, "1:00000000")) == 4_997
