@@ -58,6 +58,8 @@ A bare number works in those places too, and the two forms may be mixed. But **b
 | `editing` | `["fan-motor"]`: articles that you have unsent changes to |
 | `partial` | `{"radio": {"from": 0, "version": "3:9007ddb2", "offset": 900}}`: payloads of which you have the first `offset` bytes |
 | `noticed` | `{"pump": 4}`: notices that you've had, and needn't pay for again |
+| `device` | `"phone"`: any name of the same form as an article's. It asks for a bookmark |
+| `bookmark` | `"5c1e07a9b3d2f864"`: 16 lowercase hex digits from an earlier reply. It needs `device` |
 
 Each article that you lack is one update, however many edits it has had. They're served in this order of REASON, and within each level, the longest waiting first:
 
@@ -71,7 +73,7 @@ The reply is frames, then notices, and then one last line:
     whole NAME 0 VERSION TOPIC REASON CRC RANGE [LATEST]       then the bytes of the text, and a newline
     patch NAME FROM VERSION TOPIC REASON CRC RANGE [LATEST]    then the bytes of a patch to FROM, and a newline
     stale NAME VERSION REASON                                  there's a newer version, which didn't fit
-    end LEFT BUDGET                                            how many articles you still lack, and the accepted budget
+    end LEFT BUDGET [BOOKMARK]                                 how many articles you still lack, and the accepted budget
 
 - RANGE is `SIZE` for a complete payload, or `START+COUNT/SIZE` for a piece, which may end inside a character. Keep the pieces, and list them in `partial` until you have SIZE bytes. Do the same with a frame that a dropped connection cut short. A frame that starts at 0 replaces any pieces that you have of that article.
 - CRC is the CRC-32 of the finished text, in hex. If yours differs, drop your copy and its pieces, and sync again.
@@ -80,15 +82,39 @@ The reply is frames, then notices, and then one last line:
 
 test/club.py has a small client.
 
+## Bookmarks
+A bookmark saves you from listing every article. Name your `device`, and the last line ends with one. Send that next time, in place of `held` and `noticed`:
+
+    BOOKMARK=$(api POST /sync '{"budget":500,"device":"phone"}' | tail -n 1 | cut -d ' ' -f 4)
+    api POST /sync '{"budget":500,"device":"phone","bookmark":"'$BOOKMARK'"}'
+
+Nothing is new, so the second reply is one line, such as `end 0 500 5c1e07a9b3d2f864`.
+
+- A bookmark stands for what the device has once it has taken the whole reply: the copies and notices that the sync started from, each version whose payload the reply finishes, and the reply's notices. You still send `partial`, `topics` and `editing` each time.
+- An entry in `held` or `noticed` replaces the bookmark's for that article. So list just what has changed on your side, such as an edit that you saved, or 0 for a copy that you dropped. An entry that counts as no copy is remembered as none, and a name that the server doesn't have isn't remembered.
+- Its 17 bytes come out of the budget, so the frames and notices are those for 17 bytes less.
+- A device has two bookmarks at most: the one that it was last given, and the one that the same sync sent. They survive a crash, don't expire, and never change their meaning.
+- You have four devices at most. A fifth replaces the one that has gone longest without being given a bookmark.
+- A sync without `device` stores nothing.
+
+| If | Then |
+|-|-|
+| The reply is lost | Send the same request again |
+| The reply is cut before the newline that ends its last line | Send the same bookmark and lists again, and add what did arrive to `held`, `partial` and `noticed`, as in `{"budget":500,"device":"phone","bookmark":"5c1e07a9b3d2f864","held":{"fan-motor":"2:037070ba"}}` |
+| The last line has no bookmark | The server had no room to save one. Take the frames and notices, and go on as for a cut reply |
+| You get 409 `unknown_bookmark` | It has been displaced, or a restore has lost it, or it isn't this device's. Send your full lists once, with CRCs, `device` and no bookmark |
+
 ## What's proved, and what's tested
-The proofs assume that the store and the other libraries work as they say, and that your text of a version is this server's if the number and any CRC that you give match. A restore can break that for a bare number. With a CRC, two texts match by chance about once in four billion.
+The proofs assume that the store and the other libraries work as they say, and that your text of a version is this server's if the number and any CRC that you give match. A restore can break that for a bare number. With a CRC, two texts match by chance about once in four billion. They also assume that you send a bookmark only once you've taken all of its reply, and list what has changed since.
 
 **Proved of every sync that's answered,** from the fields of its request to the bytes of its body. src/promises.stet has the exact terms.
-- The body is no larger than the accepted budget, which is no larger than the one requested. It's frames, notices and a last line, as described above, and nothing else.
+- The body, with any bookmark, is no larger than the accepted budget, which is no larger than the one requested. It's frames, notices and a last line, as described above, and nothing else.
+- It starts from the copies and notices that are saved for your bookmark, under your name and that device's, with each entry in `held` or `noticed` replacing the bookmark's. All that follows holds in the same way whether they were listed or remembered.
+- The reply's bookmark is saved as standing for just those, the versions whose payloads the body finishes, and the body's notices. Saving it keeps the bookmark that you sent.
 - A held copy or a begun transfer that's given with a CRC counts if the saved text of that version has that CRC. Otherwise the copy counts as none, and the transfer starts again.
-- Each payload is the saved text, or a patch that turns the saved text of the version that you hold into exactly that. That version is the one in `held`, or the one that the frame before has just given you. The header has the right topic and CRC.
+- Each payload is the saved text, or a patch that turns the saved text of the version that you hold into exactly that. That version is the one that the sync started from, or the one that the frame before has just given you. The header has the right topic and CRC.
 - Each article that you lack is one update. It has the importance described above, and has waited since the first edit that you lack. The frames serve the first updates in that order, skip none, and finish each before the next. LEFT counts the rest.
-- If you lack anything, the reply finishes a payload or has at least 32 bytes of one. Its complete frames stop only at one that doesn't fit beside the longest last line, or at the limits on a sync's work in NOTES.md, and no transfers are queued past those limits.
+- If you lack anything, the reply finishes a payload or has at least 32 bytes of one. Its complete frames stop only at one that doesn't fit beside the longest last line and any bookmark, or at the limits on a sync's work in NOTES.md, and no transfers are queued past those limits.
 - A resumed payload goes on from your offset, with the same bytes as before, whatever has been edited since. One that follows from what you hold starts again only if that leaves you no more of a payload to fetch, if finishing it would make the latest version cost more than it does from your own copy, or if it's older than an urgent mark and a fresh frame is smaller, as described above. This proof is about one release of the server.
 - In those last two cases it always starts again. So having part of an uncorrected text never makes the frames of an urgent correction larger than a fresh one, if the budget is ample.
 - A transfer that starts afresh is the smaller of the whole copy and the patch that was found, headers included.
@@ -96,6 +122,7 @@ The proofs assume that the store and the other libraries work as they say, and t
 
 **Proved of every route,** including any that's added later:
 - None can change a saved version, skip one, or save one under another member's name. A later edit always counts as later for the wait.
+- None can change what a saved bookmark stands for, or add or drop another member's.
 - Only a caller with a moderator's role can change what's urgent.
 - Only a caller with the admin's role can give a member a moderator's role.
 - All but `/join`, `/login` and `/healthz` require a caller who has signed in.
@@ -106,6 +133,9 @@ The proofs assume that the store and the other libraries work as they say, and t
 - That the patch which is found is short. In prose, hex dumps and five other kinds of text, it's within a tenth and 20 bytes of the edits that were made. Those texts are random. It can be several times longer if text was moved, or if most lines are identical.
 - That a patch has the same bytes after an upgrade. src/patches.tests has checksums of 1,700 patches, so a change to the comparison, or to the library under it, fails if it alters one of those.
 - That a sync is answered at all, without a panic and in time, though the step that packs the reply is proved never to panic. The scripts in test/ run the built server at its largest sizes. A sync reads each text whose CRC it's given. For 5,000 of the largest articles that's 1.3 GB, which took 0.2 s from the system's cache, and would take longer from a slow disk.
+- That a bookmark gets the very same bytes as listing all that it stands for.
+- That a device is given a bookmark unless the disk is full, and that a sync which is refused or has no `device` stores nothing.
+- Which other bookmarks and devices are kept, and that a bookmark which a restore has lost stays unknown. That rests on its being 64 random bits.
 - That as many notices are sent as there's room for, and how much a piece has beyond those 32 bytes.
 - Reading a request's JSON, including a version with a CRC, the few lines that pass an edit to the proved code and word its reply, and that a refusal fits the smallest budget.
 - That an edit whose `base` has the right CRC is treated like one with the bare number.
@@ -113,4 +143,4 @@ The proofs assume that the store and the other libraries work as they say, and t
 - Who gets a token or the admin's role, who can bar or demote whom, and that a stranger or a barred member can't tell which articles exist.
 - Crashes, disk faults and simultaneous edits.
 
-Long stories of edits, urgent marks, syncs, dropped connections and lost versions are also compared with a plain model.
+Long stories of edits, urgent marks, syncs, dropped connections and lost versions are also compared with a plain model, with bookmarks and without.
