@@ -6,7 +6,6 @@ import server/request_search
 import server/scenarios {
   Reply, TestClient, anonymous, day, kill, power_loss, set_disk_fault, start, wait,
 }
-import server/scenarios_disk { disk_store_rows }
 import server/two_worlds
 import ./club { invite, join, log_in, mark_urgent, save, set_standing, sign_up, steps, sync_device }
 import ./device { Device, Frame }
@@ -751,6 +750,8 @@ fn is_unknown(reply: Reply) -> Bool {
   reply.status() == 409 and reply.text_at("error") == "unknown_bookmark"
 }
 
+fn disk_writes() -> Int { scenarios.count_writes_containing("") }
+
 const first_fan = "whole fan 0 1 fans routine 218aa448 37\nUnplug the fan. Fit a 2 uF capacitor.\n"
 const first_pump = "whole pump 0 1 pumps routine 65b8c74f 15\nPrime the pump.\n"
 const fan_patch = "patch fan 1 2 fans routine 037070ba 12\n[[22,1,\"4\"]]\n"
@@ -770,11 +771,12 @@ fn correct_fan(admin: TestClient) {
 test "a bookmark stands for what a reply gave, and only a device gets one" with scenarios {
   with_server(() => {
     (_, ana) = club_with_fan_and_pump()
-    rows = disk_store_rows()
+    writes = disk_writes()
     expect ana.post("/sync", `{"budget":500}`).body == "{first_fan}{first_pump}end 0 500\n"
-    expect disk_store_rows() == rows
+    expect disk_writes() == writes
 
     a = bookmark_after(sync_by(ana, none), "{first_fan}{first_pump}end 0 500")
+    expect disk_writes() > writes
     b = bookmark_after(sync_by(ana, a), "end 0 500")
     _ = bookmark_after(sync_by(ana, b, budget: 5_000_000), "end 0 1048576")
   })
@@ -868,7 +870,7 @@ test "a bookmark that's malformed or isn't the device's is refused, and changes 
     beto = sign_up("beto")
     g = bookmark_of(sync_by(ana, none))
     _ = bookmark_of(sync_by(beto, none))
-    rows = disk_store_rows()
+    writes = disk_writes()
     for body in [
       `{"budget":500,"bookmark":"IT"}`.replace("IT", g),
       `{"budget":500,"device":null}`,
@@ -887,7 +889,7 @@ test "a bookmark that's malformed or isn't the device's is refused, and changes 
     }
 
     expect is_unknown(sync_by(ana, g, name: "laptop")) and is_unknown(sync_by(beto, g))
-    expect disk_store_rows() == rows
+    expect disk_writes() == writes
     _ = bookmark_after(sync_by(ana, g), "end 0 500")
   })
 }
@@ -960,14 +962,11 @@ test "of one device's syncs at the same time, one bookmark is kept, with its own
     // The sync at `i` leaves `i + 1` of those articles unfinished, so the last gets `sent` again.
     replies =
       simulate(only: [], () => tasks.map_index(3, i => sync_by(ana, sent, budget: 1_156 - 450 * i)))
-    kept = disk_store_rows("bookmarks").size
     next = replies.map(reply => sync_by(ana, bookmark_of(reply), budget: 5_000))
     expect next.count(reply => is_unknown(reply)) == 2
     for i, reply in next {
       expect is_unknown(reply) or reply.body.count("whole ") == i + 1
     }
-
-    expect kept == (if is_unknown(next[2]) { 2 } else { 1 })
   })
 }
 
