@@ -1,7 +1,7 @@
 # Notes
 
 ## Open questions about the spec
-None.
+- **What should happen when warnings don't fit the budget?** The ticket asks for all of them in every reply, but one line can take 265 bytes, and a budget can be 256. Rules 1, 4 and 13 outrank that, so a line is left out if the reply couldn't otherwise fit and bring the member closer. With the longest names and warnings, a member needs a budget of about 520 to be sure of the first one, and nothing tells them that a line was left out.
 
 ## Rules that must always hold
 1. A sync never sends me a body larger than the budget that it accepted.
@@ -17,6 +17,8 @@ None.
 11. A bookmark gets me just the frames and notices that listing all it stands for would get.
 12. No lost reply, crash, restore or other device makes a bookmark stand for a text that I don't have.
 13. With its bookmark, a reply still fits my budget and brings me closer.
+14. A warning that I'm sent is exactly what the moderator wrote, about a correction that I lack.
+15. Only a moderator can give, change or remove a warning.
 
 ## Other rules that a user would notice
 The owner has settled these:
@@ -34,6 +36,7 @@ The rest:
 - The budget counts a reply's body. It doesn't count HTTP headers, or the request.
 - The first update that doesn't fit in what's left of the budget is sent in part, if at least 32 of its bytes fit. No later update passes it, however small.
 - Notices never displace a complete update, and take at most a quarter of the room that a piece could have had. So some may wait for a later sync.
+- Warnings take all the room that they need, except what the first frame needs to finish its payload or carry 32 bytes of it. They're taken in order, and one that doesn't fit is left out whole. A later, shorter one is still sent.
 - An article that I don't hold gets a notice only if it's urgent or a conflict. An urgent notice is repeated even if I list it in `noticed`.
 - A `partial` starts again if it doesn't follow from what I hold, if what's left of it is no smaller than a fresh transfer, or if the latest version would cost more after it than from the copy that I hold, as well as for a wrong CRC or an urgent correction (README.md). Otherwise it's finished even if its article has been rewritten, so that one which keeps changing still arrives.
 - Patches to a version are always found in the way that was current when it was saved, so an upgrade never spoils one that I have in part. For versions that the first release saved, that's by lines and words alone.
@@ -45,7 +48,7 @@ The rest:
 - A server that's too short of memory to save a bookmark answers as it does when the disk is full. Any other failure to save one gets a 5xx, and the bookmark that I sent still works.
 - A `device` or a `bookmark` that's null gets 400.
 - Edits are never merged for me. A refused edit isn't kept, so I merge it on my device and send it again.
-- An article keeps one urgent mark, on the latest version that was marked, until a moderator removes it.
+- An article keeps one urgent mark, on the latest version that was marked, until a moderator removes it. Its warning is the one that was last given with that version, or none if that request had none.
 - Articles and versions are never deleted, but an article can be emptied.
 - A member may send 5,000 edits a day, and a moderator may make 200 invitations a day. Refused edits count, and a restart of the server clears both counts.
 - A token lasts 30 days.
