@@ -6,8 +6,8 @@ import server/rate
 import server/verbs { Verbs }
 import ./patches { Hunk }
 import ./references { Reference }
-import ./state { database, Article, Revision, State }
-import ./terms { ArticleText, Name, Version, max_articles, moderator_role }
+import ./state { database, Article, Mark, Revision, State }
+import ./terms { ArticleText, Name, Version, Warning, max_articles, moderator_role }
 
 // Every version is kept, so this limits how fast one member can fill the disk.
 const edit_rate = rate.Rate { name: "edits", n: max_articles, per: 24h }
@@ -41,16 +41,21 @@ fn check_moderator(role: Int) {
   if role < moderator_role { fail error.forbidden() }
 }
 
-data Correction is Json { version: Version }
+data Correction { version: Version, warning: Warning? = none }
+Correction is Json { null_is_none = false }
 
-// Everyone who lacks an earlier correction lacks a later one too, so only the latest mark is kept.
 fn mark_urgent(caller: Staff<Text>, request: Request, name: Name, sent: Correction) -> Response {
   database.write(request, caller, (state, tx) => {
     check_moderator(tx.role)
     _ = error.found(state.revisions.get((name, sent.version)))
-    state.urgent.put(name, max(sent.version, state.urgent.get(name) else 0))
+    put_mark(edit state, name, Mark { version: sent.version, warning: sent.warning })
     http.empty(204)
   })
+}
+
+// Everyone who lacks an earlier correction lacks a later one too, so only the latest mark is kept.
+fn put_mark(edit state: State, name: Name, mark: Mark) {
+  if mark.version >= (state.urgent.get(name)?.version else 0) { state.urgent.put(name, mark) }
 }
 
 fn clear_urgent(caller: Staff<Text>, request: Request, name: Name) -> Response {

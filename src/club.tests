@@ -43,6 +43,8 @@ pub fn steps(count: Int) -> Text {
   List.filled_by(count, i => "Step {i.zero_pad(4)}: limpiá.\n").join("")
 }
 
-pub fn mark_urgent(moderator: TestClient, name: Str, version: Int) -> Int {
-  moderator.put("/articles/{name}/urgent", json.object().put("version", version).finish()).status()
+pub fn mark_urgent(moderator: TestClient, name: Str, version: Int, warning: Str? = none) -> Int {
+  var body = json.object().put("version", version)
+  if warning is some(text) { body = body.put("warning", text) }
+  moderator.put("/articles/{name}/urgent", body.finish()).status()
 }

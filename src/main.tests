@@ -990,6 +990,55 @@ test "devices that sync during an edit each get a bookmark for just what they ha
   })
 }
 
+// ## Warnings
+
+// Returns the admin and a member. `fan` has two versions.
+fn club_with_tv_and_fan() -> (TestClient, TestClient) {
+  admin = log_in("admin")
+  _ = save(admin, "tv", 0, "fix ".repeat(250), topic: "tv")
+  _ = save(admin, "fan", 0, "Unplug the fan. Fit a 2 uF capacitor.")
+  correct_fan(admin)
+  (admin, sign_up("ana"))
+}
+
+// `held` is JSON.
+fn sync_from(member: TestClient, held: Str, budget: Int = 500) -> Text {
+  member.post("/sync", "\{\"budget\":{budget},\"held\":{held}}").body
+}
+
+const first_copies = `{"tv":1,"fan":1}`
+
+fn oil_fan(admin: TestClient) { _ = save(admin, "fan", 2, "Oil it.") }
+fn third_fan(reason: Str) -> Text { "whole fan 0 3 fans {reason} 2ca7f09c 7\nOil it.\n" }
+
+test "a warning that's malformed or isn't a moderator's is refused, and changes nothing"
+    with scenarios {
+  with_server(() => {
+    (admin, ana) = club_with_tv_and_fan()
+    oil_fan(admin)
+    for bad in [
+      `""`,
+      "null",
+      "7",
+      `["Hot."]`,
+      `"a\nend 0 500"`,
+      `"a\tb"`,
+      `"\u0000"`,
+      `"\u001f"`,
+      `"\u007f"`,
+      `"\ud800"`,
+      "\"{"ñ".repeat(100)}x\"",
+    ] {
+      body = `{"version":3,"warning":IT}`.replace("IT", bad)
+      expect admin.put("/articles/fan/urgent", body).status() == 400
+    }
+
+    expect mark_urgent(admin, "fan", 9, "Hot.") == 404 and mark_urgent(ana, "fan", 3, "Hot.") == 403
+    expect sync_from(ana, first_copies) == "{third_fan("routine")}end 0 500\n"
+    expect mark_urgent(admin, "fan", 3, "ñ".repeat(100)) == 204
+  })
+}
+
 // ## Everything together
 
 type Subject = motor | radio | pump | refrigerator

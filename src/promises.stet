@@ -53,7 +53,7 @@ spec fn is_due(
 
 spec fn has_importance(update: Update, state: State, member_id: Str, wishes: Wishes) -> Bool {
   topic = state.revisions.row((update.name, update.latest))?.topic else return false
-  if update.held < (state.urgent.row(update.name) else 0) {
+  if update.held < (state.urgent.row(update.name)?.version else 0) {
     update.reason is :urgent and update.rank == 0
   } else if wishes.editing.has(update.name)
       or update.held < (state.conflicts.row((member_id, update.name)) else 0) {
@@ -153,7 +153,7 @@ spec fn is_direct(transfer: Transfer, update: Update, state: State, held: Versio
 }
 
 spec fn is_uncorrected(state: State, name: Name, version: Version) -> Bool {
-  version < (state.urgent.row(name) else 0)
+  version < (state.urgent.row(name)?.version else 0)
 }
 
 // Whether these two take no more bytes than any one frame that could have been sent instead.

@@ -3,7 +3,7 @@ import server/saved_state { Tx }
 import server/store
 import ./holdings { Holdings }
 import ./terms {
-  ArticleText, Bookmark, Comparison, Name, Version, admin_role, max_articles, max_devices,
+  ArticleText, Bookmark, Comparison, Name, Version, Warning, admin_role, max_articles, max_devices,
   moderator_role,
 }
 
@@ -16,6 +16,15 @@ pub data Revision {
   sequence: Int,
   text_size: Size,
   comparison: Comparison = :by_words,  // The default is for rows that were saved without one.
+}
+
+// A moderator's word that everyone who lacks `version` needs it urgently, and perhaps why.
+pub data Mark { version: Version, warning: Warning? = none }
+
+// Earlier releases saved only the version.
+pub Mark is store.Row {
+  version = 2
+  fn upgrade(take old: Version) -> Mark { Mark { version: old } }
 }
 
 pub data Invitation { moderator_id: Text, expires: Moment }
@@ -37,8 +46,8 @@ pub type State {
   pub articles: store.Table<Name, Article> = store.Table(),
   pub revisions: store.Table<(Name, Version), Revision> = store.Table(),
   pub texts: store.Table<(Name, Version), ArticleText, store.OnDisk> = store.Table(),
-  // By article, the latest version that a moderator has marked as an urgent correction.
-  pub urgent: store.Table<Name, Version> = store.Table(),
+  // By article, the mark on the latest version that has been marked.
+  pub urgent: store.Table<Name, Mark> = store.Table(),
   // By member and article, the version that made the server refuse that member's last edit.
   pub conflicts: store.Table<(Text, Name), Version> = store.Table(),
   pub invitations: store.Table<[u8; 32], Invitation> = store.Table(),  // by their codes' hashes

@@ -1,5 +1,6 @@
 // These tests break each rule in `State.rules` on purpose. The routes never do, so nothing else
 // would notice if a rule were weakened.
+import bytes
 import server/members
 
 fn put_version(edit state: State, version: Version, author_id: Str) {
@@ -70,8 +71,27 @@ test "a version names the member who saved it" {
 }
 
 test "only a moderator decides what's urgent" {
-  expect not is_allowed("ana", state => state.urgent.put("motor", 1))
-  expect is_allowed("ana", state => state.urgent.put("motor", 1), role: moderator_role)
+  mark = Mark { version: 1 }
+  expect not is_allowed("ana", state => state.urgent.put("motor", mark))
+  expect is_allowed("ana", state => state.urgent.put("motor", mark), role: moderator_role)
+}
+
+test "only a moderator gives, changes or removes a warning" {
+  role = each(0, moderator_role)
+  (was, now) = each((none, some("Hot.")), (some("Hot."), some("Cold.")), (some("Hot."), none))
+  var before = State {}, tx = saved_state.fake_tx("ana", Moment.epoch(), role)
+  before.urgent.put("motor", Mark { version: 1, warning: was })
+  var after = copy before
+  after.urgent.put("motor", Mark { version: 1, warning: now })
+  saved_state.run_rules(before, after, edit tx)
+  expect (tx.broken_rule is none) == (role == moderator_role)
+}
+
+test "a mark that an earlier release saved has no warning" {
+  version: Version = each(1, 2, 300, 999_999_999)
+  var row = List<u8>()
+  bytes.write_row(version, edit row)
+  expect bytes.read_row<Mark>(row) == Mark { version, warning: none }
 }
 
 test "only the admin makes a moderator" {

@@ -172,7 +172,7 @@ fn updates_for(state: State, member_id: Str, wishes: Wishes, start: Holdings) ->
     if held > article.latest { panic("only a saved version counts as a copy") }
     if held == article.latest { continue }
 
-    is_urgent = state.urgent.get(name) is some(correction) and held < correction
+    is_urgent = state.urgent.get(name) is some(mark) and held < mark.version
     is_conflict = editing.has(name)
       or (state.conflicts.get((member_id, name)) is some(winner) and held < winner)
     place = ranks.get(state.revision(name, article.latest).topic)
@@ -263,8 +263,8 @@ fn transfers_for(state: State, update: Update, partial: Partial?) -> List<Transf
 
   rest = to_latest(state, update, begun.version)
   if rest.frame_size() > fresh.frame_size() { return [fresh] }
-  if state.urgent.get(update.name) is some(correction)
-      and begun.version < correction
+  if state.urgent.get(update.name) is some(mark)
+      and begun.version < mark.version
       and fresh.frame_size() < begun.frame_size() + rest.frame_size() {
     return [fresh]
   }

@@ -20,6 +20,13 @@ pub type ArticleText = Text where it.size <= max_article_bytes
 // An article's versions count from 1. Version 0 stands for having no copy of it.
 pub type Version = Int where 0 <= it <= 999_999_999
 
+// Why a correction is urgent. It can't end a line, so a sync's reply needn't quote it.
+pub type Warning = Text where is_warning(it), "must be 1 to 200 bytes, with no control characters"
+
+fn is_warning(text: Str) -> Bool {
+  1 <= text.size <= 200 and text.bytes.all(byte => byte >= 0x20 and byte != 0x7f)
+}
+
 // What a device sends in place of listing all that it has.
 pub type Bookmark = Text where is_bookmark(it), "must be 16 lowercase hex digits"
 
