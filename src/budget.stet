@@ -1,6 +1,6 @@
 // Fits a sync's reply into the member's byte budget.
 import ./priority { Update }
-import ./terms { Bookmark, max_articles }
+import ./terms { Bookmark, Name, Version, Warning, max_articles }
 import ./transfers { Transfer }
 
 pub const min_budget = 256
@@ -47,10 +47,14 @@ pub fn with_bookmark(body: [u8], bookmark: Bookmark) -> List<u8> {
 // A smaller piece isn't worth its header. The smallest budget has room for this after any header.
 const min_piece = 32
 
+// A moderator's warning, and the version that it was given with.
+pub data WarningLine { name: Name, version: Version, text: Warning }
+
 // Whether `body` is a fair reply for this queue. How many notices fit is only tested.
 pub spec fn Layout.packs(
   self,
   body: [u8],
+  owed: [WarningLine],
   queue: [Transfer],
   stale: [Update],
   due: Int,
@@ -59,12 +63,14 @@ pub spec fn Layout.packs(
 ) -> Bool {
   opaque
 
-  @describes(body, queue, stale, due, budget) and @makes_progress(queue, budget - reserved)
+  @describes(body, queue, stale, due, budget)
+    and @warned == fitting(owed, budget - reserved - least_reply(queue))
+    and @makes_progress(queue, budget - reserved - warning_lines(@warned).size)
 }
 
-// A reply finishes the first `sent` transfers of its queue, has `piece` bytes of the next, and then
-// has notices of `told`, which are the first of those that are owed.
-pub data Layout { sent: Size, piece: Size, told: List<Update> }
+// A reply begins with `warned`, finishes the first `sent` transfers of its queue, has `piece` bytes
+// of the next, and then has notices of `told`, which are the first of those that are owed.
+pub data Layout { warned: List<WarningLine>, sent: Size, piece: Size, told: List<Update> }
 
 // Whether `body` is just that, and its last line.
 spec fn Layout.describes(
@@ -82,7 +88,12 @@ spec fn Layout.describes(
 
   piece = if @piece > 0 { queue[@sent].framed(@piece) } else { [] }
   left = due - queue[..@sent].count(transfer => transfer.is_latest())
-  body == whole_frames(queue[..@sent]) + piece + notice_lines(@told) + "end {left} {budget}\n".bytes
+  body
+    == warning_lines(@warned)
+      + whole_frames(queue[..@sent])
+      + piece
+      + notice_lines(@told)
+      + "end {left} {budget}\n".bytes
 }
 
 // Whether the frames stop only at a transfer that doesn't fit, and never before they've begun.
@@ -107,10 +118,32 @@ spec fn notice_lines(told: [Update]) -> [u8] {
   told.flat_map(update => "stale {update.name} {update.latest} {update.reason.name}\n".bytes)
 }
 
+spec fn warning_lines(warned: [WarningLine]) -> [u8] {
+  warned.flat_map(line => "warn {line.name} {line.version} {line.text}\n".bytes)
+}
+
+// The lines that fit in `room`, if each is taken in its turn.
+spec fn fitting(owed: [WarningLine], room: Int) -> [WarningLine] {
+  last = owed.last() else return []
+  earlier = fitting(owed[..owed.size - 1], room)
+  if warning_lines(earlier + [last]).size <= room { earlier + [last] } else { earlier }
+}
+
+// What a reply needs to bring a member closer: the longest last line, and the first frame or 32
+// bytes of it. A piece's header has to have room for a count that's as long as the payload's size.
+spec fn least_reply(queue: [Transfer]) -> Int {
+  first = queue.first() else return 17
+  whole = first.framed(first.remaining()).size
+  if first.remaining() <= 32 { return 17 + whole }
+  17 + min(whole, first.framed(32).size - "32".size + decimal(first.payload.size).size)
+}
+
 // Returns a reply's body, and what's in it. `due` is how many articles the member lacks, and
 // `queue` has the first of them, in order. The first that doesn't fit is sent in part, and nothing
-// passes it. Those of `stale` that get no frame get a notice, while there's room.
+// passes it. Those of `stale` that get no frame get a notice, while there's room. The warnings in
+// `owed` come before all that, but never take the room that the first transfer needs to advance.
 pub fn pack(
+  owed: [WarningLine],
   queue: [Transfer],
   stale: [Update],
   due: Count,
@@ -120,12 +153,14 @@ pub fn pack(
   proved require queue.count(transfer => transfer.is_latest()) <= due and queue.size <= 2 * due
   claim never panics
   claim result.0.size <= budget - reserved and result.1.sent <= queue.size
-  claim result.1.packs(result.0, queue, stale, due, budget, reserved)
+  claim result.1.packs(result.0, owed, queue, stale, due, budget, reserved)
 
   room = budget - reserved - max_last_line
-  var body = List<u8>(), sent = 0
+  needed = if queue.first() is some(first) { least_frame(first) } else { 0 }
+  (front, warned) = warnings(owed, room - needed)
+  var body = front.into_bytes(), sent = 0
   for at, transfer in queue {
-    invariant sent == at and body == whole_frames(queue[..at])
+    invariant sent == at and body == warning_lines(warned) + whole_frames(queue[..at])
 
     if body.size + transfer.frame_size() > room { break }
     body.extend(transfer.frame(transfer.remaining()))
@@ -139,18 +174,40 @@ pub fn pack(
     (lines, told) = notices(stale, queue[..sent + 1], min(shared / 4, shared - min_piece))
     body.extend(next.frame(shared - lines.size))
     body.extend(lines)
-    Layout { sent, piece: shared - lines.size, told }
+    Layout { warned, sent, piece: shared - lines.size, told }
   } else {
     (lines, told) = notices(stale, queue[..sent], spare)
     body.extend(lines)
-    Layout { sent, piece: 0, told }
+    Layout { warned, sent, piece: 0, told }
   }
 
   left = due - queue[..sent].count(transfer => transfer.is_latest())
   body.extend(last_line(left, budget))
   prove layout.describes(body, queue, stale, due, budget)
-  prove layout.makes_progress(queue, budget - reserved)
+  prove layout.makes_progress(queue, budget - reserved - warning_lines(layout.warned).size)
   (body, layout)
+}
+
+// The least room in which any of a transfer is sent.
+fn least_frame(transfer: Transfer) -> Int {
+  min(transfer.frame_size(), transfer.piece_overhead() + min_piece)
+}
+
+// Part of a warning could mislead, so one that doesn't fit is left out whole. It doesn't hold back
+// a shorter one, since it may be too long in every sync until its article has arrived.
+fn warnings(owed: [WarningLine], room: Size) -> (Text, List<WarningLine>) {
+  claim result.0.size <= room and result.0.bytes == warning_lines(result.1)
+  claim result.1 == fitting(owed, room)
+
+  var lines = "", warned = List<WarningLine>()
+  for warning in owed {
+    line = "warn {warning.name} {warning.version} {warning.text}\n"
+    if lines.size + line.size > room { continue }
+    lines.add(line)
+    warned.push(warning)
+  }
+
+  (lines, warned)
 }
 
 fn notices(stale: [Update], framed: [Transfer], room: Size) -> (Text, List<Update>) {

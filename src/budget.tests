@@ -30,7 +30,7 @@ fn many_stale() -> List<Update> {
 
 test "the smallest budget carries a piece after the longest header" {
   reserved = each(0, 17)
-  (body, _) = pack([longest_transfer(2_000_000, 1_000_000)], many_stale(), 5_000, 256, reserved)
+  (body, _) = pack([], [longest_transfer(2_000_000, 1_000_000)], many_stale(), 5_000, 256, reserved)
   expect body.size + reserved <= 256 and body.count(byte => byte == '#') >= 32
 }
 
@@ -39,6 +39,7 @@ test "a reply fits at every size around its budget" {
   for size in 10..1_100 {
     for budget in [256, 290, 1_200] {
       (body, _) = pack(
+        [],
         [longest_transfer(size, start), longest_transfer(50, 0)],
         stale,
         5_000,
@@ -52,11 +53,39 @@ test "a reply fits at every size around its budget" {
 }
 
 test "a layout has just the notices that fit" {
-  (body, layout) = pack([longest_transfer(2_000, 0)], many_stale(), 5_000, 500, 0)
+  (body, layout) = pack([], [longest_transfer(2_000, 0)], many_stale(), 5_000, 500, 0)
   expect layout.told == many_stale()[..4] and body.utf8_lossy().count("stale ") == 4
 }
 
 test "a bookmark ends the last line, which still has the whole budget" {
-  (body, _) = pack([], [], 0, 256, bookmark_bytes)
+  (body, _) = pack([], [], [], 0, 256, bookmark_bytes)
   expect with_bookmark(body, "0123456789abcdef") == "end 0 256 0123456789abcdef\n".bytes
+}
+
+// Its line takes 10 bytes more than `size`.
+fn warning_of(size: Size) -> WarningLine {
+  WarningLine { name: "a", version: 1, text: "!".repeat(size) }
+}
+
+test "a warning is left out only if the first transfer would get nothing beside it" {
+  (size, reserved) = (each(1, 32, 33, 45, 60, 2_000_000), each(0, 17))
+  queue = [longest_transfer(size, each(0, size / 2))]
+  for length in 1..=200 {
+    (body, layout) = pack([warning_of(length)], queue, many_stale(), 5_000, 256 + 17, reserved)
+    expect body.size + reserved <= 256 + 17
+    expect body.count(byte => byte == '#') >= min(queue[0].remaining(), 32)
+    expect body.count(byte => byte == '!') == length * layout.warned.size
+
+    // At the first length that's left out, one byte more of budget would be all used up.
+    (_, roomier) = pack([warning_of(length)], queue, many_stale(), 5_000, 256 + 18, reserved)
+    if roomier.warned.size > layout.warned.size {
+      expect roomier.piece == 32 or queue[0].frame_size() + 10 + length + 17 + reserved == 256 + 18
+    }
+  }
+}
+
+test "the longest warning fits beside the longest header in a budget of 520" {
+  longest = WarningLine { name: "n".repeat(48), version: 999_999_999, text: "!".repeat(200) }
+  (_, layout) = pack([longest], [longest_transfer(2_000_000, 1_000_000)], [], 5_000, 520, 17)
+  expect layout.warned == [longest] and layout.piece >= 32
 }

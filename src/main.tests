@@ -1036,6 +1036,128 @@ test "a warning that's malformed or isn't a moderator's is refused, and changes 
     expect mark_urgent(admin, "fan", 9, "Hot.") == 404 and mark_urgent(ana, "fan", 3, "Hot.") == 403
     expect sync_from(ana, first_copies) == "{third_fan("routine")}end 0 500\n"
     expect mark_urgent(admin, "fan", 3, "ñ".repeat(100)) == 204
+    expect sync_from(ana, first_copies, 1_000)
+      == "warn fan 3 {"ñ".repeat(100)}\n{third_fan("urgent")}end 0 1000\n"
+  })
+}
+
+const burns = "A 2 uF capacitor burns the motor."
+const fan_warning = "warn fan 2 A 2 uF capacitor burns the motor.\n"
+
+test "a warning comes first for a member who lacks the version that was marked" with scenarios {
+  with_server(() => {
+    (admin, ana) = club_with_tv_and_fan()
+    expect mark_urgent(admin, "fan", 2, burns) == 204
+    expect sync_from(ana, first_copies) == """
+      warn fan 2 A 2 uF capacitor burns the motor.
+      patch fan 1 2 fans urgent 037070ba 12
+      [[22,1,"4"]]
+      end 0 500
+
+      """
+
+    whole = "whole fan 0 2 fans urgent 037070ba 37\nUnplug the fan. Fit a 4 uF capacitor.\n"
+    for held in [`{"tv":1}`, `{"tv":1,"fan":"2:00000000"}`] {
+      expect sync_from(ana, held) == "{fan_warning}{whole}end 0 500\n"
+    }
+
+    expect sync_from(ana, `{"tv":1,"fan":2}`) == "end 0 500\n"
+
+    oil_fan(admin)
+    expect sync_from(ana, first_copies) == "{fan_warning}{third_fan("urgent")}end 0 500\n"
+    expect sync_from(ana, `{"tv":1,"fan":2}`) == "{third_fan("routine")}end 0 500\n"
+  })
+}
+
+const both_warnings = "warn tv 1 ¡Alta tensión!\n{fan_warning}"
+
+fn warn_of_both(admin: TestClient) {
+  expect mark_urgent(admin, "fan", 2, burns) == 204
+  oil_fan(admin)
+  expect mark_urgent(admin, "tv", 1, "¡Alta tensión!") == 204
+}
+
+test "warnings come in the order of their articles, out of the budget, and in every sync"
+    with scenarios {
+  with_server(() => {
+    (admin, ana) = club_with_tv_and_fan()
+    warn_of_both(admin)
+    ending = "stale fan 3 urgent\nend 2 500\n"
+    expect sync_from(ana, `{"fan":1}`) == "{both_warnings}{tv_piece("urgent", 0, 347)}{ending}"
+
+    lists = `"partial":{"tv":{"from":0,"version":1,"offset":347}},"noticed":{"fan":3}`
+    expect ana.post("/sync", `{"budget":500,"held":{"fan":1},IT}`.replace("IT", lists)).body
+      == "{both_warnings}{tv_piece("urgent", 347, 345)}{ending}"
+  })
+}
+
+test "warnings outlast a crash, and a bookmark ends them only with their corrections"
+    with scenarios {
+  with_server(() => {
+    (admin, ana) = club_with_tv_and_fan()
+    warn_of_both(admin)
+    if each(true, false) { kill() } else { power_loss() }
+    start([])
+
+    begun = "{both_warnings}{tv_piece("urgent", 0, 347)}stale fan 3 urgent\nend 2 517"
+    a = bookmark_after(sync_by(ana, none, `"held":{"fan":1}`, 517), begun)
+    tv = "whole tv 0 1 tv urgent 9007ddb2 1000\n{"fix ".repeat(250)}\n"
+    finished = "{both_warnings}{tv}{third_fan("urgent")}end 0 5000"
+    b = bookmark_after(sync_by(ana, a, budget: 5_000), finished)
+    _ = bookmark_after(sync_by(ana, b), "end 0 500")
+  })
+}
+
+test "a warning is replaced and removed with its mark" with scenarios {
+  with_server(() => {
+    (admin, ana) = club_with_tv_and_fan()
+    warn_of_both(admin)
+    urgent = "{third_fan("urgent")}end 0 500\n"
+    for (version, warning) in [(2, `Use "4 uF".`), (1, "Old.")] {
+      expect mark_urgent(admin, "fan", version, warning) == 204
+      expect sync_from(ana, first_copies) == "warn fan 2 Use \"4 uF\".\n{urgent}"
+    }
+
+    expect mark_urgent(admin, "fan", 3) == 204
+    expect sync_from(ana, first_copies) == urgent
+    expect mark_urgent(admin, "fan", 3, "Oil only.") == 204
+    expect sync_from(ana, first_copies) == "warn fan 3 Oil only.\n{urgent}"
+    expect admin.delete("/articles/fan/urgent").status() == 204
+    expect sync_from(ana, first_copies) == "{third_fan("routine")}end 0 500\n"
+  })
+}
+
+test "a warning arrives just as it was written" with scenarios {
+  with_server(() => {
+    (admin, ana) = club_with_tv_and_fan()
+    for text in [
+      " ",
+      "  Hot.  ",
+      `a\nb <b> %0A {x} ~`,
+      "\u{80}\u{85}\u{2028}\u{feff}🔥",
+      "end 0 500",
+    ] {
+      expect mark_urgent(admin, "fan", 2, text) == 204
+      expect sync_from(ana, first_copies).starts_with("warn fan 2 {text}\npatch fan ")
+    }
+  })
+}
+
+test "a warning that would stop an article from arriving is left out, but not a shorter one"
+    with scenarios {
+  with_server(() => {
+    (admin, ana) = club_with_tv_and_fan()
+    long = "!".repeat(200)
+    expect mark_urgent(admin, "tv", 1, long) == 204 and mark_urgent(admin, "fan", 2, burns) == 204
+    expect sync_from(ana, `{"fan":1}`, 256)
+      == "{fan_warning}{tv_piece("urgent", 0, 130)}stale fan 2 urgent\nend 2 256\n"
+
+    // Each of these is the least budget for its warnings.
+    for (budget, lines) in [(305, "warn tv 1 {long}\n"), (350, "warn tv 1 {long}\n{fan_warning}")] {
+      expect sync_from(ana, `{"fan":1}`, budget)
+        == "{lines}{tv_piece("urgent", 0, 32)}end 2 {budget}\n"
+      expect not sync_from(ana, `{"fan":1}`, budget - 1).starts_with(lines)
+    }
   })
 }
 

@@ -354,6 +354,13 @@ spec fn is_owed_notice(update: Update, start: Holdings) -> Bool {
   update.reason is :urgent or (matters and start.notices.get(update.name) != update.latest)
 }
 
+// The warning about an update's article, if there is one and the member lacks its correction.
+spec fn owed_warning(update: Update, state: State) -> WarningLine? {
+  mark = try state.urgent.row(update.name)
+  if update.held >= mark.version { return none }
+  WarningLine { name: update.name, version: mark.version, text: try mark.warning }
+}
+
 // A bookmark's bytes come out of the budget, even if it then can't be saved.
 spec fn set_aside(wishes: Wishes) -> Int {
   if wishes.device is none { 0 } else { 17 }
@@ -370,12 +377,13 @@ spec fn serves(
   start: Holdings,
 ) -> Bool {
   accepted = min(wishes.budget, 1_048_576)
+  owed = updates.filter_map(update => owed_warning(update, state))
   stale = updates.filter(update => is_owed_notice(update, start))
   serves_front(queue, updates, state, wishes)
     and (queue.is_empty() or queue[queue.size - 1].is_latest())
     and is_long_enough(queue, updates, state, wishes, accepted)
     and any layout: budget.Layout {
-      layout.packs(reply.body, queue, stale, updates.size, accepted, set_aside(wishes))
+      layout.packs(reply.body, owed, queue, stale, updates.size, accepted, set_aside(wishes))
         and layout.sent <= queue.size
         and reply.holdings.follows(start, queue[..layout.sent], layout.told)
     }

@@ -5,7 +5,7 @@ import json { Json }
 import server/http { Request, Response, SignedIn }
 import server/verbs { Verbs }
 import ./bookmarks
-import ./budget { Budget, Requested }
+import ./budget { Budget, Requested, WarningLine }
 import ./holdings { Holdings }
 import ./patches { Hunk }
 import ./priority { Update }
@@ -94,7 +94,8 @@ fn reply_to(state: State, member_id: Str, wishes: Wishes) -> Reply {
   updates = priority.in_order(updates_for(state, member_id, wishes, start))
   stale = updates.filter(update => needs_notice(update, start.notices.get(update.name)))
   queue = first_transfers(state, wishes, updates, accepted)
-  (body, layout) = budget.pack(queue, stale, updates.size, accepted, reserved)
+  (body, layout) =
+    budget.pack(warnings_for(state, updates), queue, stale, updates.size, accepted, reserved)
   prove are_all_due(updates, state, member_id, wishes, start)
   prove stale == updates.filter(update => is_owed_notice(update, start))
   Reply { body, holdings: start.after(queue[..layout.sent], layout.told) }
@@ -140,6 +141,15 @@ fn starting_point(state: State, member_id: Str, wishes: Wishes) -> Holdings {
   }
 
   start
+}
+
+// A warning is owed for as long as its correction is, whatever the member has been told before.
+fn warnings_for(state: State, updates: [Update]) -> List<WarningLine> {
+  updates.filter_map(update => {
+    if update.reason is not :urgent { return none }
+    mark = state.urgent.get(update.name) else panic("an urgent update has a mark")
+    WarningLine { name: update.name, version: mark.version, text: try mark.warning }
+  })
 }
 
 // A member only pays to hear about a copy that they hold or are working on, and only once for each
