@@ -82,7 +82,12 @@ pub data Frame {
   size: Int,  // with its header and its newline
 }
 
-pub data Received { frames: List<Frame> = [], stale: List<Text> = [], left: Int = 0 }
+pub data Received {
+  warnings: List<Text> = [],
+  frames: List<Frame> = [],
+  stale: List<Text> = [],
+  left: Int = 0,
+}
 
 // Each frame as "patch motor", for a test to compare.
 pub fn Received.summary(self) -> Text {
@@ -117,6 +122,10 @@ fn Device.read(edit self, body: [u8], budget: Int) -> Received? {
         }
 
         return Received { ..received, left: number(left) }
+      }
+      ["warn", _, _, _, ..] => {
+        expect received.frames.is_empty() and received.stale.is_empty()
+        received.warnings.push("{line}\n")
       }
       ["stale", name, version, reason] => {
         @noticed[name] = number(version)

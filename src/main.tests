@@ -1161,6 +1161,43 @@ test "a warning that would stop an article from arriving is left out, but not a 
   })
 }
 
+test "whatever fails, a mark has its own warning, and an acknowledged one is kept" with scenarios {
+  set_time_limit(120s)
+  with_server(() => {
+    (admin, ana) = club_with_tv_and_fan()
+    _ = mark_urgent(admin, "fan", 2, burns)
+    oil_fan(admin)
+    reply = simulate(() => admin.put("/articles/fan/urgent", `{"version":3,"warning":"Oil only."}`))
+
+    power_loss()
+    start([])
+    first_line = "{sync_from(ana, first_copies).cut('\n').0}\n"
+    expect first_line == "warn fan 3 Oil only.\n"
+      or (reply.end is not :status(204) and first_line == fan_warning)
+  })
+}
+
+test "of marks at the same time, the latest version's wins, and a sync never mixes two"
+    with scenarios {
+  with_server(() => {
+    (admin, ana) = club_with_tv_and_fan()
+    oil_fan(admin)
+    _ = mark_urgent(admin, "fan", 1, "About 1")
+    replies = simulate(only: [], () => tasks.map_index(3, i => {
+      if i < 2 {
+        "{mark_urgent(admin, "fan", 2 + i, "About {2 + i}")}"
+      } else {
+        sync_from(ana, `{"tv":1}`)
+      }
+    }))
+
+    rest = "{third_fan("urgent")}end 0 500\n"
+    expect replies[..2] == ["204", "204"]
+    expect [1, 2, 3].any(version => replies[2] == "warn fan {version} About {version}\n{rest}")
+    expect sync_from(ana, first_copies) == "warn fan 3 About 3\n{rest}"
+  })
+}
+
 // ## Everything together
 
 type Subject = motor | radio | pump | refrigerator
@@ -1168,6 +1205,7 @@ type Shelf = fans | radios | pumps
 type Revise = append | change_a_word | cut_in_half | rewrite
 type Spare = Int where 0 <= it <= 900
 type Percent = Int where 0 <= it <= 99
+type Caution = Int where 1 <= it <= 200  // the size of a warning
 
 type Step =
   | save_edit(Subject, Shelf, Revise)
@@ -1175,8 +1213,8 @@ type Step =
   | collide(Subject)
   | lose_copy(Subject)
   | lose_pieces(Subject)
-  | mark(Subject, version: u8)
-  | correct(Subject)
+  | mark(Subject, version: u8, Caution?)
+  | correct(Subject, Caution?)
   | unmark(Subject)
   | want(List<Shelf>)
   | work_on(List<Subject>)
@@ -1221,15 +1259,19 @@ fn take_step(step: Step, admin: TestClient, ana: TestClient, edit book: Model, e
       begun.checksum = model.lost_checksum
       phone.gives_crc.add(subject.name)
     }
-    :mark(subject, version) => {
+    :mark(subject, version, caution) => {
+      warning = caution.map(size => Text("{size} V, ¡ojo! ".repeat(20).first_bytes(size)))
       exists = 1 <= version <= book.history(subject.name).size
-      expect mark_urgent(admin, subject.name, version) == (if exists { 204 } else { 404 })
-      if exists { book.urgent.push((subject.name, version)) }
+      expect mark_urgent(admin, subject.name, version, warning) == (if exists { 204 } else { 404 })
+      if exists {
+        book.urgent.push((subject.name, version))
+        book.warnings[(subject.name, version)] = warning
+      }
     }
-    :correct(subject) => {
+    :correct(subject, caution) => {
       take_step(:save_edit(subject, :fans, :rewrite), admin, ana, edit book, edit phone)
       latest = book.history(subject.name).size
-      take_step(:mark(subject, u8(latest)), admin, ana, edit book, edit phone)
+      take_step(:mark(subject, u8(latest), caution), admin, ana, edit book, edit phone)
     }
     :unmark(subject) => {
       expect admin.delete("/articles/{subject.name}/urgent").status() == 204
@@ -1313,8 +1355,10 @@ fn check_story(story: [Step], device_name: Text? = none) {
       take_step(:connect(0), admin, ana, edit book, edit phone)
     }
 
-    // Each of these syncs carries at least 100 bytes, and an article can take two transfers.
-    for _ in 0..=2 * book.edits.sum(each => each.text.size + 200) / 100 {
+    // Each of these syncs carries at least 100 bytes, or 32 beside warnings, and an article can
+    // take two transfers.
+    least = if book.warnings.any((_, warning) => warning is not none) { 32 } else { 100 }
+    for _ in 0..=2 * book.edits.sum(each => each.text.size + 200) / least {
       if book.due(without_lost(phone)).is_empty() { break }
       take_step(:connect(0), admin, ana, edit book, edit phone)
     }
@@ -1328,15 +1372,19 @@ test "every sync agrees with the model, and the device catches up" (story: Story
   check_story(story)
 }
 
+fn random_caution(edit rng: random.Rng) -> Caution? {
+  if rng.below(3) == 0 { none } else { 1 + rng.below(200) }
+}
+
 fn random_step(edit rng: random.Rng) -> Step {
   (subject, shelf) = (Subject.all[rng.below(4)], Shelf.all[rng.below(3)])
   match rng.below(18) {
     0..=3 => :save_edit(subject, shelf, Revise.all[rng.below(4)])
     4 => :collide(subject)
-    5 => :mark(subject, u8(rng.below(12)))
+    5 => :mark(subject, u8(rng.below(12)), random_caution(edit rng))
     6 => :want([shelf, Shelf.all[rng.below(3)]])
     7 => :work_on(if rng.below(2) == 0 { [subject] } else { [] })
-    8 => :correct(subject)
+    8 => :correct(subject, random_caution(edit rng))
     9 | 10 => :unmark(subject)
     11 | 12 => :lose_connection(rng.below(901), rng.below(100))
     15 => :undo(subject)
@@ -1390,7 +1438,7 @@ test "a sync during other members' edits gets a version that was saved" with sce
 fn set_up_club(name: Str) -> Customer {
   (admin, member) = (log_in("admin"), sign_up(name))
   _ = save(member, name, 0, "Written by {name}")
-  _ = mark_urgent(admin, name, 1)
+  _ = mark_urgent(admin, name, 1, "Mind {name}")
   _ = set_standing(admin, name, "member")
   Customer {
     people: [member],

@@ -1,13 +1,14 @@
 // A slow, plain handbook, written from SPEC.md and NOTES.md. It says what one member's device
 // should get, and calls none of the server's code.
-import ./device { Device, Pieces, Received }
+import ./device { Device, Frame, Pieces, Received }
 
 pub data Edit { name: Text, topic: Text, text: Text }
 
 pub data Model {
-  edits: List<Edit> = [],           // in the order that they were saved
-  urgent: List<(Text, Int)> = [],   // each version that has been marked
+  edits: List<Edit> = [],  // in the order that they were saved
+  urgent: List<(Text, Int)> = [],  // each version that has been marked
   lost_to: List<(Text, Int)> = [],  // each version that an edit of the member's has lost to
+  warnings: Map<(Text, Int), Text?> = Map(),  // by version, what it was last marked with
 }
 
 pub fn Model.history(self, name: Str) -> List<Edit> { @edits.filter(each => each.name == name) }
@@ -72,8 +73,8 @@ fn lacks_one(versions: [(Text, Int)], name: Str, held: Int) -> Bool {
   versions.any(((of, version)) => of == name and version > held)
 }
 
-// Checks one sync, given the device as it was before and after. `unused` is what the frames and the
-// notices left of the budget.
+// Checks one sync, given the device as it was before and after. `unused` is what the warnings, the
+// frames and the notices left of the budget.
 pub fn Model.check_sync(self, before: Device, after: Device, received: Received, unused: Int) {
   due = @due(before)
   var served = received.frames.map(frame => (frame.name, frame.reason))
@@ -90,6 +91,7 @@ pub fn Model.check_sync(self, before: Device, after: Device, received: Received,
   for frame in received.frames { expect frame.latest == @history(frame.name).size }
 
   @check_copies(after)
+  check_warnings(@warnings_owed(due), received, unused)
   check_progress(before, received)
   check_notices(@notices_owed(before, due[served.size..]), received, unused)
 }
@@ -112,6 +114,46 @@ fn check_progress(before: Device, received: Received) {
       expect frame.start == 0
     }
   }
+}
+
+fn Model.warnings_owed(self, due: [(Text, Text)]) -> List<Text> {
+  due.filter(((_, reason)) => reason == "urgent").filter_map(((name, _)) => {
+    version = try @urgent.filter(((of, _)) => of == name).map(((_, marked)) => marked).max()
+    "warn {name} {version} {try @warnings[(name, version)]}\n"
+  })
+}
+
+// Each warning is sent in its turn, unless it would leave the first frame too little room.
+fn check_warnings(owed: [Text], received: Received, unused: Int) {
+  first = received.frames.first() else {
+    expect received.warnings.is_empty()
+    return
+  }
+
+  spent = received.warnings.sum(line => line.size)
+    + received.frames.sum(frame => frame.size)
+    + received.stale.sum(notice => "stale {notice}\n".size)
+  var room = unused + spent - "end 5000 1048576\n".size - least_size(first)
+  var expected = List<Text>()
+  for line in owed {
+    if line.size > room { continue }
+    room -= line.size
+    expected.push(line)
+  }
+
+  expect received.warnings == expected
+}
+
+// The room that a frame needs to finish its payload, or to have 32 bytes and a count of any length.
+fn least_size(frame: Frame) -> Int {
+  left = frame.total - frame.start
+  bare = frame.size - frame.count - range_size(frame, frame.count)
+  as_piece = bare + "{frame.start}+{frame.total}/{frame.total}".size + 32
+  min(bare + range_size(frame, left) + left, as_piece)
+}
+
+fn range_size(frame: Frame, count: Int) -> Int {
+  if count == frame.total { "{count}".size } else { "{frame.start}+{count}/{frame.total}".size }
 }
 
 fn Model.notices_owed(self, phone: Device, waiting: [(Text, Text)]) -> List<Text> {
