@@ -78,6 +78,7 @@ class Device:
         self.changed = set()  # the copies that the bookmark doesn't stand for
         self.copies = {}  # name: (version, text)
         self.pieces = {}  # name: (from, version, the bytes so far, the CRC)
+        self.warnings = []  # the latest reply's, each as (name, version, text)
         self.last_line = []  # the words that ended the latest reply
 
     def sync(self, budget, **wishes):
@@ -97,8 +98,11 @@ class Device:
         assert status == 200 and len(body) <= budget, (status, len(body), body[:200])
 
         reply = io.BytesIO(body)
-        while (words := reply.readline().decode().split())[0] != "end":
-            if words[0] != "stale":
+        self.warnings = []
+        while (words := reply.readline().decode().removesuffix("\n").split(" "))[0] != "end":
+            if words[0] == "warn":
+                self.warnings.append((words[1], int(words[2]), " ".join(words[3:])))
+            elif words[0] != "stale":
                 self.take_frame(words, reply)
         self.last_line = words
         if len(words) == 4:

@@ -1,0 +1,57 @@
+#!/usr/bin/env python3
+"""Every article of a full handbook has the longest warning, which is more than any reply holds."""
+import time
+from concurrent.futures import ThreadPoolExecutor
+
+import club
+
+names = [f"{i:048}" for i in range(5_000)]
+LINE_BYTES = len(f"warn {names[0]} 1 \n") + 200
+
+
+def warning_for(name):
+    return f" {name[-4:]}  {'ñ' * 96} "
+
+
+def mark(name):
+    club.ok("PUT", f"/articles/{name}/urgent", admin, {"version": 1, "warning": warning_for(name)})
+
+
+def check_sync(device, budget, count):
+    """The reply has the first `count` warnings that are owed, and brings the device closer."""
+    owed = [(name, 1, warning_for(name)) for name in names if name not in device.copies]
+    began = time.monotonic()
+    size, left = device.sync(budget)
+    print(f"{len(device.warnings)} warnings in {size} bytes, {time.monotonic() - began:.3f} s")
+    assert device.warnings == owed[:count]
+    assert left < len(owed)
+    return left
+
+
+server = club.start()
+try:
+    admin, ana = club.log_in_admin(), club.sign_up("ana")
+    for name in names:
+        club.ok("PUT", "/articles/" + name, ana, {"base": 0, "topic": "t" * 48, "text": "Unplug it."})
+    with ThreadPoolExecutor(8) as pool:
+        list(pool.map(mark, names))
+
+    server.kill()
+    server.wait()
+    server = club.start()
+
+    # The rest of a reply needs a frame, the longest last line and a bookmark.
+    rest = len(f"whole {names[0]} 0 1 {'t' * 48} urgent 00000000 10\nUnplug it.\n") + 17 + 17
+    device = club.Device(ana, "phone")
+    check_sync(device, 256, 0)
+    check_sync(device, rest + LINE_BYTES - 1, 0)
+    check_sync(device, rest + LINE_BYTES, 1)
+    check_sync(device, 1 << 20, ((1 << 20) - rest) // LINE_BYTES)
+
+    # With fewer articles to fetch, every warning fits.
+    device.copies.update({name: (1, b"Unplug it.") for name in names[:2_500]})
+    device.bookmark = None
+    assert check_sync(device, 1 << 20, 2_500) == 0
+    assert device.sync(256) == (27, 0)
+finally:
+    server.kill()
