@@ -45,6 +45,10 @@ data Correction { version: Version, warning: Warning? = none }
 Correction is Json { null_is_none = false }
 
 fn mark_urgent(caller: Staff<Text>, request: Request, name: Name, sent: Correction) -> Response {
+  claim before put_mark(_, marked, mark) {
+    marked == name and mark.version == sent.version and mark.warning == sent.warning
+  }
+
   database.write(request, caller, (state, tx) => {
     check_moderator(tx.role)
     _ = error.found(state.revisions.get((name, sent.version)))
@@ -55,6 +59,10 @@ fn mark_urgent(caller: Staff<Text>, request: Request, name: Name, sent: Correcti
 
 // Everyone who lacks an earlier correction lacks a later one too, so only the latest mark is kept.
 fn put_mark(edit state: State, name: Name, mark: Mark) {
+  spec was = (old state).urgent.row(name)
+  claim state.urgent.row(name)
+    == if mark.version < (was?.version else 0) { was } else { some(mark) }
+
   if mark.version >= (state.urgent.get(name)?.version else 0) { state.urgent.put(name, mark) }
 }
 

@@ -124,18 +124,25 @@ spec fn warning_lines(warned: [WarningLine]) -> [u8] {
 
 // The lines that fit in `room`, if each is taken in its turn.
 spec fn fitting(owed: [WarningLine], room: Int) -> [WarningLine] {
+  claim every line in result { owed.has(line) }
+  claim if warning_lines(owed).size <= room { result == owed }
+
   last = owed.last() else return []
   earlier = fitting(owed[..owed.size - 1], room)
   if warning_lines(earlier + [last]).size <= room { earlier + [last] } else { earlier }
 }
 
 // What a reply needs to bring a member closer: the longest last line, and the first frame or 32
-// bytes of it. A piece's header has to have room for a count that's as long as the payload's size.
+// bytes of it.
 spec fn least_reply(queue: [Transfer]) -> Int {
-  first = queue.first() else return 17
-  whole = first.framed(first.remaining()).size
-  if first.remaining() <= 32 { return 17 + whole }
-  17 + min(whole, first.framed(32).size - "32".size + decimal(first.payload.size).size)
+  "end 5000 1048576\n".size + if queue.first() is some(first) { least_advance(first) } else { 0 }
+}
+
+// A piece's header has to have room for a count that's as long as the payload's size.
+spec fn least_advance(transfer: Transfer) -> Int {
+  whole = transfer.framed(transfer.remaining()).size
+  if transfer.remaining() <= 32 { return whole }
+  min(whole, transfer.framed(32).size - "32".size + decimal(transfer.payload.size).size)
 }
 
 // Returns a reply's body, and what's in it. `due` is how many articles the member lacks, and
@@ -154,6 +161,10 @@ pub fn pack(
   claim never panics
   claim result.0.size <= budget - reserved and result.1.sent <= queue.size
   claim result.1.packs(result.0, owed, queue, stale, due, budget, reserved)
+
+  // No warning is made up, and none is lost if they leave the smallest budget for the rest.
+  claim every line in result.1.warned { owed.has(line) }
+  claim if warning_lines(owed).size + 256 <= budget { result.1.warned == owed }
 
   room = budget - reserved - max_last_line
   needed = if queue.first() is some(first) { least_frame(first) } else { 0 }
@@ -190,6 +201,8 @@ pub fn pack(
 
 // The least room in which any of a transfer is sent.
 fn least_frame(transfer: Transfer) -> Int {
+  claim result == least_advance(transfer)
+
   min(transfer.frame_size(), transfer.piece_overhead() + min_piece)
 }
 

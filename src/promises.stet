@@ -361,6 +361,17 @@ spec fn owed_warning(update: Update, state: State) -> WarningLine? {
   WarningLine { name: update.name, version: mark.version, text: try mark.warning }
 }
 
+// Whether a line has just the saved warning, about a correction that the member lacks.
+spec fn is_true_warning(line: WarningLine, state: State, start: Holdings) -> Bool {
+  state.urgent.row(line.name) is some(mark)
+    and mark.version == line.version
+    and mark.warning == line.text
+    and start.held(line.name) < line.version
+}
+
+// So a warning can't pass for a frame, a notice or the last line.
+pub proof fn warning_is_one_line(line: WarningLine) { claim not line.text.bytes.has('\n') }
+
 // A bookmark's bytes come out of the budget, even if it then can't be saved.
 spec fn set_aside(wishes: Wishes) -> Int {
   if wishes.device is none { 0 } else { 17 }
@@ -385,6 +396,7 @@ spec fn serves(
     and any layout: budget.Layout {
       layout.packs(reply.body, owed, queue, stale, updates.size, accepted, set_aside(wishes))
         and layout.sent <= queue.size
+        and every line in layout.warned { is_true_warning(line, state, start) }
         and reply.holdings.follows(start, queue[..layout.sent], layout.told)
     }
 }

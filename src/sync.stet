@@ -92,11 +92,13 @@ fn reply_to(state: State, member_id: Str, wishes: Wishes) -> Reply {
   reserved = if wishes.device is none { 0 } else { budget.bookmark_bytes }
   start = starting_point(state, member_id, wishes)
   updates = priority.in_order(updates_for(state, member_id, wishes, start))
+  owed = warnings_for(state, updates)
   stale = updates.filter(update => needs_notice(update, start.notices.get(update.name)))
   queue = first_transfers(state, wishes, updates, accepted)
-  (body, layout) =
-    budget.pack(warnings_for(state, updates), queue, stale, updates.size, accepted, reserved)
+  (body, layout) = budget.pack(owed, queue, stale, updates.size, accepted, reserved)
   prove are_all_due(updates, state, member_id, wishes, start)
+  prove owed == updates.filter_map(update => owed_warning(update, state))
+  prove every line in owed { is_true_warning(line, state, start) }
   prove stale == updates.filter(update => is_owed_notice(update, start))
   Reply { body, holdings: start.after(queue[..layout.sent], layout.told) }
 }
