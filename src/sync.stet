@@ -100,6 +100,7 @@ fn reply_to(state: State, member_id: Str, wishes: Wishes) -> Reply {
   prove owed == updates.filter_map(update => owed_warning(update, state))
   prove every line in owed { is_true_warning(line, state, start) }
   prove stale == updates.filter(update => is_owed_notice(update, start))
+  prove every line in layout.warned { is_true_warning(line, state, start) }
   Reply { body, holdings: start.after(queue[..layout.sent], layout.told) }
 }
 
