@@ -1,7 +1,7 @@
 # Notes
 
 ## Open questions about the spec
-- **What should happen when warnings don't fit the budget?** The ticket asks for all of them in every reply, but one line can take 265 bytes, and a budget can be 256. Rules 1, 4 and 13 outrank that, so a line is left out if the reply couldn't otherwise fit and bring the member closer. With the longest names and warnings, a member needs a budget of about 520 to be sure of the first one, and nothing tells them that a line was left out.
+- **What should happen when warnings don't fit the budget?** The ticket asks for all of them in every reply, but one line can take 265 bytes, and a budget can be 256. Rules 1, 4 and 13 outrank that, so a line is left out if the reply couldn't otherwise fit and bring the member closer. With the longest names and warnings, a member needs a budget of 520 to be sure of the first one, and nothing tells them that a line was left out.
 
 ## Rules that must always hold
 1. A sync never sends me a body larger than the budget that it accepted.

@@ -15,11 +15,12 @@ It listens on `HOST`:`PORT` (127.0.0.1:8080) and keeps its data in `DATA` (data/
     api PUT /articles/fan-motor '{"base":0,"topic":"fans","text":"Unplug the fan. Fit a 2 uF capacitor."}'
     api POST /sync '{"budget":500}'
     api PUT /articles/fan-motor '{"base":"1:218aa448","patch":[[22,1,"4"]]}'
-    api PUT /articles/fan-motor/urgent '{"version":2}'
+    api PUT /articles/fan-motor/urgent '{"version":2,"warning":"A 2 uF capacitor burns the motor."}'
     api POST /sync '{"budget":500,"held":{"fan-motor":"1:218aa448"}}'
 
 The last reply is:
 
+    warn fan-motor 2 A 2 uF capacitor burns the motor.
     patch fan-motor 1 2 fans urgent 037070ba 12
     [[22,1,"4"]]
     end 0 500
@@ -32,7 +33,7 @@ Requests are JSON. All but `/join`, `/login` and `/healthz` need a bearer token.
 | `POST /sync` | member | See below |
 | `PUT /articles/NAME` | member | `{base, text}` or `{base, patch}`, with a `topic` to set or change it. `base` is the version that was edited, or 0 for a new article. Returns `{version}`, or 409 `conflict` with `latest` if someone else got there first, or 409 `unknown_base` if the server doesn't have that base. It's safe to send again |
 | `GET /articles/NAME?version=N` | member | Returns `{version, topic, author, text}`, by default the latest, with no budget |
-| `PUT /articles/NAME/urgent` | moderator | `{version}` makes the article urgent for everyone who lacks that version. `DELETE` undoes it |
+| `PUT /articles/NAME/urgent` | moderator | `{version}` makes the article urgent for everyone who lacks that version, and an optional `warning` tells them why. `DELETE` removes both |
 | `POST /invitations` | moderator | Returns `{invitation}`, which works once, within 30 days |
 | `POST /join` | anyone | `{name, password, invitation}`, and returns a `token` |
 | `POST /login`, `POST /logout` | member | `{name, password}` to log in, which returns a `token` |
@@ -68,8 +69,9 @@ Each article that you lack is one update, however many edits it has had. They're
 3. `wanted`: it's in one of your topics. Each topic is a level of its own.
 4. `routine`: everything else.
 
-The reply is frames, then notices, and then one last line:
+The reply is warnings, then frames, then notices, and then one last line:
 
+    warn NAME VERSION TEXT                                     why a moderator marked VERSION, which you lack
     whole NAME 0 VERSION TOPIC REASON CRC RANGE [LATEST]       then the bytes of the text, and a newline
     patch NAME FROM VERSION TOPIC REASON CRC RANGE [LATEST]    then the bytes of a patch to FROM, and a newline
     stale NAME VERSION REASON                                  there's a newer version, which didn't fit
@@ -81,6 +83,14 @@ The reply is frames, then notices, and then one last line:
 - A transfer of a version that's older than the article's urgent mark starts again if one fresh frame is smaller than its rest and that next frame together. Each frame counts whole, with its header and newline, as if the budget were ample. A tie finishes the transfer.
 
 test/club.py has a small client.
+
+## Warnings
+A `warning` is 1 to 200 bytes of UTF-8, with no character below U+0020 and no U+007F. Any other value, including null, gets 400. It belongs to its mark, so marking the same version or a later one replaces it, or removes it if none is given. Marking an earlier version changes nothing.
+
+- A reply begins with a `warn` line for each article that's urgent for you and has a warning, in the order in which they're served. TEXT is unquoted, and runs to the newline. If a dropped connection cuts a line short, don't show it.
+- The line is repeated in every sync that starts without the correction, including the one that delivers it, whatever `noticed` or a bookmark says.
+- These lines come out of the budget, so the frames and notices are those for that many bytes less.
+- **A small budget may not get every warning.** A line is left out, whole, if the first frame could otherwise neither finish its payload nor carry 32 bytes of it. A later line that fits is still sent. You get them all if your budget is at least 256 more than their size, and the first if it's at least 520.
 
 ## Bookmarks
 A bookmark saves you from listing every article. Name your `device`, and the last line ends with one. Send that next time, in place of `held` and `noticed`:
@@ -108,26 +118,29 @@ Nothing is new, so the second reply is one line, such as `end 0 500 5c1e07a9b3d2
 The proofs assume that the store and the other libraries work as they say, and that your text of a version is this server's if the number and any CRC that you give match. A restore can break that for a bare number. With a CRC, two texts match by chance about once in four billion. They also assume that you send a bookmark only once you've taken all of its reply, and list what has changed since.
 
 **Proved of every sync that's answered,** from the fields of its request to the bytes of its body. src/promises.stet has the exact terms.
-- The body, with any bookmark, is no larger than the accepted budget, which is no larger than the one requested. It's frames, notices and a last line, as described above, and nothing else.
+- The body, with any bookmark, is no larger than the accepted budget, which is no larger than the one requested. It's warnings, frames, notices and a last line, as described above, and nothing else.
 - It starts from the copies and notices that are saved for your bookmark, under your name and that device's, with each entry in `held` or `noticed` replacing the bookmark's. All that follows holds in the same way whether they were listed or remembered.
 - The reply's bookmark is saved as standing for just those, the versions whose payloads the body finishes, and the body's notices. Saving it keeps the bookmark that you sent.
 - A held copy or a begun transfer that's given with a CRC counts if the saved text of that version has that CRC. Otherwise the copy counts as none, and the transfer starts again.
 - Each payload is the saved text, or a patch that turns the saved text of the version that you hold into exactly that. That version is the one that the sync started from, or the one that the frame before has just given you. The header has the right topic and CRC.
 - Each article that you lack is one update. It has the importance described above, and has waited since the first edit that you lack. The frames serve the first updates in that order, skip none, and finish each before the next. LEFT counts the rest.
-- If you lack anything, the reply finishes a payload or has at least 32 bytes of one. Its complete frames stop only at one that doesn't fit beside the longest last line and any bookmark, or at the limits on a sync's work in NOTES.md, and no transfers are queued past those limits.
+- If you lack anything, the reply finishes a payload or has at least 32 bytes of one. Its complete frames stop only at one that doesn't fit beside the warnings, the longest last line and any bookmark, or at the limits on a sync's work in NOTES.md, and no transfers are queued past those limits.
 - A resumed payload goes on from your offset, with the same bytes as before, whatever has been edited since. One that follows from what you hold starts again only if that leaves you no more of a payload to fetch, if finishing it would make the latest version cost more than it does from your own copy, or if it's older than an urgent mark and a fresh frame is smaller, as described above. This proof is about one release of the server.
 - In those last two cases it always starts again. So having part of an uncorrected text never makes the frames of an urgent correction larger than a fresh one, if the budget is ample.
 - A transfer that starts afresh is the smaller of the whole copy and the patch that was found, headers included.
 - The notices are true, and are the first of those that you're owed.
+- Each warning is one line, with just the version and the text that are saved in its article's mark, and you lack that version. You get those that you're owed, in order, apart from any that don't fit as described above. You get them all if your budget is at least 256 more than their size.
 
 **Proved of every route,** including any that's added later:
 - None can change a saved version, skip one, or save one under another member's name. A later edit always counts as later for the wait.
 - None can change what a saved bookmark stands for, or add or drop another member's.
-- Only a caller with a moderator's role can change what's urgent.
+- Only a caller with a moderator's role can change what's urgent, or give, change or remove a warning.
 - Only a caller with the admin's role can give a member a moderator's role.
 - All but `/join`, `/login` and `/healthz` require a caller who has signed in.
 
 **Proved of the code that saves an edit:** the saved text and topic are those that were asked for, and an uploaded patch is applied to its `base` as described above. An edit gets no further if its `base` has a CRC that isn't the saved text's. An edit makes a new version only if it started from the latest, and then it does, unless the handbook or the article is full. One that's refused as a conflict is recorded for its author.
+
+**Proved of the code that saves a mark:** it saves just the version and the warning that were asked for, in place of the article's mark, unless that's on a later version.
 
 **Only tested:**
 - That the patch which is found is short. In prose, hex dumps and five other kinds of text, it's within a tenth and 20 bytes of the edits that were made. Those texts are random. It can be several times longer if text was moved, or if most lines are identical.
@@ -136,11 +149,12 @@ The proofs assume that the store and the other libraries work as they say, and t
 - That a bookmark gets the very same bytes as listing all that it stands for.
 - That a device is given a bookmark unless the disk is full, and that a sync which is refused or has no `device` stores nothing.
 - Which other bookmarks and devices are kept, and that a bookmark which a restore has lost stays unknown. That rests on its being 64 random bits.
+- That a budget of 520 always gets the first warning.
 - That as many notices are sent as there's room for, and how much a piece has beyond those 32 bytes.
-- Reading a request's JSON, including a version with a CRC, the few lines that pass an edit to the proved code and word its reply, and that a refusal fits the smallest budget.
+- Reading a request's JSON, including a version with a CRC and which warnings are refused, the few lines that pass an edit to the proved code and word its reply, and that a refusal fits the smallest budget.
 - That an edit whose `base` has the right CRC is treated like one with the bare number.
-- That a moderator's mark is saved as asked, and what `GET /articles/NAME` returns.
+- That a moderator's request reaches the code that saves a mark, that `DELETE` removes one, that a mark from an earlier release has no warning, and what `GET /articles/NAME` returns.
 - Who gets a token or the admin's role, who can bar or demote whom, and that a stranger or a barred member can't tell which articles exist.
-- Crashes, disk faults and simultaneous edits.
+- Crashes, disk faults, and simultaneous edits and marks.
 
-Long stories of edits, urgent marks, syncs, dropped connections and lost versions are also compared with a plain model, with bookmarks and without.
+Long stories of edits, urgent marks, warnings, syncs, dropped connections and lost versions are also compared with a plain model, with bookmarks and without.
