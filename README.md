@@ -125,20 +125,27 @@ The proofs assume that the store and the other libraries work as they say, and t
 - Each payload is the saved text, or a patch that turns the saved text of the version that you hold into exactly that. That version is the one that the sync started from, or the one that the frame before has just given you. The header has the right topic and CRC.
 - Each article that you lack is one update. It has the importance described above, and has waited since the first edit that you lack. The frames serve the first updates in that order, skip none, and finish each before the next. LEFT counts the rest.
 - If you lack anything, the reply finishes a payload or has at least 32 bytes of one. Its complete frames stop only at one that doesn't fit beside the warnings, the longest last line and any bookmark, or at the limits on a sync's work in NOTES.md, and no transfers are queued past those limits.
-- A resumed payload goes on from your offset, with the same bytes as before, whatever has been edited since. One that follows from what you hold starts again only if that leaves you no more of a payload to fetch, if finishing it would make the latest version cost more than it does from your own copy, or if it's older than an urgent mark and a fresh frame is smaller, as described above. This proof is about one release of the server.
-- In those last two cases it always starts again. So having part of an uncorrected text never makes the frames of an urgent correction larger than a fresh one, if the budget is ample.
+- A resumed payload goes on from your offset, with the same bytes as before, whatever has been edited since. This proof is about one release of the server.
+- A begun transfer that follows from what you hold starts again only in these cases, and always in the last two:
+  - A fresh payload is no larger than what's left of it.
+  - The latest version would cost more after it than from your own copy, even by one byte.
+  - It's older than an urgent mark, and one fresh frame is smaller than its rest and the next frame together.
+- Having part of an uncorrected text never makes the frames of an urgent correction larger than a fresh one, if the budget is ample.
 - A transfer that starts afresh is the smaller of the whole copy and the patch that was found, headers included.
 - The notices are true, and are the first of those that you're owed.
-- Each warning is one line, with just the version and the text that are saved in its article's mark, and you lack that version. You get those that you're owed, in order, apart from any that don't fit as described above. You get them all if your budget is at least 256 more than their size.
+- Each warning is one line, with just the version and the text that are saved in its article's mark, and you lack that version.
+- You get all the warnings that you're owed, in order, if your budget is at least 256 more than their size. With less, a line is left out only if it doesn't fit as described above, or would fit with just a few bytes to spare.
+
+**It isn't proved that an article arrives in the end.** Every sync should bring you closer, but the bytes that it's proved to carry may be those of a fresh start. An article that's rewritten between your syncs can start again each time, and hold back the updates behind it (see REVIEWS.md).
 
 **Proved of every route,** including any that's added later:
 - None can change a saved version, skip one, or save one under another member's name. A later edit always counts as later for the wait.
-- None can change what a saved bookmark stands for, or add or drop another member's.
+- None can change what a bookmark stands for while it's kept, or add or drop another member's.
 - Only a caller with a moderator's role can change what's urgent, or give, change or remove a warning.
 - Only a caller with the admin's role can give a member a moderator's role.
 - All but `/join`, `/login` and `/healthz` require a caller who has signed in.
 
-**Proved of the code that saves an edit:** the saved text and topic are those that were asked for, and an uploaded patch is applied to its `base` as described above. An edit gets no further if its `base` has a CRC that isn't the saved text's. An edit makes a new version only if it started from the latest, and then it does, unless the handbook or the article is full. One that's refused as a conflict is recorded for its author.
+**Proved of the code that saves an edit:** the saved text and topic are those that were asked for, and an uploaded patch is applied to its `base` as described above. An edit gets no further if its `base` has a CRC that isn't the saved text's. An edit makes a new version only if it started from the latest. Once its fields have been accepted, such an edit is always saved, unless the handbook or the article is full. One that's refused as a conflict is recorded for its author.
 
 **Proved of the code that saves a mark:** it saves just the version and the warning that were asked for, in place of the article's mark, unless that's on a later version.
 
@@ -148,12 +155,12 @@ The proofs assume that the store and the other libraries work as they say, and t
 - That a sync is answered at all, without a panic and in time, though the step that packs the reply is proved never to panic. The scripts in test/ run the built server at its largest sizes. A sync reads each text whose CRC it's given. For 5,000 of the largest articles that's 1.3 GB, which took 0.2 s from the system's cache, and would take longer from a slow disk.
 - That a bookmark gets the very same bytes as listing all that it stands for.
 - That a device is given a bookmark unless the disk is full, and that a sync which is refused or has no `device` stores nothing.
-- Which other bookmarks and devices are kept, and that a bookmark which a restore has lost stays unknown. That rests on its being 64 random bits.
+- Which other bookmarks and devices are kept, and that a bookmark which was displaced, or lost in a restore, stays unknown. That rests on its being 64 random bits.
 - That a budget of 520 always gets the first warning.
 - That as many notices are sent as there's room for, and how much a piece has beyond those 32 bytes.
 - Reading a request's JSON, including a version with a CRC and which warnings are refused, the few lines that pass an edit to the proved code and word its reply, and that a refusal fits the smallest budget.
-- That an edit whose `base` has the right CRC is treated like one with the bare number.
-- That a moderator's request reaches the code that saves a mark, that `DELETE` removes one, that a mark from an earlier release has no warning, and what `GET /articles/NAME` returns.
+- That a valid edit's fields are accepted, whether its `base` is a bare number or has the right CRC, and that an edit which is sent again isn't taken for a conflict.
+- That a moderator's request reaches the code that saves a mark, that it leaves other articles' marks alone, that `DELETE` removes one, that a mark from an earlier release has no warning, and what `GET /articles/NAME` returns.
 - Who gets a token or the admin's role, who can bar or demote whom, and that a stranger or a barred member can't tell which articles exist.
 - Crashes, disk faults, and simultaneous edits and marks.
 
