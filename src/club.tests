@@ -5,10 +5,12 @@ import ./device { Device, Received }
 
 pub const settings: List<Text> = ["ADMIN_NAME=admin", "ADMIN_PASSWORD=admin password"]
 
-pub fn log_in(name: Str) -> TestClient {
-  as_user(name)
-    .with_login(anonymous().post("/login", "name={name}&password={name}+password", :form))
+pub fn try_log_in(name: Str) -> Reply {
+  login = json.object().put("name", name).put("password", "{name} password")
+  anonymous().post("/login", login.finish())
 }
+
+pub fn log_in(name: Str) -> TestClient { as_user(name).with_login(try_log_in(name)) }
 
 pub fn invite(moderator: TestClient) -> Text {
   moderator.post("/invitations", "").text_at("invitation")
@@ -24,7 +26,8 @@ pub fn sign_up(name: Str) -> TestClient {
 }
 
 pub fn set_standing(moderator: TestClient, name: Str, standing: Str) -> Int {
-  moderator.put("/members/{name}", json.object().put("standing", standing).finish()).status()
+  body = json.object().put("standing", standing).finish()
+  moderator.put("/members/{name.percent_encode()}", body).status()
 }
 
 pub fn save(member: TestClient, name: Str, base: Int, text: Str, topic: Str = "fans") -> Reply {

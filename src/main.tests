@@ -7,7 +7,9 @@ import server/scenarios {
   Reply, TestClient, anonymous, day, kill, power_loss, set_disk_fault, start, wait,
 }
 import server/two_worlds
-import ./club { invite, join, log_in, mark_urgent, save, set_standing, sign_up, steps, sync_device }
+import ./club {
+  invite, join, log_in, mark_urgent, save, set_standing, sign_up, steps, sync_device, try_log_in,
+}
 import ./device { Device, Frame }
 import ./model { Model, without_lost }
 
@@ -84,6 +86,53 @@ test "a barred moderator whom another reinstates is an ordinary member" with sce
     expect set_standing(ana, "beto", "moderator") == 403
     expect set_standing(ana, "beto", "member") == 204
     expect log_in("beto").post("/invitations", "").status() == 403
+  })
+}
+
+test "a member whose name looks like an address can be barred" with scenarios {
+  with_server(() => {
+    (admin, luis) = (log_in("admin"), sign_up("luis"))
+    earlier = [("m@rio", sign_up("m@rio")), ("an@", sign_up("an@"))]
+    expect set_standing(admin, "luis", "moderator") == 204
+    start([])
+
+    ana = sign_up("ana@club.example")
+    for body in [`{"standing":"moderator"}`, `{"standing":"barred"}`] {
+      expect admin.put("/members/ana@club.example", body).status() == 204
+    }
+
+    expect save(ana, "motor", 0, "Kick it.").status() == 401
+    expect try_log_in("ana@club.example").status() == 403
+    for (name, member) in earlier {
+      expect set_standing(luis, name, "barred") == 204
+      expect save(member, "motor", 0, "Kick it.").status() == 401
+    }
+
+    expect set_standing(admin, "nobody@club.example", "barred") == 404
+  })
+}
+
+test "every name that can join can be given every standing" with scenarios {
+  set_time_limit(120s)
+  with_server(() => {
+    admin = log_in("admin")
+    marks = " !\"#$%&'()*+,-./:;<=>?@[\\]^_`\{|}~Ñİß＠\u{ff0f}\u{301}".char_list()
+    names = marks.map(mark => "a{mark}b")
+      + marks.map(mark => "c{mark}d@club.example")
+      + [".", "..", "...", "%2e%2e", "%2F", "@", "@ana", "ñ".repeat(32), "@".repeat(64)]
+    for name in names {
+      joined = join(name, invite(admin))
+      if joined.status() == 400 {
+        expect name.has('/') or name is "." | ".."
+        continue
+      }
+
+      member = scenarios.as_user(name).with_login(joined)
+      for (standing, status) in [("moderator", 201), ("member", 403), ("barred", 401)] {
+        expect set_standing(admin, name, standing) == 204
+        expect member.post("/invitations", "").status() == status
+      }
+    }
   })
 }
 
