@@ -39,6 +39,8 @@ Requests are JSON. All but `/join`, `/login` and `/healthz` need a bearer token.
 | `POST /login`, `POST /logout` | member | `{name, password}` to log in, which returns a `token` |
 | `PUT /members/NAME` | moderator | `{standing}`, which is `moderator`, `member` or `barred`. Only the admin can give `moderator`, or change a moderator's standing. Anyone else gets 403 |
 
+A member's name is up to 64 bytes with no `/`, and is percent-encoded in a path. One that looks like an email address is only a name, and nothing checks that the address is theirs.
+
 Names of articles and topics are 1 to 48 of `a-z`, `0-9` and `-`. The handbook holds 5,000 articles of up to 256 KiB each.
 
 There's no quota of disk. Every version is kept whole, so one member can add about 1.3 GB a day until they're barred. Nor can a password be changed, so a member whose password is lost or stolen has to be barred, and join under a new name.

@@ -93,7 +93,8 @@ fn set_standing(caller: Staff<Text>, request: Request, name: Str, sent: NewStand
       fail error.forbidden("Only the admin can make a moderator.")
     }
 
-    id = error.found(tx.members.by_name(name)).id
+    // `by_name` would miss a name that looks like an address, though here it's only a name.
+    id = error.found(tx.members.any_by_name(name)).id
     permission = members.as_staff(caller)
     if sent.standing is :barred {
       tx.allow_when_full()

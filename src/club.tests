@@ -16,8 +16,8 @@ pub fn invite(moderator: TestClient) -> Text {
   moderator.post("/invitations", "").text_at("invitation")
 }
 
-pub fn join(name: Str, invitation: Str) -> Reply {
-  login = json.object().put("name", name).put("password", "{name} password")
+pub fn join(name: Str, invitation: Str, password: Str? = none) -> Reply {
+  login = json.object().put("name", name).put("password", password else "{name} password")
   anonymous().post("/join", login.put("invitation", invitation).finish())
 }
 

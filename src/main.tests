@@ -121,9 +121,9 @@ test "every name that can join can be given every standing" with scenarios {
       + marks.map(mark => "c{mark}d@club.example")
       + [".", "..", "...", "%2e%2e", "%2F", "@", "@ana", "ñ".repeat(32), "@".repeat(64)]
     for name in names {
-      joined = join(name, invite(admin))
-      if joined.status() == 400 {
-        expect name.has('/') or name is "." | ".."
+      joined = join(name, invite(admin), password: "a long password")
+      if name.has('/') or name is "." | ".." {
+        expect joined.text_at("error") == "bad_name"
         continue
       }
 
