@@ -383,6 +383,55 @@ test "an article that's rewritten before every sync still arrives" with scenario
   })
 }
 
+fn first_header(reply: Reply) -> Text { reply.body.cut('\n').0 }
+
+test "a section that's rewritten between each two syncs arrives, and so does what's behind it"
+    with scenarios {
+  with_server(() => {
+    (admin, is_marked, growth) = (log_in("admin"), each(true, false), each(0, 1, -1))
+    var phone = Device {}
+    intro = "Unplug the set first.\n"
+    _ = save(admin, "tv", 0, intro, topic: "tv")
+    _ = sync_device(admin, edit phone, 500)
+    _ = save(admin, "tv", 1, intro + "a".repeat(600), topic: "tv")
+    _ = save(admin, "fan", 0, "Fit 4 uF.")
+    if is_marked {
+      _ = (mark_urgent(admin, "tv", 2), mark_urgent(admin, "fan", 1))
+    }
+
+    for i in 0..5 {
+      reply = admin.post("/sync", phone.request(500))
+      _ = phone.receive(reply.bytes(), 500)
+      if is_marked and i < 2 {
+        range = ["0+421/611", "421+190/611 3"][i]
+        expect first_header(reply) == "patch tv 1 2 tv urgent b21e2687 {range}"
+      }
+
+      letters = ["b", "a"][i % 2].repeat(600 + growth * (i + 1))
+      _ = save(admin, "tv", 2 + i, intro + letters, topic: "tv")
+    }
+
+    expect phone.copies.has("fan") and phone.copies["tv"].version > 1
+  })
+}
+
+test "an undone edit's transfer is dropped though little of it is left" with scenarios {
+  with_server(() => {
+    (admin, text) = (log_in("admin"), "fix ".repeat(5_000))
+    var phone = Device {}
+    _ = save(admin, "tv", 0, text, topic: "tv")
+    _ = sync_device(admin, edit phone, 30_000)
+    _ = save(admin, "tv", 1, "Oops! ".repeat(80), topic: "tv")
+    begun = admin.post("/sync", phone.request(500))
+    expect first_header(begun) == "whole tv 0 2 tv routine da40350e 0+439/480"
+    _ = phone.receive(begun.bytes(), 500)
+
+    _ = save(admin, "tv", 2, text + "z".repeat(100), topic: "tv")
+    expect admin.post("/sync", phone.request(500)).body
+      == "patch tv 1 3 tv routine 899ce7d8 114\n[[20000,0,\"{"z".repeat(100)}\"]]\nend 0 500\n"
+  })
+}
+
 test "a reply that's cut at any byte is resumed from there" with scenarios {
   with_server(() => {
     ana = sign_up("ana")
