@@ -415,6 +415,52 @@ test "a section that's rewritten between each two syncs arrives, and so does wha
   })
 }
 
+type Quarter = Int where 0 <= it <= 4
+type Letters = Int where 0 <= it <= 1_000
+
+// An edit that leaves some of the four quarters of an article's first text, and adds letters.
+data Rewrite { start: Quarter, end: Quarter, letters: Letters }
+type Rewrites = List<Rewrite> where 1 <= it.size <= 4
+
+// Goes round these edits, one before each sync, and expects the article to arrive for no more than
+// twice the first payload that was begun.
+fn check_arrives(rewrites: [Rewrite], is_marked: Bool) {
+  with_server(() => {
+    admin = log_in("admin")
+    var phone = Device {}, allowed = 0
+    _ = save(admin, "tv", 0, steps(100))
+    _ = sync_device(admin, edit phone, 3_000)
+    while phone.copies["tv"].version == 1 {
+      base = admin.get("/articles/tv").int_at("version")
+      rewrite = rewrites[(base - 1) % rewrites.size]
+      kept = steps(100)[500 * min(rewrite.start, rewrite.end)..500 * rewrite.end]
+      _ = save(admin, "tv", base, kept + ["a", "b", "c"][base % 3].repeat(rewrite.letters))
+      if is_marked and base == 1 { _ = mark_urgent(admin, "tv", 2) }
+
+      frame = sync_device(admin, edit phone, 256).frames[0]
+      if base == 1 { allowed = 2 * frame.total }
+      allowed -= frame.count
+      expect allowed >= 0
+    }
+  })
+}
+
+test "however an article is edited between syncs, it arrives" (rewrites: Rewrites, is_marked: Bool)
+    with scenarios {
+  set_time_limit(120s)
+  check_arrives(rewrites, is_marked)
+}
+
+test "an article arrives though each edit undoes the one before it" with scenarios {
+  (letters, shrink) = (each(300, 1_000), each(0, 1, 150))
+  halves = [
+    Rewrite { start: 0, end: 2, letters },
+    Rewrite { start: 2, end: 4, letters: letters - shrink },
+  ]
+
+  check_arrives(halves, each(true, false))
+}
+
 test "an undone edit's transfer is dropped though little of it is left" with scenarios {
   with_server(() => {
     (admin, text) = (log_in("admin"), "fix ".repeat(5_000))

@@ -217,6 +217,25 @@ spec fn loses_nothing(transfer: Transfer, state: State, partial: Partial?) -> Bo
   }
 }
 
+// The most of an article that a member may still have to fetch before they have a newer version,
+// however it's edited: the rest of a payload, and as much as all of it again for fresh starts.
+spec fn most_to_fetch(payload_size: Int, offset: Int) -> Int { 2 * payload_size - offset }
+
+// Whether that's no more than it was. The exceptions are a payload so small that any frame finishes
+// it, and the correction of a text that was begun before its mark.
+spec fn is_no_setback(transfer: Transfer, state: State, partial: Partial?) -> Bool {
+  begun = partial else return true
+  every payload: List<u8> {
+    if can_finish(begun, payload, transfer.update, state) {
+      most_to_fetch(transfer.payload.size, transfer.start)
+          <= most_to_fetch(payload.size, begun.offset)
+        or transfer.payload.size <= 32
+        or (is_uncorrected(state, transfer.update.name, begun.version.number())
+          and transfer.version == transfer.update.latest)
+    }
+  }
+}
+
 // Whether this can be the first transfer for its update.
 spec fn may_begin(transfer: Transfer, state: State, partial: Partial?) -> Bool {
   opaque
@@ -224,6 +243,7 @@ spec fn may_begin(transfer: Transfer, state: State, partial: Partial?) -> Bool {
   fits(transfer, state, transfer.update.held)
     and (resumes(transfer, partial, state) or is_fresh(transfer, state, transfer.update.held))
     and loses_nothing(transfer, state, partial)
+    and is_no_setback(transfer, state, partial)
 }
 
 // Whether this brings a member up to date once they've finished `earlier`, and costs no more than
