@@ -19,6 +19,7 @@
 13. With its bookmark, a reply still fits my budget and brings me closer.
 14. A warning that I'm sent is exactly what the moderator wrote, about a correction that I lack.
 15. Only a moderator can give, change or remove a warning.
+16. However an article is edited between my syncs, a version newer than mine arrives in the end, unless moderators keep marking newer ones.
 
 ## Other rules that a user would notice
 The owner has settled these:
@@ -38,7 +39,7 @@ The rest:
 - Notices never displace a complete update, and take at most a quarter of the room that a piece could have had. So some may wait for a later sync.
 - Warnings take all the room that they need, except what the first frame needs to finish its payload or carry 32 bytes of it. They're taken in order, and one that doesn't fit is left out whole. A later, shorter one is still sent.
 - An article that I don't hold gets a notice only if it's urgent or a conflict. An urgent notice is repeated even if I list it in `noticed`.
-- A `partial` starts again if it doesn't follow from what I hold, if what's left of it is no smaller than a fresh transfer, or if the latest version would cost more after it than from the copy that I hold, as well as for a wrong CRC or an urgent correction (README.md). Otherwise it's finished even if its article has been rewritten, so that one which keeps changing still arrives.
+- A `partial` starts again if it doesn't follow from what I hold, or if what's left of it is no smaller than a fresh transfer, as well as for a wrong CRC, an undone edit or an urgent correction (README.md). Otherwise it's finished even if its article has been rewritten, so that one which keeps changing still arrives.
 - Patches to a version are always found in the way that was current when it was saved, so an upgrade never spoils one that I have in part. For versions that the first release saved, that's by lines and words alone.
 - A name that the server doesn't have is ignored in a sync.
 - One sync stops after comparing about 64 MiB of text, or before a fifth article that's listed in `partial`, even if it has budget left. `end` then says how many articles remain.

@@ -82,6 +82,7 @@ The reply is warnings, then frames, then notices, and then one last line:
 - RANGE is `SIZE` for a complete payload, or `START+COUNT/SIZE` for a piece, which may end inside a character. Keep the pieces, and list them in `partial` until you have SIZE bytes. Do the same with a frame that a dropped connection cut short. A frame that starts at 0 replaces any pieces that you have of that article.
 - CRC is the CRC-32 of the finished text, in hex. If yours differs, drop your copy and its pieces, and sync again.
 - LATEST is there if the article has been edited since its transfer began. The transfer is finished, and the next frame for that article brings it up to date.
+- A transfer starts again if the latest version would cost more after it than from your own copy, **but only if the fresh payload is at most half the size of the begun one,** or at most 2 bytes, like the empty patch. So an edit that's simply undone never costs you your copy, and these restarts at most double what you fetch before a newer version arrives. The limit is an undo that comes with a larger edit. You then finish the version that was undone, and pay to get back from it, which can cost the whole article.
 - A transfer of a version that's older than the article's urgent mark starts again if one fresh frame is smaller than its rest and that next frame together. Each frame counts whole, with its header and newline, as if the budget were ample. A tie finishes the transfer.
 
 test/club.py has a small client.
@@ -130,15 +131,16 @@ The proofs assume that the store and the other libraries work as they say, and t
 - A resumed payload goes on from your offset, with the same bytes as before, whatever has been edited since. This proof is about one release of the server.
 - A begun transfer that follows from what you hold starts again only in these cases, and always in the last two:
   - A fresh payload is no larger than what's left of it.
-  - The latest version would cost more after it than from your own copy, even by one byte.
+  - The latest version would cost more after it than from your own copy, even by one byte, and the fresh payload is at most half the size of the begun one, or at most 2 bytes.
   - It's older than an urgent mark, and one fresh frame is smaller than its rest and the next frame together.
+- No edit sets you back. What's left of a begun payload plus its whole size never grows in a fresh start, unless the new payload is one that any frame finishes, or the begun text is older than an urgent mark and gives way to the latest. Each piece takes from that sum.
 - Having part of an uncorrected text never makes the frames of an urgent correction larger than a fresh one, if the budget is ample.
 - A transfer that starts afresh is the smaller of the whole copy and the patch that was found, headers included.
 - The notices are true, and are the first of those that you're owed.
 - Each warning is one line, with just the version and the text that are saved in its article's mark, and you lack that version.
 - You get all the warnings that you're owed, in order, if your budget is at least 256 more than their size. With less, a line is left out only if it doesn't fit as described above, or would fit with just a few bytes to spare.
 
-**It isn't proved that an article arrives in the end.** Every sync should bring you closer, but the bytes that it's proved to carry may be those of a fresh start. An article that's rewritten between your syncs can start again each time, and hold back the updates behind it (see REVIEWS.md).
+Those proofs are of one sync at a time. That they add up to an article arriving, however it's edited on the way, is only tested. It still has to wait for any update that comes before it.
 
 **Proved of every route,** including any that's added later:
 - None can change a saved version, skip one, or save one under another member's name. A later edit always counts as later for the wait.
@@ -153,6 +155,7 @@ The proofs assume that the store and the other libraries work as they say, and t
 
 **Only tested:**
 - That the patch which is found is short. In prose, hex dumps and five other kinds of text, it's within a tenth and 20 bytes of the edits that were made. Those texts are random. It can be several times longer if text was moved, or if most lines are identical.
+- That an edit which is simply undone needs only the empty patch.
 - That a patch has the same bytes after an upgrade. src/patches.tests has checksums of 1,700 patches, so a change to the comparison, or to the library under it, fails if it alters one of those.
 - That a sync is answered at all, without a panic and in time, though the step that packs the reply is proved never to panic. The scripts in test/ run the built server at its largest sizes. A sync reads each text whose CRC it's given. For 5,000 of the largest articles that's 1.3 GB, which took 0.2 s from the system's cache, and would take longer from a slow disk.
 - That a bookmark gets the very same bytes as listing all that it stands for.

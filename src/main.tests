@@ -478,6 +478,37 @@ test "an undone edit's transfer is dropped though little of it is left" with sce
   })
 }
 
+// The first header for a member who holds version 1 of `tv`, and has begun a whole version 2.
+fn header_after_undo(member: TestClient, offset: Int) -> Text {
+  body = `{"budget":256,"held":{"tv":1},"partial":{"tv":{"from":0,"version":2,"offset":IT}}}`
+  first_header(member.post("/sync", body.replace("IT", "{offset}")))
+}
+
+test "an edit that's simply undone never costs a member their copy" with scenarios {
+  with_server(() => {
+    (admin, size) = (log_in("admin"), each(1, 2, 3, 4, 480))
+    for base, text in [steps(500), "!".repeat(size), steps(500)] {
+      _ = save(admin, "tv", base, text)
+    }
+
+    for offset in [0, size / 2, size - 1] {
+      expect header_after_undo(admin, offset).starts_with("patch tv 1 3 ")
+    }
+  })
+}
+
+test "a transfer is dropped for an undo only if that halves its payload" with scenarios {
+  with_server(() => {
+    (size, start) = each((227, "whole tv 0 2 "), (228, "patch tv 1 3 "))
+    admin = log_in("admin")
+
+    // The patch from the first of these to the last has 114 bytes.
+    texts = [steps(500), "!".repeat(size), steps(500) + "z".repeat(100)]
+    for base, text in texts { _ = save(admin, "tv", base, text) }
+    expect header_after_undo(admin, 200).starts_with(start)
+  })
+}
+
 test "a reply that's cut at any byte is resumed from there" with scenarios {
   with_server(() => {
     ana = sign_up("ana")
@@ -1445,8 +1476,8 @@ fn fresh_frame(member: TestClient, book: Model, name: Str, held: Int) -> Frame {
 
 fn price(frame: Frame) -> Int { "{frame.from}{frame.total}".size + frame.total }
 
-// Leaves out the pieces of any version that's further from the latest than the device's copy is,
-// and those of an uncorrected text that would cost more in all than starting afresh.
+// Leaves out the pieces of any version that's further from the latest than the device's copy is, if
+// starting afresh halves the payload, and those of an uncorrected text that would cost more in all.
 fn without_setbacks(member: TestClient, book: Model, phone: Device) -> Device {
   var pieces = copy phone.pieces
   pieces.retain((name, begun) => {
@@ -1455,7 +1486,8 @@ fn without_setbacks(member: TestClient, book: Model, phone: Device) -> Device {
     following = fresh_frame(member, book, name, begun.version)
     delays_correction = book.is_uncorrected(name, begun.version)
       and fresh.size < book.size_of_rest(name, begun) + following.size
-    price(following) <= price(fresh) and not delays_correction
+    halves = 2 * fresh.total <= begun.total or fresh.total <= 2
+    (price(following) <= price(fresh) or not halves) and not delays_correction
   })
 
   Device { ..phone, pieces }

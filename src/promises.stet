@@ -197,14 +197,21 @@ spec fn beats_finishing(fresh: Transfer, partial: Partial, state: State) -> Bool
   }
 }
 
+// Whether a payload is at most half the size of a begun one, or is as small as the empty patch.
+spec fn halves(fresh: Transfer, begun: [u8]) -> Bool {
+  2 * fresh.payload.size <= begun.size or fresh.payload.size <= 2
+}
+
 // Whether the member has no more to fetch than was left of the payload that they'd begun, unless
-// finishing that would have left them more to fetch than this, or made a correction cost more.
+// this halves it and finishing it would have left them more to fetch than this, or finishing it
+// would have made a correction cost more.
 spec fn loses_nothing(transfer: Transfer, state: State, partial: Partial?) -> Bool {
   begun = partial else return true
   every payload: List<u8> {
     if can_finish(begun, payload, transfer.update, state) {
       transfer.payload.size - transfer.start <= payload.size - begun.offset
         or (begun.version.number() < transfer.version
+          and halves(transfer, payload)
           and costs_at_least(
             price_of(transfer) + 1,
             transfer.update,
@@ -246,15 +253,25 @@ spec fn may_begin(transfer: Transfer, state: State, partial: Partial?) -> Bool {
     and is_no_setback(transfer, state, partial)
 }
 
+// Whether the fresh transfer that could have been sent instead is too large to replace `begun`.
+spec fn is_too_large_to_replace(begun: Transfer, state: State) -> Bool {
+  any fresh: Transfer {
+    is_direct(fresh, begun.update, state, begun.update.held)
+      and is_fresh(fresh, state, begun.update.held)
+      and not halves(fresh, begun.payload)
+  }
+}
+
 // Whether this brings a member up to date once they've finished `earlier`, and costs no more than
-// it would have from the copy that `earlier` replaced. If `earlier` is a text that an urgent
-// correction replaces, that goes for the two together.
+// it would have from the copy that `earlier` replaced, if that would have halved the payload. If
+// `earlier` is a text that an urgent correction replaces, the two together never cost more.
 spec fn may_follow(transfer: Transfer, earlier: Transfer, state: State) -> Bool {
   opaque
 
   fits(transfer, state, earlier.version)
     and is_fresh(transfer, state, earlier.version)
-    and costs_at_least(price_of(transfer), transfer.update, state, transfer.update.held)
+    and (costs_at_least(price_of(transfer), transfer.update, state, transfer.update.held)
+      or is_too_large_to_replace(earlier, state))
     and (not is_uncorrected(state, transfer.update.name, earlier.version)
       or is_worth_finishing(earlier, transfer, state))
 }

@@ -262,8 +262,9 @@ fn first_transfers(
 
 // A transfer that has begun is finished even if its version is no longer the latest, and another
 // follows it. Otherwise a large article that's often edited might never arrive. But it's dropped if
-// the member's own copy is nearer to the latest version, as it is when an edit has been undone.
-// And the text that an urgent correction replaces is finished only if that costs no more in all.
+// the member's own copy is nearer to the latest version, as it is when an edit has been undone, so
+// long as that can't go on for ever. And the text that an urgent correction replaces is finished
+// only if that costs no more in all.
 fn transfers_for(state: State, update: Update, partial: Partial?) -> List<Transfer> {
   require update.held < update.latest
   claim 1 <= result.size <= 2 and may_begin(result[0], state, partial)
@@ -275,7 +276,7 @@ fn transfers_for(state: State, update: Update, partial: Partial?) -> List<Transf
   if begun.is_latest() { return [begun] }
 
   rest = to_latest(state, update, begun.version)
-  if rest.frame_size() > fresh.frame_size() { return [fresh] }
+  if rest.frame_size() > fresh.frame_size() and is_much_smaller(fresh, begun) { return [fresh] }
   if state.urgent.get(update.name) is some(mark)
       and begun.version < mark.version
       and fresh.frame_size() < begun.frame_size() + rest.frame_size() {
@@ -283,6 +284,12 @@ fn transfers_for(state: State, update: Update, partial: Partial?) -> List<Transf
   }
 
   [begun, rest]
+}
+
+// A payload can only be halved so many times. The empty patch always counts, as it's all that an
+// undone edit needs.
+fn is_much_smaller(fresh: Transfer, begun: Transfer) -> Bool {
+  fresh.payload.size <= max(begun.payload.size / 2, "[]".size)
 }
 
 fn to_latest(state: State, update: Update, held: Version) -> Transfer {
