@@ -136,6 +136,32 @@ test "every name that can join can be given every standing" with scenarios {
   })
 }
 
+fn start_with_admin(name: Str) {
+  start(["ADMIN_NAME={name}", "ADMIN_PASSWORD={name} password"])
+}
+
+test "a later admin can bar an earlier one, who stays barred" with scenarios {
+  with_server(() => {
+    (admin, ana) = (log_in("admin"), sign_up("ana"))
+    expect set_standing(admin, "ana", "moderator") == 204
+    start_with_admin("rosa")
+    rosa = log_in("rosa")
+    expect set_standing(admin, "rosa", "barred") == 403
+    expect set_standing(ana, "admin", "barred") == 403
+    expect set_standing(rosa, "admin", "barred") == 204
+    for _ in 0..2 {
+      expect admin.post("/invitations", "").status() == 401 and try_log_in("admin").status() == 403
+      start_with_admin("admin")
+    }
+
+    start_with_admin("pepe")
+    pepe = log_in("pepe")
+    expect set_standing(rosa, "pepe", "barred") == 403
+    expect set_standing(pepe, "rosa", "barred") == 204
+    expect set_standing(pepe, "ana", "moderator") == 204
+  })
+}
+
 // ## Editing
 
 test "an edit has to start from the latest version" with scenarios {
