@@ -162,6 +162,67 @@ test "a later admin can bar an earlier one, who stays barred" with scenarios {
   })
 }
 
+const candidates: List<Text> = ["admin", "rosa", "pepe@club.example", "luis", "ana"]
+
+type Candidate = Int where 0 <= it <= 4
+type Standing = moderator | member | barred
+type ClubEvent = restart(admin: Candidate) | set(by: Candidate, of: Candidate, Standing)
+type ClubEvents = List<ClubEvent> where it.size <= 20
+
+// `admins` has those who still are, from the earliest. `standings` has everyone else.
+data Roster { admins: List<Text>, standings: Map<Text, Standing> }
+
+fn Roster.has(self, name: Str) -> Bool { @admins.has(name) or @standings.has(name) }
+
+fn Roster.may_set(self, by: Str, of: Str, standing: Standing) -> Bool {
+  if @admins.find(by) is some(place) { return not @admins[place..].has(of) }
+  @standings[by] is :moderator
+    and standing is not :moderator
+    and @standings.get(of) is some(:member | :barred)
+}
+
+fn take_event(event: ClubEvent, edit roster: Roster) {
+  match event {
+    :restart(admin) => {
+      start_with_admin(candidates[admin])
+      if not roster.has(candidates[admin]) { roster.admins.push(candidates[admin]) }
+    }
+    :set(caller, target, standing) => {
+      (by, of) = (candidates[caller], candidates[target])
+      if not roster.has(by) or not roster.has(of) { return }
+      if roster.standings.get(by) is some(:barred) {
+        expect try_log_in(by).status() == 403
+      } else if roster.may_set(by, of, standing) {
+        expect set_standing(log_in(by), of, standing.name) == 204
+        roster.admins.retain(name => name != of)
+        roster.standings[of] = standing
+      } else {
+        expect set_standing(log_in(by), of, standing.name) == 403
+      }
+    }
+  }
+}
+
+test "whatever has gone before, the newest admin can bar everyone else" (events: ClubEvents)
+    with scenarios {
+  set_time_limit(120s)
+  with_server(() => {
+    _ = sign_up("ana")
+    var roster = Roster { admins: ["admin"], standings: Map.of_pairs([("ana", Standing.member)]) }
+    for event in events { take_event(event, edit roster) }
+
+    newest = copy roster.admins[roster.admins.size - 1]
+    for by in 0..candidates.size {
+      take_event(:set(by, candidates.find(newest) else panic("a candidate"), :barred), edit roster)
+    }
+
+    for name in candidates.filter(name => roster.has(name) and name != newest) {
+      expect set_standing(log_in(newest), name, "barred") == 204
+      expect try_log_in(name).status() == 403
+    }
+  })
+}
+
 // ## Editing
 
 test "an edit has to start from the latest version" with scenarios {
