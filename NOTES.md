@@ -13,13 +13,14 @@
 7. Only a moderator can make a correction urgent, and only members can read or edit.
 8. When I give a copy's CRC, the server never takes it for a text with another CRC, in a sync or an edit. Across a restore from a backup, the rules above depend on my giving it.
 9. Having part of the uncorrected text never makes an urgent correction cost me more than starting afresh. The cost is the bytes of its frames, as if the budget were ample.
-10. Nobody becomes a moderator unless the admin makes them one.
+10. Nobody becomes a moderator unless an admin makes them one.
 11. A bookmark gets me just the frames and notices that listing all it stands for would get.
 12. No lost reply, crash, restore or other device makes a bookmark stand for a text that I don't have.
 13. With its bookmark, a reply still fits my budget and brings me closer.
 14. A warning that I'm sent is exactly what the moderator wrote, about a correction that I lack.
 15. Only a moderator can give, change or remove a warning.
 16. However an article is edited between my syncs, a version newer than mine arrives in the end, unless moderators keep marking newer ones.
+17. Anyone but the newest admin can be barred, whatever their name.
 
 ## Other rules that a user would notice
 The owner has settled these:
@@ -53,5 +54,6 @@ The rest:
 - Articles and versions are never deleted, but an article can be emptied.
 - A member may send 5,000 edits a day, and a moderator may make 200 invitations a day. Refused edits count, and a restart of the server clears both counts.
 - A token lasts 30 days.
-- Barring a moderator ends their standing, so only the admin can make them one again.
+- Barring a moderator ends their standing, so only an admin can make them one again.
+- An admin whose standing is changed is never an admin again under that name. No admin can change their own standing.
 - An invitation works only while its maker is a moderator, and works again if they're reinstated. A barred member's edits stay.

@@ -25,6 +25,14 @@ The last reply is:
     [[22,1,"4"]]
     end 0 500
 
+### If an admin's password is stolen or lost
+1. Start the server with a new `ADMIN_PASSWORD`, and an `ADMIN_NAME` that no member has. A name that's taken adds nobody, and changes no password or standing.
+2. Log in as the new admin, who outranks every earlier one.
+3. Send `PUT /members/OLD-NAME` with `{"standing":"barred"}`. That ends the old admin's tokens, logins and invitations, and starting the server with their name doesn't bring them back.
+4. Bar anyone whom the thief appointed or let in, and correct their edits and marks, since those all stay. Any moderator can let the old admin back as an ordinary member, with the same password, so bar the old name once more at the end.
+
+Do this again after restoring an older backup. Admins who were added by earlier releases all have the same rank, so it takes a new one to bar any of them.
+
 ## Routes
 Requests are JSON. All but `/join`, `/login` and `/healthz` need a bearer token. A refusal is `{"error", "message"}`.
 
@@ -37,7 +45,7 @@ Requests are JSON. All but `/join`, `/login` and `/healthz` need a bearer token.
 | `POST /invitations` | moderator | Returns `{invitation}`, which works once, within 30 days |
 | `POST /join` | anyone | `{name, password, invitation}`, and returns a `token` |
 | `POST /login`, `POST /logout` | member | `{name, password}` to log in, which returns a `token` |
-| `PUT /members/NAME` | moderator | `{standing}`, which is `moderator`, `member` or `barred`. Only the admin can give `moderator`, or change a moderator's standing. Anyone else gets 403 |
+| `PUT /members/NAME` | moderator | `{standing}`, which is `moderator`, `member` or `barred`. Only an admin can give `moderator`, or change a moderator's standing, and only a later admin can change an admin's. Anyone else gets 403 |
 
 A member's name is up to 64 bytes with no `/`, and is percent-encoded in a path. One that looks like an email address is only a name, and nothing checks that the address is theirs.
 
@@ -146,12 +154,14 @@ Those proofs are of one sync at a time. That they add up to an article arriving,
 - None can change a saved version, skip one, or save one under another member's name. A later edit always counts as later for the wait.
 - None can change what a bookmark stands for while it's kept, or add or drop another member's.
 - Only a caller with a moderator's role can change what's urgent, or give, change or remove a warning.
-- Only a caller with the admin's role can give a member a moderator's role.
+- Only a caller with an admin's role can give a member a moderator's role.
 - All but `/join`, `/login` and `/healthz` require a caller who has signed in.
 
 **Proved of the code that saves an edit:** the saved text and topic are those that were asked for, and an uploaded patch is applied to its `base` as described above. An edit gets no further if its `base` has a CRC that isn't the saved text's. An edit makes a new version only if it started from the latest. Once its fields have been accepted, such an edit is always saved, unless the handbook or the article is full. One that's refused as a conflict is recorded for its author.
 
 **Proved of the code that saves a mark:** it saves just the version and the warning that were asked for, in place of the article's mark, unless that's on a later version.
+
+**Proved of the code that picks a new admin's role:** it's higher than that of every member in the list that it's given.
 
 **Only tested:**
 - That the patch which is found is short. In prose, hex dumps and five other kinds of text, it's within a tenth and 20 bytes of the edits that were made. Those texts are random. It can be several times longer if text was moved, or if most lines are identical.
@@ -166,7 +176,7 @@ Those proofs are of one sync at a time. That they add up to an article arriving,
 - Reading a request's JSON, including a version with a CRC and which warnings are refused, the few lines that pass an edit to the proved code and word its reply, and that a refusal fits the smallest budget.
 - That a valid edit's fields are accepted, whether its `base` is a bare number or has the right CRC, and that an edit which is sent again isn't taken for a conflict.
 - That a moderator's request reaches the code that saves a mark, that it leaves other articles' marks alone, that `DELETE` removes one, that a mark from an earlier release has no warning, and what `GET /articles/NAME` returns.
-- Who gets a token or the admin's role, who can bar or demote whom, and that a stranger or a barred member can't tell which articles exist.
+- Who gets a token or an admin's role, who can bar or demote whom, that this works for any name, and that a stranger or a barred member can't tell which articles exist.
 - Crashes, disk faults, and simultaneous edits and marks.
 
 Long stories of edits, urgent marks, warnings, syncs, dropped connections and lost versions are also compared with a plain model, with bookmarks and without.

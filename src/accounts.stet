@@ -83,10 +83,19 @@ fn log_out(caller: SignedIn<Text>, request: Request) -> Response {
   members.log_out(request, caller, database)
 }
 
+// A new admin outranks everyone, so that they can bar an admin whose password was stolen.
+pub fn role_for_new_admin(club: [members.Member]) -> Int {
+  claim result >= admin_role and every member in club { member.role < result }
+
+  highest = club.map(member => member.role).max() else 0
+  max(highest + 1, admin_role)
+}
+
 type Standing = moderator | member | barred
 data NewStanding is Json { standing: Standing }
 
-// `as_staff` only covers those of a lower role, so it takes the admin to demote a moderator.
+// `as_staff` only covers those of a lower role, so it takes an admin to demote a moderator, and a
+// later admin to demote an admin.
 fn set_standing(caller: Staff<Text>, request: Request, name: Str, sent: NewStanding) -> Response {
   database.write(request, caller, (_, tx) => {
     if sent.standing is :moderator and tx.role < admin_role {

@@ -16,7 +16,7 @@ import ./articles
 import ./budget
 import ./state { database }
 import ./sync
-import ./terms { admin_role, moderator_role }
+import ./terms { moderator_role }
 
 // `give_role` says who may give which role, so no other code may set one.
 claim never uses members.set_role except [accounts.give_role]
@@ -60,7 +60,8 @@ fn main() {
   // Check the settings first, since opening the data may upgrade it, and that can't be undone.
   http_config.validate(host)
   with saved_state.Store = saved_state_disk.open(database) {
-    members.add_admin_from_env("ADMIN_NAME", "ADMIN_PASSWORD", database, role: admin_role)
+    role = accounts.role_for_new_admin(database.members().list().items)
+    members.add_admin_from_env("ADMIN_NAME", "ADMIN_PASSWORD", database, role: role)
     cores.each(config.core_count(port), _ => {
       http.serve(
         host,

@@ -162,6 +162,31 @@ test "a later admin can bar an earlier one, who stays barred" with scenarios {
   })
 }
 
+// Earlier releases gave every admin the same role.
+fn add_old_admin() {
+  with saved_state.Store = saved_state_disk.open(database) {
+    members.add_admin_from_env("OLD_NAME", "OLD_PASSWORD", database, role: 2)
+  }
+}
+
+fn main_after_old_admin() -> u8 {
+  add_old_admin() catch e { panic("{e}") }
+  main()
+}
+
+test "a new admin can bar each of those from an earlier release" with scenarios {
+  scenarios.run(main_after_old_admin, autostart: false, () => {
+    for name in ["admin", "rosa"] { start(["OLD_NAME={name}", "OLD_PASSWORD={name} password"]) }
+    expect set_standing(log_in("admin"), "rosa", "barred") == 403
+
+    start_with_admin("pepe")
+    for name in ["admin", "rosa"] {
+      expect set_standing(log_in(name), "pepe", "barred") == 403
+      expect set_standing(log_in("pepe"), name, "barred") == 204
+    }
+  })
+}
+
 const candidates: List<Text> = ["admin", "rosa", "pepe@club.example", "luis", "ana"]
 
 type Candidate = Int where 0 <= it <= 4

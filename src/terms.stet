@@ -4,7 +4,8 @@ pub const max_articles = 5_000
 pub const max_article_bytes = 256 << 10
 pub const max_devices = 4
 
-// An ordinary member's role is 0. The admin is a moderator who outranks the others.
+// An ordinary member's role is 0. An admin is a moderator who outranks the others, and has at least
+// `admin_role`.
 pub const moderator_role = 1
 pub const admin_role = 2
 
