@@ -1448,6 +1448,30 @@ test "a warning that would stop an article from arriving is left out, but not a 
   })
 }
 
+test "a warning is sent if the reply fits with it, to the byte" with scenarios {
+  with_server(() => {
+    (admin, long) = (log_in("admin"), "x".repeat(200))
+    _ = save(admin, "fan", 0, "Unplug the fan. Fit a 2 uF capacitor.")
+    correct_fan(admin)
+    _ = mark_urgent(admin, "fan", 2, long)
+    (line, patch) = ("warn fan 2 {long}\n", fan_patch.replace("routine", "urgent"))
+    for budget in 273..=280 {
+      reply = sync_from(admin, `{"fan":1}`, budget)
+      expect reply == "{line}{patch}end 0 {budget}\n" and reply.size == 273
+    }
+
+    expect sync_from(admin, `{"fan":1}`, 272) == "{patch}end 0 272\n"
+    _ = bookmark_after(sync_by(admin, none, `"held":{"fan":1}`, 290), "{line}{patch}end 0 290")
+    _ = bookmark_after(sync_by(admin, none, `"held":{"fan":1}`, 289), "{patch}end 0 289")
+
+    _ = save(admin, "tv", 0, "fix ".repeat(250), topic: "tv")
+    _ = mark_urgent(admin, "tv", 1, long)
+    fullest = sync_from(admin, `{"fan":2}`, 296)
+    expect fullest == "warn tv 1 {long}\n{tv_piece("urgent", 0, 32)}end 1 296\n"
+    expect fullest.size == 296 and sync_from(admin, `{"fan":2}`, 295).starts_with("whole tv ")
+  })
+}
+
 test "whatever fails, a mark has its own warning, and an acknowledged one is kept" with scenarios {
   set_time_limit(120s)
   with_server(() => {
