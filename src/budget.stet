@@ -64,7 +64,7 @@ pub spec fn Layout.packs(
   opaque
 
   @describes(body, queue, stale, due, budget)
-    and @warned == fitting(owed, budget - reserved - least_reply(queue))
+    and @warned == fitting(owed, budget - reserved - least_reply(queue, due, budget))
     and @makes_progress(queue, budget - reserved - warning_lines(@warned).size)
 }
 
@@ -132,17 +132,19 @@ spec fn fitting(owed: [WarningLine], room: Int) -> [WarningLine] {
   if warning_lines(earlier + [last]).size <= room { earlier + [last] } else { earlier }
 }
 
-// What a reply needs to bring a member closer: the longest last line, and the first frame or 32
-// bytes of it.
-spec fn least_reply(queue: [Transfer]) -> Int {
-  "end 5000 1048576\n".size + if queue.first() is some(first) { least_advance(first) } else { 0 }
+// The size of a reply that has just `count` bytes of its first transfer, and its last line.
+spec fn bare_reply(first: Transfer, count: Int, due: Int, budget: Int) -> Int {
+  left = if count == first.remaining() and first.is_latest() { due - 1 } else { due }
+  first.framed(count).size + "end {left} {budget}\n".size
 }
 
-// A piece's header has to have room for a count that's as long as the payload's size.
-spec fn least_advance(transfer: Transfer) -> Int {
-  whole = transfer.framed(transfer.remaining()).size
-  if transfer.remaining() <= 32 { return whole }
-  min(whole, transfer.framed(32).size - "32".size + decimal(transfer.payload.size).size)
+// The size of the shortest reply that finishes its first frame, or has 32 bytes of it.
+spec fn least_reply(queue: [Transfer], due: Int, budget: Int) -> Int {
+  first = queue.first() else return "end 5000 1048576\n".size
+  min(
+    bare_reply(first, first.remaining(), due, budget),
+    bare_reply(first, min(first.remaining(), 32), due, budget),
+  )
 }
 
 // Returns a reply's body, and what's in it. `due` is how many articles the member lacks, and
@@ -201,8 +203,6 @@ pub fn pack(
 
 // The least room in which any of a transfer is sent.
 fn least_frame(transfer: Transfer) -> Int {
-  claim result == least_advance(transfer)
-
   min(transfer.frame_size(), transfer.piece_overhead() + min_piece)
 }
 

@@ -68,18 +68,19 @@ fn warning_of(size: Size) -> WarningLine {
 }
 
 test "a warning is left out only if the first transfer would get nothing beside it" {
-  (size, reserved) = (each(1, 32, 33, 45, 60, 2_000_000), each(0, 17))
+  (size, reserved, due) = (each(1, 32, 33, 45, 60, 2_000_000), each(0, 17), each(1, 5_000))
   queue = [longest_transfer(size, each(0, size / 2))]
   for length in 1..=200 {
-    (body, layout) = pack([warning_of(length)], queue, many_stale(), 5_000, 256 + 17, reserved)
+    (body, layout) = pack([warning_of(length)], queue, many_stale(), due, 256 + 17, reserved)
     expect body.size + reserved <= 256 + 17
     expect body.count(byte => byte == '#') >= min(queue[0].remaining(), 32)
     expect body.count(byte => byte == '!') == length * layout.warned.size
 
     // At the first length that's left out, one byte more of budget would be all used up.
-    (_, roomier) = pack([warning_of(length)], queue, many_stale(), 5_000, 256 + 18, reserved)
+    (fuller, roomier) = pack([warning_of(length)], queue, many_stale(), due, 256 + 18, reserved)
     if roomier.warned.size > layout.warned.size {
-      expect roomier.piece == 32 or queue[0].frame_size() + 10 + length + 17 + reserved == 256 + 18
+      expect fuller.size + reserved == 256 + 18 and roomier.told.is_empty()
+      expect roomier.piece == 32 or roomier.sent == 1
     }
   }
 }

@@ -1651,7 +1651,7 @@ fn checked_sync(member: TestClient, book: Model, edit phone: Device, budget: Int
   if phone.name is not none { check_like_listing(member, phone, budget, body) }
   received = phone.receive(body, budget)
   unused = budget - body.size + "end {received.left} {budget}\n".size
-  book.check_sync(before, without_lost(phone), received, unused)
+  book.check_sync(before, without_lost(phone), received, budget, unused)
   body
 }
 

@@ -75,7 +75,14 @@ fn lacks_one(versions: [(Text, Int)], name: Str, held: Int) -> Bool {
 
 // Checks one sync, given the device as it was before and after. `unused` is what the warnings, the
 // frames and the notices left of the budget.
-pub fn Model.check_sync(self, before: Device, after: Device, received: Received, unused: Int) {
+pub fn Model.check_sync(
+  self,
+  before: Device,
+  after: Device,
+  received: Received,
+  budget: Int,
+  unused: Int,
+) {
   due = @due(before)
   var served = received.frames.map(frame => (frame.name, frame.reason))
   served.dedup()
@@ -91,7 +98,7 @@ pub fn Model.check_sync(self, before: Device, after: Device, received: Received,
   for frame in received.frames { expect frame.latest == @history(frame.name).size }
 
   @check_copies(after)
-  check_warnings(@warnings_owed(due), received, unused)
+  check_warnings(@warnings_owed(due), received, due.size, budget, unused)
   check_progress(before, received)
   check_notices(@notices_owed(before, due[served.size..]), received, unused)
 }
@@ -124,7 +131,7 @@ fn Model.warnings_owed(self, due: [(Text, Text)]) -> List<Text> {
 }
 
 // Each warning is sent in its turn, unless it would leave the first frame too little room.
-fn check_warnings(owed: [Text], received: Received, unused: Int) {
+fn check_warnings(owed: [Text], received: Received, due: Int, budget: Int, unused: Int) {
   first = received.frames.first() else {
     expect received.warnings.is_empty()
     return
@@ -133,7 +140,9 @@ fn check_warnings(owed: [Text], received: Received, unused: Int) {
   spent = received.warnings.sum(line => line.size)
     + received.frames.sum(frame => frame.size)
     + received.stale.sum(notice => "stale {notice}\n".size)
-  var room = unused + spent - "end 5000 1048576\n".size - least_size(first)
+  rest = first.total - first.start
+  least = min(size_alone(first, rest, due, budget), size_alone(first, min(rest, 32), due, budget))
+  var room = unused + spent - least
   var expected = List<Text>()
   for line in owed {
     if line.size > room { continue }
@@ -144,12 +153,12 @@ fn check_warnings(owed: [Text], received: Received, unused: Int) {
   expect received.warnings == expected
 }
 
-// The room that a frame needs to finish its payload, or to have 32 bytes and a count of any length.
-fn least_size(frame: Frame) -> Int {
-  left = frame.total - frame.start
+// The size of a reply that has only this frame, with `count` bytes in it, and the last line.
+fn size_alone(frame: Frame, count: Int, due: Int, budget: Int) -> Int {
   bare = frame.size - frame.count - range_size(frame, frame.count)
-  as_piece = bare + "{frame.start}+{frame.total}/{frame.total}".size + 32
-  min(bare + range_size(frame, left) + left, as_piece)
+  catches_up = frame.start + count == frame.total and frame.version == frame.latest
+  left = if catches_up { due - 1 } else { due }
+  bare + range_size(frame, count) + count + "end {left} {budget}\n".size
 }
 
 fn range_size(frame: Frame, count: Int) -> Int {
