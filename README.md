@@ -100,8 +100,8 @@ A `warning` is 1 to 200 bytes of UTF-8, with no character below U+0020 and no U+
 
 - A reply begins with a `warn` line for each article that's urgent for you and has a warning, in the order in which they're served. TEXT is unquoted, and runs to the newline. If a dropped connection cuts a line short, don't show it.
 - The line is repeated in every sync that starts without the correction, including the one that delivers it, whatever `noticed` or a bookmark says.
-- These lines come out of the budget, so the frames and notices are those for that many bytes less.
-- **A small budget may not get every warning.** A line is left out, whole, if the first frame could otherwise neither finish its payload nor carry 32 bytes of it. A later line that fits is still sent. You get them all if your budget is at least 256 more than their size, and the first if it's at least 520.
+- These lines come out of the budget, so the frames and notices are those for that many bytes less. If they leave only just enough room, the rest of the reply is the first frame, finished or with 32 bytes, and the last line.
+- **A small budget may not get every warning.** A line is left out, whole, if the reply couldn't otherwise fit with its first frame finished or carrying 32 bytes. That's counted to the byte. A later line that fits is still sent. You get them all if your budget is at least 256 more than their size, and the first if it's at least 520.
 
 ## Bookmarks
 A bookmark saves you from listing every article. Name your `device`, and the last line ends with one. Send that next time, in place of `held` and `noticed`:
@@ -113,7 +113,7 @@ Nothing is new, so the second reply is one line, such as `end 0 500 5c1e07a9b3d2
 
 - A bookmark stands for what the device has once it has taken the whole reply: the copies and notices that the sync started from, each version whose payload the reply finishes, and the reply's notices. You still send `partial`, `topics` and `editing` each time.
 - An entry in `held` or `noticed` replaces the bookmark's for that article. So list just what has changed on your side, such as an edit that you saved, or 0 for a copy that you dropped. An entry that counts as no copy is remembered as none, and a name that the server doesn't have isn't remembered.
-- Its 17 bytes come out of the budget, so the frames and notices are those for 17 bytes less.
+- Its 17 bytes come out of the budget, so the frames and notices are those for 17 bytes less. But BUDGET may be a digit longer than that, which can leave out a warning that only just fitted.
 - A device has two bookmarks at most: the one that it was last given, and the one that the same sync sent. They survive a crash, don't expire, and never change their meaning.
 - You have four devices at most. A fifth replaces the one that has gone longest without being given a bookmark.
 - A sync without `device` stores nothing.
@@ -146,7 +146,7 @@ The proofs assume that the store and the other libraries work as they say, and t
 - A transfer that starts afresh is the smaller of the whole copy and the patch that was found, headers included.
 - The notices are true, and are the first of those that you're owed.
 - Each warning is one line, with just the version and the text that are saved in its article's mark, and you lack that version.
-- You get all the warnings that you're owed, in order, if your budget is at least 256 more than their size. With less, a line is left out only if it doesn't fit as described above, or would fit with just a few bytes to spare.
+- You get all the warnings that you're owed, in order, if your budget is at least 256 more than their size. With less, a line is left out only as described above.
 
 Those proofs are of one sync at a time. That they add up to an article arriving, however it's edited on the way, is only tested. It still has to wait for any update that comes before it.
 

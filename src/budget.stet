@@ -168,10 +168,21 @@ pub fn pack(
   claim every line in result.1.warned { owed.has(line) }
   claim if warning_lines(owed).size + 256 <= budget { result.1.warned == owed }
 
-  room = budget - reserved - max_last_line
-  needed = if queue.first() is some(first) { least_frame(first) } else { 0 }
-  (front, warned) = warnings(owed, room - needed)
+  space = budget - reserved
+  (front, warned) = warnings(owed, space - least_size(queue, due, budget))
   var body = front.into_bytes(), sent = 0
+
+  // The frames below allow for the longest last line and header, which warnings may not have left.
+  room = space - max_last_line
+  if queue.first() is some(first) and body.size + least_frame(first) > room {
+    finishes = body.size + size_alone(first, first.remaining(), due, budget) <= space
+    count = if finishes { first.remaining() } else { min_piece }
+    body.extend(first.frame(count))
+    body.extend(last_line(left_after(first, count, due), budget))
+    (whole, piece) = if finishes { (1, 0) } else { (0, count) }
+    return (body, Layout { warned, sent: whole, piece, told: [] })
+  }
+
   for at, transfer in queue {
     invariant sent == at and body == warning_lines(warned) + whole_frames(queue[..at])
 
@@ -201,7 +212,33 @@ pub fn pack(
   (body, layout)
 }
 
-// The least room in which any of a transfer is sent.
+// How many articles a member lacks after a reply whose one frame has `count` bytes of `first`.
+fn left_after(first: Transfer, count: Size, due: Count) -> Count {
+  require due > 0
+
+  if count == first.remaining() and first.is_latest() { due - 1 } else { due }
+}
+
+// The size of that reply, apart from its warnings and bookmark.
+fn size_alone(first: Transfer, count: Size, due: Count, budget: Budget) -> Int {
+  require count <= first.remaining() and due > 0
+  claim result == bare_reply(first, count, due, budget)
+
+  first.size_with(count) + last_line(left_after(first, count, due), budget).size
+}
+
+fn least_size(queue: [Transfer], due: Count, budget: Budget) -> Int {
+  require queue.size <= 2 * due
+  claim result == least_reply(queue, due, budget) and result <= min_budget - bookmark_bytes
+
+  first = queue.first() else return max_last_line
+  min(
+    size_alone(first, first.remaining(), due, budget),
+    size_alone(first, min(first.remaining(), min_piece), due, budget),
+  )
+}
+
+// The room that's enough to send some of a transfer, however long the count in its header is.
 fn least_frame(transfer: Transfer) -> Int {
   min(transfer.frame_size(), transfer.piece_overhead() + min_piece)
 }

@@ -1440,7 +1440,7 @@ test "a warning that would stop an article from arriving is left out, but not a 
       == "{fan_warning}{tv_piece("urgent", 0, 130)}stale fan 2 urgent\nend 2 256\n"
 
     // Each of these is the least budget for its warnings.
-    for (budget, lines) in [(305, "warn tv 1 {long}\n"), (350, "warn tv 1 {long}\n{fan_warning}")] {
+    for (budget, lines) in [(296, "warn tv 1 {long}\n"), (341, "warn tv 1 {long}\n{fan_warning}")] {
       expect sync_from(ana, `{"fan":1}`, budget)
         == "{lines}{tv_piece("urgent", 0, 32)}end 2 {budget}\n"
       expect not sync_from(ana, `{"fan":1}`, budget - 1).starts_with(lines)
@@ -1631,9 +1631,10 @@ fn without_setbacks(member: TestClient, book: Model, phone: Device) -> Device {
 
 fn frames_and_notices(body: [u8]) -> [u8] { body[..body[..body.size - 1].find_last('\n') else 0] }
 
-// A budget under 256 is refused, so near that, the full lists come from another device.
+// A budget under 256 is refused, and one of fewer digits leaves a byte more for warnings. So near
+// those, the full lists come from another device.
 fn check_like_listing(member: TestClient, phone: Device, budget: Int, body: [u8]) {
-  request = if budget - 17 >= 256 {
+  request = if budget - 17 >= 256 and "{budget - 17}".size == "{budget}".size {
     Device { ..phone, name: none, bookmark: none }.request(budget - 17)
   } else {
     Device { ..phone, name: "twin", bookmark: none }.request(budget)

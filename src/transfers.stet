@@ -115,11 +115,20 @@ fn Transfer.range(self, count: Size) -> Text {
   if count == @payload.size { "{count}" } else { "{@start}+{count}/{@payload.size}" }
 }
 
+// The size of a frame that has the next `count` bytes.
+pub fn Transfer.size_with(self, count: Size) -> Int {
+  require count <= @remaining()
+  claim result == @framed(count).size and result <= @piece_overhead() + count
+
+  proof smaller_is_no_longer(count, @payload.size)
+  @header(@range(count)).size + count + 1
+}
+
 // The size of a frame that has all of the remaining bytes.
 pub fn Transfer.frame_size(self) -> Int {
   claim result == @framed(@remaining()).size
 
-  @header(@range(@remaining())).size + @remaining() + 1
+  @size_with(@remaining())
 }
 
 // The most that a piece's frame takes, apart from its share of the payload.

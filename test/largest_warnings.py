@@ -40,13 +40,14 @@ try:
     server.wait()
     server = club.start()
 
-    # The rest of a reply needs a frame, the longest last line and a bookmark.
-    rest = len(f"whole {names[0]} 0 1 {'t' * 48} urgent 00000000 10\nUnplug it.\n") + 17 + 17
+    # The rest of a reply needs a frame, the last line and a bookmark.
+    frame = f"whole {names[0]} 0 1 {'t' * 48} urgent 00000000 10\nUnplug it.\n"
+    rest = len(frame + "end 4999 999\n") + 17
     device = club.Device(ana, "phone")
     check_sync(device, 256, 0)
     check_sync(device, rest + LINE_BYTES - 1, 0)
     check_sync(device, rest + LINE_BYTES, 1)
-    check_sync(device, 1 << 20, ((1 << 20) - rest) // LINE_BYTES)
+    check_sync(device, 1 << 20, ((1 << 20) - len(frame + "end 4999 1048576\n") - 17) // LINE_BYTES)
 
     # With fewer articles to fetch, every warning fits.
     device.copies.update({name: (1, b"Unplug it.") for name in names[:2_500]})
