@@ -1472,6 +1472,42 @@ test "a warning is sent if the reply fits with it, to the byte" with scenarios {
   })
 }
 
+// Returns the admin, and the line of each warning.
+fn club_with_cookers() -> (TestClient, List<Text>) {
+  (admin, warning) = (log_in("admin"), "w".repeat(100))
+  for i in 0..8 {
+    _ = save(admin, "cooker-{i}", 0, "x".repeat(2_600), topic: "cookers")
+    _ = mark_urgent(admin, "cooker-{i}", 1, warning)
+  }
+
+  (admin, List.filled_by(8, i => "warn cooker-{i} 1 {warning}\n"))
+}
+
+fn cooker_piece(offset: Int, count: Int) -> Text {
+  "whole cooker-0 0 1 cookers urgent 1207b5ff {offset}+{count}/2600\n{"x".repeat(count)}\n"
+}
+
+test "warnings leave most of the budget to their corrections" with scenarios {
+  with_server(() => {
+    (admin, lines) = club_with_cookers()
+    notices = List.filled_by(6, i => "stale cooker-{i + 1} 1 urgent\n").join("")
+    expect admin.post("/sync", `{"budget":1000}`).body
+      == "{lines[..3].join("")}{cooker_piece(0, 432)}{notices}end 8 1000\n"
+
+    var phone = Device {}
+    for _ in 0..50 { _ = sync_device(admin, edit phone, 1_000) }
+    expect phone.copies.size == 8
+  })
+}
+
+test "warnings may take all that a finished first frame leaves" with scenarios {
+  with_server(() => {
+    (admin, lines) = club_with_cookers()
+    body = `{"budget":1100,"partial":{"cooker-0":{"from":0,"version":1,"offset":2550}}}`
+    expect admin.post("/sync", body).body.starts_with("{lines.join("")}{cooker_piece(2_550, 50)}")
+  })
+}
+
 test "whatever fails, a mark has its own warning, and an acknowledged one is kept" with scenarios {
   set_time_limit(120s)
   with_server(() => {
