@@ -122,6 +122,11 @@ spec fn warning_lines(warned: [WarningLine]) -> [u8] {
   warned.flat_map(line => "warn {line.name} {line.version} {line.text}\n".bytes)
 }
 
+// The size of all but the first of these lines.
+spec fn later_bytes(warned: [WarningLine]) -> Int {
+  if warned.is_empty() { 0 } else { warning_lines(warned[1..]).size }
+}
+
 // The lines that fit in `room`, if each is taken in its turn.
 spec fn fitting(owed: [WarningLine], room: Int) -> [WarningLine] {
   claim every line in result { owed.has(line) }
@@ -167,6 +172,11 @@ pub fn pack(
   // No warning is made up, and none is lost if they leave the smallest budget for the rest.
   claim every line in result.1.warned { owed.has(line) }
   claim if warning_lines(owed).size + 256 <= budget { result.1.warned == owed }
+
+  // Until the first frame can be finished, only one warning gets more than a quarter of the budget.
+  claim if result.1.sent == 0 and not queue.is_empty() {
+    4 * later_bytes(result.1.warned) <= budget - reserved
+  }
 
   space = budget - reserved
   (front, warned) = warnings(owed, space - least_size(queue, due, budget))

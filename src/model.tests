@@ -130,7 +130,8 @@ fn Model.warnings_owed(self, due: [(Text, Text)]) -> List<Text> {
   })
 }
 
-// Each warning is sent in its turn, unless it would leave the first frame too little room.
+// Each warning is sent in its turn, unless it would leave the first frame too little room, or would
+// take the later lines past a quarter of the budget while that frame is unfinished.
 fn check_warnings(owed: [Text], received: Received, due: Int, budget: Int, unused: Int) {
   first = received.frames.first() else {
     expect received.warnings.is_empty()
@@ -140,14 +141,20 @@ fn check_warnings(owed: [Text], received: Received, due: Int, budget: Int, unuse
   spent = received.warnings.sum(line => line.size)
     + received.frames.sum(frame => frame.size)
     + received.stale.sum(notice => "stale {notice}\n".size)
-  rest = first.total - first.start
-  least = min(size_alone(first, rest, due, budget), size_alone(first, min(rest, 32), due, budget))
-  var room = unused + spent - least
+  (space, rest) = (unused + spent, first.total - first.start)
   var expected = List<Text>()
   for line in owed {
-    if line.size > room { continue }
-    room -= line.size
-    expected.push(line)
+    tried = expected + [line]
+    room = space - tried.sum(each => each.size)
+    finishes = size_alone(first, rest, due, budget) <= room
+    advances = size_alone(first, min(rest, 32), due, budget) <= room
+    if finishes or (advances and tried[1..].sum(each => each.size) <= space / 4) {
+      expected.push(line)
+    }
+  }
+
+  if expected.sum(line => line.size) - (expected.first()?.size else 0) > space / 4 {
+    expect first.count == rest
   }
 
   expect received.warnings == expected
