@@ -1,7 +1,7 @@
 # Notes
 
 ## Open questions about the spec
-- **What should happen when warnings don't fit the budget?** The ticket asks for all of them in every reply, but one line can take 265 bytes, and a budget can be 256. Rules 1, 4 and 13 outrank that, so a line is left out if the reply couldn't otherwise fit and bring the member closer. With the longest names and warnings, a member needs a budget of 520 to be sure of the first one, and nothing tells them that a line was left out.
+None.
 
 ## Rules that must always hold
 1. A sync never sends me a body larger than the budget that it accepted.
@@ -21,6 +21,7 @@
 15. Only a moderator can give, change or remove a warning.
 16. However an article is edited between my syncs, a version newer than mine arrives in the end, unless moderators keep marking newer ones.
 17. Anyone but the newest admin can be barred, whatever their name.
+18. With any warnings, a reply still fits my budget and brings me closer.
 
 ## Other rules that a user would notice
 The owner has settled these:
@@ -38,7 +39,6 @@ The rest:
 - The budget counts a reply's body. It doesn't count HTTP headers, or the request.
 - The first update that doesn't fit in what's left of the budget is sent in part, if at least 32 of its bytes fit. No later update passes it, however small.
 - Notices never displace a complete update, and take at most a quarter of the room that a piece could have had. So some may wait for a later sync.
-- Warnings take all the room that they need, except what the first frame needs to finish its payload or carry 32 bytes of it. They're taken in order, and one that doesn't fit is left out whole. A later, shorter one is still sent.
 - An article that I don't hold gets a notice only if it's urgent or a conflict. An urgent notice is repeated even if I list it in `noticed`.
 - A `partial` starts again if it doesn't follow from what I hold, or if what's left of it is no smaller than a fresh transfer, as well as for a wrong CRC, an undone edit or an urgent correction (README.md). Otherwise it's finished even if its article has been rewritten, so that one which keeps changing still arrives.
 - Patches to a version are always found in the way that was current when it was saved, so an upgrade never spoils one that I have in part. For versions that the first release saved, that's by lines and words alone.

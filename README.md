@@ -101,7 +101,10 @@ A `warning` is 1 to 200 bytes of UTF-8, with no character below U+0020 and no U+
 - A reply begins with a `warn` line for each article that's urgent for you and has a warning, in the order in which they're served. TEXT is unquoted, and runs to the newline. If a dropped connection cuts a line short, don't show it.
 - The line is repeated in every sync that starts without the correction, including the one that delivers it, whatever `noticed` or a bookmark says.
 - These lines come out of the budget, so the frames and notices are those for that many bytes less. If they leave only just enough room, the rest of the reply is the first frame, finished or with 32 bytes, and the last line.
-- **A small budget may not get every warning.** A line is left out, whole, if the reply couldn't otherwise fit with its first frame finished or carrying 32 bytes. That's counted to the byte. A later line that fits is still sent. You get them all if your budget is at least 256 more than their size, and the first if it's at least 520.
+- **A small budget may not get every warning.** Lines are taken in order. One that doesn't fit is left out whole, a later one that fits is still sent, and nothing says that one was left out. A line fits if both of these hold, counted to the byte:
+  - The reply has room for it, with its first frame finished or carrying 32 bytes.
+  - It's the first that's sent, or the later lines together take at most a quarter of the budget, or the first frame is still finished beside it and the lines before it. The quarter is of the accepted budget, less any bookmark's 17 bytes, rounded down. Lines count whole, with their newlines.
+- **You get every warning** if your budget is at least 256 more than their size, and at least 17 more than four times the size of all but the first. You get the first if it's at least 520.
 
 ## Bookmarks
 A bookmark saves you from listing every article. Name your `device`, and the last line ends with one. Send that next time, in place of `held` and `noticed`:
@@ -146,7 +149,7 @@ The proofs assume that the store and the other libraries work as they say, and t
 - A transfer that starts afresh is the smaller of the whole copy and the patch that was found, headers included.
 - The notices are true, and are the first of those that you're owed.
 - Each warning is one line, with just the version and the text that are saved in its article's mark, and you lack that version.
-- You get all the warnings that you're owed, in order, if your budget is at least 256 more than their size. With less, a line is left out only as described above.
+- You get just the warnings that fit as described above, in order, and so all of them with the budget that's given there. Unless the reply finishes its first frame, all but the first of them take at most a quarter of the budget.
 
 Those proofs are of one sync at a time. That they add up to an article arriving, however it's edited on the way, is only tested. It still has to wait for any update that comes before it.
 

@@ -64,7 +64,12 @@ pub spec fn Layout.packs(
   opaque
 
   @describes(body, queue, stale, due, budget)
-    and @warned == fitting(owed, budget - reserved - least_reply(queue, due, budget))
+    and @warned == fitting(
+      owed,
+      budget - reserved,
+      finishing_reply(queue, due, budget),
+      least_reply(queue, due, budget),
+    )
     and @makes_progress(queue, budget - reserved - warning_lines(@warned).size)
 }
 
@@ -127,14 +132,23 @@ spec fn later_bytes(warned: [WarningLine]) -> Int {
   if warned.is_empty() { 0 } else { warning_lines(warned[1..]).size }
 }
 
-// The lines that fit in `room`, if each is taken in its turn.
-spec fn fitting(owed: [WarningLine], room: Int) -> [WarningLine] {
+// The lines that are sent in `space`, if each is taken in its turn. Beside them, the rest of the
+// reply needs `finishing` to finish its first frame, and `least` to bring the member closer.
+spec fn fitting(owed: [WarningLine], space: Int, finishing: Int, least: Int) -> [WarningLine] {
   claim every line in result { owed.has(line) }
-  claim if warning_lines(owed).size <= room { result == owed }
+  claim if warning_lines(owed).size + least <= space and 4 * later_bytes(owed) <= space {
+    result == owed
+  }
 
   last = owed.last() else return []
-  earlier = fitting(owed[..owed.size - 1], room)
-  if warning_lines(earlier + [last]).size <= room { earlier + [last] } else { earlier }
+  earlier = fitting(owed[..owed.size - 1], space, finishing, least)
+  tried = earlier + [last]
+  left = space - warning_lines(tried).size
+  if least <= left and (4 * later_bytes(tried) <= space or finishing <= left) {
+    tried
+  } else {
+    earlier
+  }
 }
 
 // The size of a reply that has just `count` bytes of its first transfer, and its last line.
@@ -143,13 +157,17 @@ spec fn bare_reply(first: Transfer, count: Int, due: Int, budget: Int) -> Int {
   first.framed(count).size + "end {left} {budget}\n".size
 }
 
-// The size of the shortest reply that finishes its first frame, or has 32 bytes of it.
-spec fn least_reply(queue: [Transfer], due: Int, budget: Int) -> Int {
+// The size of the shortest reply that finishes its first frame.
+spec fn finishing_reply(queue: [Transfer], due: Int, budget: Int) -> Int {
   first = queue.first() else return "end 5000 1048576\n".size
-  min(
-    bare_reply(first, first.remaining(), due, budget),
-    bare_reply(first, min(first.remaining(), 32), due, budget),
-  )
+  bare_reply(first, first.remaining(), due, budget)
+}
+
+// The size of the shortest reply that does that, or has 32 bytes of it.
+spec fn least_reply(queue: [Transfer], due: Int, budget: Int) -> Int {
+  finishing = finishing_reply(queue, due, budget)
+  first = queue.first() else return finishing
+  min(finishing, bare_reply(first, min(first.remaining(), 32), due, budget))
 }
 
 // Returns a reply's body, and what's in it. `due` is how many articles the member lacks, and
@@ -169,9 +187,11 @@ pub fn pack(
   claim result.0.size <= budget - reserved and result.1.sent <= queue.size
   claim result.1.packs(result.0, owed, queue, stale, due, budget, reserved)
 
-  // No warning is made up, and none is lost if they leave the smallest budget for the rest.
+  // No warning is made up, and none is lost if the budget is large enough.
   claim every line in result.1.warned { owed.has(line) }
-  claim if warning_lines(owed).size + 256 <= budget { result.1.warned == owed }
+  claim if warning_lines(owed).size + 256 <= budget and 4 * later_bytes(owed) + 17 <= budget {
+    result.1.warned == owed
+  }
 
   // Until the first frame can be finished, only one warning gets more than a quarter of the budget.
   claim if result.1.sent == 0 and not queue.is_empty() {
@@ -179,13 +199,14 @@ pub fn pack(
   }
 
   space = budget - reserved
-  (front, warned) = warnings(owed, space - least_size(queue, due, budget))
+  (finishing, least) = shortest_replies(queue, due, budget)
+  (front, warned, must_finish) = warnings(owed, space, finishing, least)
   var body = front.into_bytes(), sent = 0
 
   // The frames below allow for the longest last line and header, which warnings may not have left.
   room = space - max_last_line
-  if queue.first() is some(first) and body.size + least_frame(first) > room {
-    finishes = body.size + size_alone(first, first.remaining(), due, budget) <= space
+  if queue.first() is some(first) and body.size + room_for(first, must_finish) > room {
+    finishes = body.size + finishing <= space
     count = if finishes { first.remaining() } else { min_piece }
     body.extend(first.frame(count))
     body.extend(last_line(left_after(first, count, due), budget))
@@ -237,37 +258,54 @@ fn size_alone(first: Transfer, count: Size, due: Count, budget: Budget) -> Int {
   first.size_with(count) + last_line(left_after(first, count, due), budget).size
 }
 
-fn least_size(queue: [Transfer], due: Count, budget: Budget) -> Int {
+// The sizes of the shortest reply that finishes its first frame, and of the shortest there can be.
+fn shortest_replies(queue: [Transfer], due: Count, budget: Budget) -> (Int, Int) {
   require queue.size <= 2 * due
-  claim result == least_reply(queue, due, budget) and result <= min_budget - bookmark_bytes
+  claim result.0 == finishing_reply(queue, due, budget)
+  claim result.1 == least_reply(queue, due, budget) and result.1 <= min_budget - bookmark_bytes
 
-  first = queue.first() else return max_last_line
-  min(
-    size_alone(first, first.remaining(), due, budget),
-    size_alone(first, min(first.remaining(), min_piece), due, budget),
-  )
+  first = queue.first() else return (max_last_line, max_last_line)
+  finishing = size_alone(first, first.remaining(), due, budget)
+  (finishing, min(finishing, size_alone(first, min(first.remaining(), min_piece), due, budget)))
 }
 
-// The room that's enough to send some of a transfer, however long the count in its header is.
-fn least_frame(transfer: Transfer) -> Int {
+// The room that's enough to finish a transfer, or else to send some of it with any header.
+fn room_for(transfer: Transfer, must_finish: Bool) -> Int {
+  if must_finish { return transfer.frame_size() }
   min(transfer.frame_size(), transfer.piece_overhead() + min_piece)
 }
 
 // Part of a warning could mislead, so one that doesn't fit is left out whole. It doesn't hold back
-// a shorter one, since it may be too long in every sync until its article has arrived.
-fn warnings(owed: [WarningLine], room: Size) -> (Text, List<WarningLine>) {
-  claim result.0.size <= room and result.0.bytes == warning_lines(result.1)
-  claim result.1 == fitting(owed, room)
+// a shorter one, since it may be too long in every sync until its article has arrived. Lines are
+// repeated in each of those syncs, so all but the first share a quarter of the space. The Bool says
+// that they took more, which they may only if the first frame is then finished.
+fn warnings(
+  owed: [WarningLine],
+  space: Size,
+  finishing: Int,
+  least: Int,
+) -> (Text, List<WarningLine>, Bool) {
+  require 0 <= least <= finishing and least <= space
+  claim result.0.size + least <= space and result.0.bytes == warning_lines(result.1)
+  claim result.1 == fitting(owed, space, finishing, least)
+  claim result.2 == (4 * later_bytes(result.1) > space)
+  claim if result.2 { result.0.size + finishing <= space }
 
-  var lines = "", warned = List<WarningLine>()
-  for warning in owed {
+  var lines = "", warned = List<WarningLine>(), later = 0
+  for at, warning in owed {
+    invariant warned == fitting(owed[..at], space, finishing, least)
+    invariant lines.bytes == warning_lines(warned) and later == later_bytes(warned)
+
     line = "warn {warning.name} {warning.version} {warning.text}\n"
-    if lines.size + line.size > room { continue }
+    with_line = if warned.is_empty() { 0 } else { later + line.size }
+    needed = if with_line > space / 4 { finishing } else { least }
+    if lines.size + line.size > space - needed { continue }
     lines.add(line)
     warned.push(warning)
+    later = with_line
   }
 
-  (lines, warned)
+  (lines, warned, later > space / 4)
 }
 
 fn notices(stale: [Update], framed: [Transfer], room: Size) -> (Text, List<Update>) {

@@ -85,6 +85,30 @@ test "a warning is left out only if the first transfer would get nothing beside 
   }
 }
 
+test "later warnings share a quarter of what a bookmark leaves of the budget" {
+  (reserved, budget) = (each(0, 17), each(1_000..=1_003))
+  queue = [longest_transfer(2_000, 0)]
+
+  // The second and third lines take 250 bytes, or one more. The last fits only in the third's
+  // place.
+  (extra, third) = each((0, warning_of(30)), (1, warning_of(1)))
+  owed = [warning_of(200), warning_of(200), warning_of(30 + extra), warning_of(1)]
+  (_, layout) = pack(owed, queue, [], 1, budget + reserved, reserved)
+  expect layout.warned == [owed[0], owed[1], third]
+}
+
+test "warnings pass their quarter just when the first frame is finished beside them" {
+  (reserved, queue) = (each(0, 17), [longest_transfer(200, each(0, 100))])
+  owed = List.filled(3, warning_of(200))
+  exact = 3 * 210 + queue[0].frame_size() + "end 1 999\n".size + reserved
+  for budget in exact - 20..exact + 20 {
+    (body, layout) = pack(owed, queue, many_stale(), 1, budget, reserved)
+    fits = budget - "{budget}".size >= exact - 3
+    expect body.size + reserved <= budget and (layout.warned.size == 3) == fits
+    expect layout.sent == 1
+  }
+}
+
 test "the longest warning fits beside the longest header in a budget of 520" {
   longest = WarningLine { name: "n".repeat(48), version: 999_999_999, text: "!".repeat(200) }
   (_, layout) = pack([longest], [longest_transfer(2_000_000, 1_000_000)], [], 5_000, 520, 17)
