@@ -54,5 +54,14 @@ try:
     device.bookmark = None
     assert check_sync(device, 1 << 20, 2_500) == 0
     assert device.sync(256) == (27, 0)
+
+    # The largest article comes first, so the later lines get a quarter of the budget.
+    largest = {"base": 1, "text": "x" * (256 << 10)}
+    club.ok("PUT", "/articles/" + names[0], admin, largest)
+    device = club.Device(ana, "tablet")
+    device.sync(200_000)
+    later = (200_000 - 17) // 4 // LINE_BYTES
+    assert device.warnings == [(name, 1, warning_for(name)) for name in names[:1 + later]]
+    assert len(device.pieces[names[0]][2]) > 100_000
 finally:
     server.kill()
