@@ -1,7 +1,7 @@
 // Helpers for scenes: a running server, and members who edit its handbook.
 import json
 import server/scenarios { Reply, TestClient, anonymous, as_user }
-import ./device { Device, Received }
+import ./device { Device, Given, Partial, Received }
 
 pub const settings: List<Text> = ["ADMIN_NAME=admin", "ADMIN_PASSWORD=admin password"]
 
@@ -34,6 +34,30 @@ pub fn save(member: TestClient, name: Str, base: Int, text: Str, topic: Str = "f
   body = json.object().put("base", base).put("topic", topic).put("text", text).finish()
   member.put("/articles/{name}", body)
 }
+
+// Sends a sync that has a budget, and only those other fields that are given.
+pub fn send_sync(
+  member: TestClient,
+  device_name: Str? = none,
+  bookmark: Str? = none,
+  budget: Int = 500,
+  held: List<(Text, Given)> = [],
+  editing: List<Text> = [],
+  partial: List<(Text, Partial)> = [],
+  noticed: List<(Text, Int)> = [],
+) -> Reply {
+  var body = json.object().put("budget", budget)
+  if device_name is some(name) { body = body.put("device", name) }
+  if bookmark is some(digits) { body = body.put("bookmark", digits) }
+  if not held.is_empty() { body = body.put("held", Map.of_pairs(held)) }
+  if not editing.is_empty() { body = body.put("editing", editing) }
+  if not partial.is_empty() { body = body.put("partial", Map.of_pairs(partial)) }
+  if not noticed.is_empty() { body = body.put("noticed", Map.of_pairs(noticed)) }
+  member.post("/sync", body.finish())
+}
+
+// A `partial` for the first `offset` bytes of a whole copy.
+pub fn begun_copy(version: Given, offset: Int) -> Partial { Partial { from: 0, version, offset } }
 
 pub fn sync_device(member: TestClient, edit phone: Device, budget: Int) -> Received {
   reply = member.post("/sync", phone.request(budget))

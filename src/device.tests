@@ -21,10 +21,11 @@ pub data Device {
   gives_crc: Set<Text> = Set(),  // the articles whose versions it gives with a CRC
 }
 
-type Given = number(Int) | text(Text)
-Given is Json { tag = :untagged }
+// A version in a request, which is a bare number or a text such as "2:74763446".
+pub type Given = number(Int) | text(Text)
+pub Given is Json { tag = :untagged }
 
-data Partial { from: Int, version: Given, offset: Int }
+pub data Partial is Json { from: Int, version: Given, offset: Int }
 
 data Request is Json {
   budget: Int,

@@ -1,4 +1,5 @@
 // These tests run the real server on a simulated network, disk and clock.
+import json
 import random
 import tasks
 import server/access_test { Customer }
@@ -8,9 +9,10 @@ import server/scenarios {
 }
 import server/two_worlds
 import ./club {
-  invite, join, log_in, mark_urgent, save, set_standing, sign_up, steps, sync_device, try_log_in,
+  begun_copy, invite, join, log_in, mark_urgent, save, send_sync, set_standing, sign_up, steps,
+  sync_device, try_log_in,
 }
-import ./device { Device, Frame }
+import ./device { Device, Frame, Given, Partial }
 import ./model { Model, without_lost }
 
 fn with_server(scenario: fn()) { scenarios.run(main, settings: club.settings, scenario) }
@@ -396,7 +398,7 @@ test "a version that the server never had is replaced by a whole copy" with scen
 test "a refused sync fits the smallest budget" with scenarios {
   with_server(() => {
     ana = sign_up("ana")
-    expect anonymous().post("/sync", `{"budget":256}`).status() == 401
+    expect send_sync(anonymous(), budget: 256).status() == 401
     long = "é".repeat(2_000)
     for body in [
       `{}`,
@@ -592,8 +594,9 @@ test "an undone edit's transfer is dropped though little of it is left" with sce
 
 // The first header for a member who holds version 1 of `tv`, and has begun a whole version 2.
 fn header_after_undo(member: TestClient, offset: Int) -> Text {
-  body = `{"budget":256,"held":{"tv":1},"partial":{"tv":{"from":0,"version":2,"offset":IT}}}`
-  first_header(member.post("/sync", body.replace("IT", "{offset}")))
+  begun = begun_copy(:number(2), offset)
+  reply = send_sync(member, budget: 256, held: [("tv", :number(1))], partial: [("tv", begun)])
+  first_header(reply)
 }
 
 test "an edit that's simply undone never costs a member their copy" with scenarios {
@@ -663,16 +666,16 @@ test "a transfer that can't be resumed starts again" with scenarios {
   with_server(() => {
     ana = sign_up("ana")
     for base in 0..3 { _ = save(ana, "motor", base, steps(50 + 10 * base)) }
-    fresh = ana.post("/sync", `{"budget":256,"held":{"motor":2}}`).bytes()
-    for partial in [
-      `{"from":1,"version":3,"offset":400}`,
-      `{"from":0,"version":2,"offset":1190}`,
-      `{"from":2,"version":4,"offset":10}`,
-      `{"from":0,"version":3,"offset":1400}`,
-      `{"from":2,"version":3,"offset":99999999999}`,
+    held: List<(Text, Given)> = [("motor", :number(2))]
+    fresh = send_sync(ana, budget: 256, held: held).bytes()
+    for begun in [
+      Partial { from: 1, version: :number(3), offset: 400 },
+      Partial { from: 0, version: :number(2), offset: 1_190 },
+      Partial { from: 2, version: :number(4), offset: 10 },
+      Partial { from: 0, version: :number(3), offset: 1_400 },
+      Partial { from: 2, version: :number(3), offset: 99_999_999_999 },
     ] {
-      body = `{"budget":256,"held":{"motor":2},"partial":{"motor":IT}}`.replace("IT", partial)
-      expect ana.post("/sync", body).bytes() == fresh
+      expect send_sync(ana, budget: 256, held: held, partial: [("motor", begun)]).bytes() == fresh
     }
   })
 }
@@ -834,8 +837,7 @@ test "an urgent notice is repeated until the correction is on its way" with scen
 
 // The headers that a member gets if they have the first `offset` bytes of version 1 of `tv`.
 fn headers_after(member: TestClient, offset: Int) -> List<Text> {
-  body = `{"budget":5000,"partial":{"tv":{"from":0,"version":1,"offset":IT}}}`
-  reply = member.post("/sync", body.replace("IT", "{offset}"))
+  reply = send_sync(member, budget: 5_000, partial: [("tv", begun_copy(:number(1), offset))])
   reply.body.lines().filter(line => line.contains(" tv ")).map(line => Text(line))
 }
 
@@ -904,25 +906,19 @@ const whole_fan = """
 
   """
 
-fn sync_holding(member: TestClient, version: Str) -> Reply {
-  member.post("/sync", `{"budget":500,"held":{"fan":IT}}`.replace("IT", version))
-}
-
-fn sync_resuming(member: TestClient, version: Str) -> Reply {
-  body = `{"budget":500,"partial":{"fan":{"from":0,"version":IT,"offset":10}}}`
-  member.post("/sync", body.replace("IT", version))
-}
-
 test "a held copy with another CRC counts as no copy" with scenarios {
   with_server(() => {
     ana = member_of_restored_club()
-    for lost in [`"2:74763446"`, `"1:74763446"`, `"9:4bde61fa"`, `"999999999:00000000"`] {
-      expect sync_holding(ana, lost).body == whole_fan
+    for lost in ["2:74763446", "1:74763446", "9:4bde61fa", "999999999:00000000"] {
+      expect send_sync(ana, held: [("fan", :text(lost))]).body == whole_fan
     }
 
-    for same in [`"2:4bde61fa"`, "2"] { expect sync_holding(ana, same).body == "end 0 500\n" }
-    for same in [`"1:218aa448"`, "1"] {
-      expect sync_holding(ana, same).body == """
+    for same in [Given.text("2:4bde61fa"), :number(2)] {
+      expect send_sync(ana, held: [("fan", same)]).body == "end 0 500\n"
+    }
+
+    for same in [Given.text("1:218aa448"), :number(1)] {
+      expect send_sync(ana, held: [("fan", same)]).body == """
         patch fan 1 2 fans urgent 4bde61fa 34
         [[22,1,"4"],[13,0,". Never 2 uF"]]
         end 0 500
@@ -935,8 +931,8 @@ test "a held copy with another CRC counts as no copy" with scenarios {
 test "a transfer of a text with another CRC starts again" with scenarios {
   with_server(() => {
     ana = member_of_restored_club()
-    expect sync_resuming(ana, `"2:74763446"`).body == whole_fan
-    expect sync_resuming(ana, `"2:4bde61fa"`).body == """
+    expect send_sync(ana, partial: [("fan", begun_copy(:text("2:74763446"), 10))]).body == whole_fan
+    expect send_sync(ana, partial: [("fan", begun_copy(:text("2:4bde61fa"), 10))]).body == """
       whole fan 0 2 fans urgent 4bde61fa 10+39/49
        fan. Fit a 4 uF capacitor. Never 2 uF.
       end 0 500
@@ -944,9 +940,9 @@ test "a transfer of a text with another CRC starts again" with scenarios {
       """
 
     // The patch's target is the server's, but the copy that it was for isn't.
-    begun = `"partial":{"fan":{"from":1,"version":"2:4bde61fa","offset":10}}`
-    body = `{"budget":500,"held":{"fan":"1:74763446"},IT}`.replace("IT", begun)
-    expect ana.post("/sync", body).body == whole_fan
+    begun = Partial { from: 1, version: :text("2:4bde61fa"), offset: 10 }
+    reply = send_sync(ana, held: [("fan", :text("1:74763446"))], partial: [("fan", begun)])
+    expect reply.body == whole_fan
   })
 }
 
@@ -969,11 +965,10 @@ test "a string that isn't a version and a CRC is refused" with scenarios {
       "-2:4bde61fa",
       "1000000000:4bde61fa",
     ] {
-      version = "\"{bad}\""
-      expect sync_holding(ana, version).status() == 400
-      expect sync_resuming(ana, version).status() == 400
-      expect ana.put("/articles/fan", `{"base":IT,"text":""}`.replace("IT", version)).status()
-        == 400
+      expect send_sync(ana, held: [("fan", :text(bad))]).status() == 400
+      expect send_sync(ana, partial: [("fan", begun_copy(:text(bad), 10))]).status() == 400
+      body = json.object().put("base", bad).put("text", "").finish()
+      expect ana.put("/articles/fan", body).status() == 400
     }
   })
 }
@@ -996,7 +991,8 @@ test "an edit to a text with another CRC is refused, and leaves no trace" with s
     expect ana.get("/articles/fan").text_at("text")
       == "Disconnect the fan. Fit a 4 uF capacitor. Never 2 uF."
     expect ana.put("/articles/fan", garbling).text_at("error") == "unknown_base"
-    expect sync_holding(ana, "2").body.starts_with("patch fan 2 3 fans routine ")
+    reply = send_sync(ana, held: [("fan", :number(2))])
+    expect reply.body.starts_with("patch fan 2 3 fans routine ")
 
     // A base that the server does have can still lose to a later version.
     expect ana.put("/articles/fan", `{"base":"2:4bde61fa","text":""}`).text_at("error")
@@ -1005,20 +1001,6 @@ test "an edit to a text with another CRC is refused, and leaves no trace" with s
 }
 
 // ## Bookmarks
-
-// `lists` has any other fields of the request, as JSON.
-fn sync_by(
-  member: TestClient,
-  bookmark: Str?,
-  lists: Str = "",
-  budget: Int = 500,
-  name: Str = "phone",
-) -> Reply {
-  var fields: List<Text> = ["\"budget\":{budget}", "\"device\":\"{name}\""]
-  if bookmark is some(digits) { fields.push("\"bookmark\":\"{digits}\"") }
-  if not lists.is_empty() { fields.push(lists) }
-  member.post("/sync", "\{{fields.join(",")}}")
-}
 
 fn bookmark_of(reply: Reply) -> Text {
   digits = reply.body.last_bytes(17).trim_end()
@@ -1059,47 +1041,52 @@ test "a bookmark stands for what a reply gave, and only a device gets one" with 
   with_server(() => {
     (_, ana) = club_with_fan_and_pump()
     writes = disk_writes()
-    expect ana.post("/sync", `{"budget":500}`).body == "{first_fan}{first_pump}end 0 500\n"
+    expect send_sync(ana).body == "{first_fan}{first_pump}end 0 500\n"
     expect disk_writes() == writes
 
-    a = bookmark_after(sync_by(ana, none), "{first_fan}{first_pump}end 0 500")
+    a = bookmark_after(send_sync(ana, "phone"), "{first_fan}{first_pump}end 0 500")
     expect disk_writes() > writes
-    b = bookmark_after(sync_by(ana, a), "end 0 500")
-    _ = bookmark_after(sync_by(ana, b, budget: 5_000_000), "end 0 1048576")
+    b = bookmark_after(send_sync(ana, "phone", a), "end 0 500")
+    _ = bookmark_after(send_sync(ana, "phone", b, budget: 5_000_000), "end 0 1048576")
   })
 }
 
 test "a bookmark can be sent again after lost replies and a crash" with scenarios {
   with_server(() => {
     (admin, ana) = club_with_fan_and_pump()
-    a = bookmark_of(sync_by(ana, none))
-    b = bookmark_of(sync_by(ana, a))
+    a = bookmark_of(send_sync(ana, "phone"))
+    b = bookmark_of(send_sync(ana, "phone", a))
     correct_fan(admin)
-    var c = bookmark_after(sync_by(ana, b), "{fan_patch}end 0 500")
+    var c = bookmark_after(send_sync(ana, "phone", b), "{fan_patch}end 0 500")
 
     kill()
     start([])
-    for _ in 0..10 { c = bookmark_after(sync_by(ana, b), "{fan_patch}end 0 500") }
-    d = bookmark_after(sync_by(ana, c), "end 0 500")
-    expect is_unknown(sync_by(ana, a)) and is_unknown(sync_by(ana, b))
+    for _ in 0..10 {
+      c = bookmark_after(send_sync(ana, "phone", b), "{fan_patch}end 0 500")
+    }
+
+    d = bookmark_after(send_sync(ana, "phone", c), "end 0 500")
+    expect is_unknown(send_sync(ana, "phone", a)) and is_unknown(send_sync(ana, "phone", b))
 
     wait(400 * day)
-    _ = bookmark_after(sync_by(log_in("ana"), d), "end 0 500")
+    _ = bookmark_after(send_sync(log_in("ana"), "phone", d), "end 0 500")
   })
 }
 
 test "an entry in held replaces the bookmark's, and an edit changes no bookmark" with scenarios {
   with_server(() => {
     (_, ana) = club_with_fan_and_pump()
-    d = bookmark_of(sync_by(ana, none))
-    for dropped in [`"held":{"pump":0}`, `"held":{"pump":"1:00000000"}`] {
-      _ = bookmark_after(sync_by(ana, d, dropped), "{first_pump}end 0 500")
+    d = bookmark_of(send_sync(ana, "phone"))
+    for dropped in [Given.number(0), :text("1:00000000")] {
+      reply = send_sync(ana, "phone", d, held: [("pump", dropped)])
+      _ = bookmark_after(reply, "{first_pump}end 0 500")
     }
 
     _ = save(ana, "pump", 1, "Prime the pump twice.", topic: "pumps")
-    expect sync_by(ana, d).body.starts_with("patch pump 1 2 pumps routine c1be15e7 ")
-    e = bookmark_after(sync_by(ana, d, `"held":{"pump":"2:c1be15e7"}`), "end 0 500")
-    _ = bookmark_after(sync_by(ana, e), "end 0 500")
+    expect send_sync(ana, "phone", d).body.starts_with("patch pump 1 2 pumps routine c1be15e7 ")
+    edited = send_sync(ana, "phone", d, held: [("pump", :text("2:c1be15e7"))])
+    e = bookmark_after(edited, "end 0 500")
+    _ = bookmark_after(send_sync(ana, "phone", e), "end 0 500")
   })
 }
 
@@ -1109,13 +1096,18 @@ test "a version or a name that the server didn't have isn't remembered once it d
     (admin, ana) = (log_in("admin"), sign_up("ana"))
     _ = save(admin, "large", 0, steps(50))
     for name in ["fan", "pump"] { _ = save(admin, name, 0, "First") }
-    lists = `"held":{"fan":2,"pump":"1:00000000","radio":1},"noticed":{"radio":1}`
-    bookmark = bookmark_of(sync_by(ana, none, lists))
+    held: List<(Text, Given)> = [
+      ("fan", :number(2)),
+      ("pump", :text("1:00000000")),
+      ("radio", :number(1)),
+    ]
+    bookmark = bookmark_of(send_sync(ana, "phone", held: held, noticed: [("radio", 1)]))
 
     _ = save(admin, "fan", 1, "Second")
     _ = save(admin, "radio", 0, "First")
-    expect sync_by(ana, bookmark, `"editing":["large","radio"]`).contains("stale radio 1 conflict")
-    rest = sync_by(ana, bookmark, `"held":{"large":1}`)
+    editing = send_sync(ana, "phone", bookmark, editing: ["large", "radio"])
+    expect editing.contains("stale radio 1 conflict")
+    rest = send_sync(ana, "phone", bookmark, held: [("large", :number(1))])
     expect ["fan 0 2", "pump 0 1", "radio 0 1"].all(frame => rest.contains("whole {frame}"))
   })
 }
@@ -1128,25 +1120,28 @@ fn tv_piece(reason: Str, offset: Int, count: Int) -> Text {
 // Returns the bookmark of a reply that has a piece of `tv`, and a notice of version 3 of `fan`.
 fn begin_tv(admin: TestClient, member: TestClient) -> Text {
   correct_fan(admin)
-  f = bookmark_of(sync_by(member, none))
+  f = bookmark_of(send_sync(member, "phone"))
   _ = save(admin, "tv", 0, "fix ".repeat(250), topic: "tv")
   _ = save(admin, "fan", 2, "Oil it.")
   front = "{tv_piece("routine", 0, 173)}stale fan 3 routine\nend 2 273"
-  bookmark_after(sync_by(member, f, budget: 273), front)
+  bookmark_after(send_sync(member, "phone", f, budget: 273), front)
 }
 
 test "a bookmark covers notices but not pieces, and an urgent notice is repeated" with scenarios {
   with_server(() => {
     (admin, ana) = club_with_fan_and_pump()
     g = begin_tv(admin, ana)
-    begun = `"partial":{"tv":{"from":0,"version":"1:9007ddb2","offset":173}}`
-    _ = bookmark_after(sync_by(ana, g, begun, 273), "{tv_piece("routine", 173, 191)}end 2 273")
-    _ = bookmark_after(sync_by(ana, g, budget: 273), "{tv_piece("routine", 0, 193)}end 2 273")
-    expect sync_by(ana, g, `"noticed":{"fan":0}`, 273).contains("stale fan 3 routine")
+    begun = begun_copy(:text("1:9007ddb2"), 173)
+    resumed = send_sync(ana, "phone", g, budget: 273, partial: [("tv", begun)])
+    _ = bookmark_after(resumed, "{tv_piece("routine", 173, 191)}end 2 273")
+    afresh = send_sync(ana, "phone", g, budget: 273)
+    _ = bookmark_after(afresh, "{tv_piece("routine", 0, 193)}end 2 273")
+    reminded = send_sync(ana, "phone", g, budget: 273, noticed: [("fan", 0)])
+    expect reminded.contains("stale fan 3 routine")
 
     expect mark_urgent(admin, "tv", 1) == 204 and mark_urgent(admin, "fan", 3) == 204
     front = "{tv_piece("urgent", 0, 175)}stale fan 3 urgent\nend 2 273"
-    _ = bookmark_after(sync_by(ana, g, budget: 273), front)
+    _ = bookmark_after(send_sync(ana, "phone", g, budget: 273), front)
   })
 }
 
@@ -1155,8 +1150,8 @@ test "a bookmark that's malformed or isn't the device's is refused, and changes 
   with_server(() => {
     (_, ana) = club_with_fan_and_pump()
     beto = sign_up("beto")
-    g = bookmark_of(sync_by(ana, none))
-    _ = bookmark_of(sync_by(beto, none))
+    g = bookmark_of(send_sync(ana, "phone"))
+    _ = bookmark_of(send_sync(beto, "phone"))
     writes = disk_writes()
     for body in [
       `{"budget":500,"bookmark":"IT"}`.replace("IT", g),
@@ -1167,17 +1162,15 @@ test "a bookmark that's malformed or isn't the device's is refused, and changes 
       expect ana.post("/sync", body).status() == 400
     }
 
-    for name in ["Phone", "", "a".repeat(49)] {
-      expect sync_by(ana, none, name: name).status() == 400
-    }
+    for name in ["Phone", "", "a".repeat(49)] { expect send_sync(ana, name).status() == 400 }
 
     for digits in ["0123456789abcde", "0123456789ABCDEF", "0123456789abcdeg", "{g}0", ""] {
-      expect sync_by(ana, digits).status() == 400
+      expect send_sync(ana, "phone", digits).status() == 400
     }
 
-    expect is_unknown(sync_by(ana, g, name: "laptop")) and is_unknown(sync_by(beto, g))
+    expect is_unknown(send_sync(ana, "laptop", g)) and is_unknown(send_sync(beto, "phone", g))
     expect disk_writes() == writes
-    _ = bookmark_after(sync_by(ana, g), "end 0 500")
+    _ = bookmark_after(send_sync(ana, "phone", g), "end 0 500")
   })
 }
 
@@ -1185,16 +1178,14 @@ test "a fifth device replaces the one that has gone longest without a bookmark" 
   with_server(() => {
     (_, ana) = club_with_fan_and_pump()
     var given = Map<Text, Text>()
-    for name in ["phone", "d1", "d2", "d3"] {
-      given[name] = bookmark_of(sync_by(ana, none, name: name))
-    }
+    for name in ["phone", "d1", "d2", "d3"] { given[name] = bookmark_of(send_sync(ana, name)) }
 
-    _ = bookmark_of(sync_by(ana, given["phone"]))
-    given["d4"] = bookmark_of(sync_by(ana, none, name: "d4"))
+    _ = bookmark_of(send_sync(ana, "phone", given["phone"]))
+    given["d4"] = bookmark_of(send_sync(ana, "d4"))
 
-    expect is_unknown(sync_by(ana, given["d1"], name: "d1"))
+    expect is_unknown(send_sync(ana, "d1", given["d1"]))
     for name in ["d2", "d3", "d4", "phone"] {
-      _ = bookmark_after(sync_by(ana, given[name], name: name), "end 0 500")
+      _ = bookmark_after(send_sync(ana, name, given[name]), "end 0 500")
     }
   })
 }
@@ -1208,14 +1199,14 @@ test "with the disk full, a sync is answered without a bookmark" with scenarios 
 
     set_disk_fault(:full)
     front = "{tv_piece("urgent", 0, 175)}stale fan 3 urgent\nend 2 273"
-    expect sync_by(member, g, budget: 273).body.starts_with(front)
+    expect send_sync(member, "phone", g, budget: 273).body.starts_with(front)
     tv = "whole tv 0 1 tv urgent 9007ddb2 1000\n{"fix ".repeat(250)}\n"
     fan = "whole fan 0 3 fans urgent 2ca7f09c 7\nOil it.\n"
-    expect sync_by(member, g, `"held":{"pump":0}`, 5_000).body
+    expect send_sync(member, "phone", g, budget: 5_000, held: [("pump", :number(0))]).body
       == "{tv}{fan}{first_pump}end 0 5000\n"
 
     set_disk_fault(:ok)
-    _ = bookmark_after(sync_by(member, g, budget: 5_000), "{tv}{fan}end 0 5000")
+    _ = bookmark_after(send_sync(member, "phone", g, budget: 5_000), "{tv}{fan}end 0 5000")
   })
 }
 
@@ -1224,17 +1215,18 @@ test "whatever fails, the bookmark that was sent still works, and so does one th
   set_time_limit(120s)
   with_server(() => {
     (admin, ana) = club_with_fan_and_pump()
-    sent = bookmark_of(sync_by(ana, none))
+    sent = bookmark_of(send_sync(ana, "phone"))
     correct_fan(admin)
-    reply = simulate(() => sync_by(ana, sent))
+    reply = simulate(() => send_sync(ana, "phone", sent))
 
     power_loss()
     start([])
     is_lost = each(true, false)
     if is_lost or reply.end is not :status(200) or reply.body == "{fan_patch}end 0 500\n" {
-      _ = bookmark_after(sync_by(ana, sent), "{fan_patch}end 0 500")
+      _ = bookmark_after(send_sync(ana, "phone", sent), "{fan_patch}end 0 500")
     } else {
-      _ = bookmark_after(sync_by(ana, bookmark_after(reply, "{fan_patch}end 0 500")), "end 0 500")
+      given = bookmark_after(reply, "{fan_patch}end 0 500")
+      _ = bookmark_after(send_sync(ana, "phone", given), "end 0 500")
     }
   })
 }
@@ -1243,13 +1235,15 @@ test "of one device's syncs at the same time, one bookmark is kept, with its own
     with scenarios {
   with_server(() => {
     (admin, ana) = club_with_fan_and_pump()
-    sent = bookmark_of(sync_by(ana, none))
+    sent = bookmark_of(send_sync(ana, "phone"))
     for i in 0..3 { _ = save(admin, "a{i}", 0, steps(20)) }
 
     // The sync at `i` leaves `i + 1` of those articles unfinished, so the last gets `sent` again.
-    replies =
-      simulate(only: [], () => tasks.map_index(3, i => sync_by(ana, sent, budget: 1_156 - 450 * i)))
-    next = replies.map(reply => sync_by(ana, bookmark_of(reply), budget: 5_000))
+    replies = simulate(only: [], () => tasks.map_index(3, i => {
+      send_sync(ana, "phone", sent, budget: 1_156 - 450 * i)
+    }))
+
+    next = replies.map(reply => send_sync(ana, "phone", bookmark_of(reply), budget: 5_000))
     expect next.count(reply => is_unknown(reply)) == 2
     for i, reply in next {
       expect is_unknown(reply) or reply.body.count("whole ") == i + 1
@@ -1262,13 +1256,13 @@ test "devices that sync during an edit each get a bookmark for just what they ha
     (admin, ana) = club_with_fan_and_pump()
     replies = simulate(only: [], () => tasks.map_index(6, i => {
       if i < 5 {
-        sync_by(ana, none, name: "d{i}")
+        send_sync(ana, "d{i}")
       } else {
         save(admin, "fan", 1, "Unplug the fan. Fit a 4 uF capacitor.")
       }
     }))
 
-    next = List.filled_by(5, i => sync_by(ana, bookmark_of(replies[i]), name: "d{i}"))
+    next = List.filled_by(5, i => send_sync(ana, "d{i}", bookmark_of(replies[i])))
     expect next.count(reply => is_unknown(reply)) == 1
     for i, reply in next {
       frames = if replies[i].body.starts_with(first_fan) { fan_patch } else { "" }
@@ -1288,12 +1282,8 @@ fn club_with_tv_and_fan() -> (TestClient, TestClient) {
   (admin, sign_up("ana"))
 }
 
-// `held` is JSON.
-fn sync_from(member: TestClient, held: Str, budget: Int = 500) -> Text {
-  member.post("/sync", "\{\"budget\":{budget},\"held\":{held}}").body
-}
-
-const first_copies = `{"tv":1,"fan":1}`
+const first_copies: List<(Text, Given)> = [("tv", :number(1)), ("fan", :number(1))]
+const only_fan: List<(Text, Given)> = [("fan", :number(1))]
 
 fn oil_fan(admin: TestClient) { _ = save(admin, "fan", 2, "Oil it.") }
 fn third_fan(reason: Str) -> Text { "whole fan 0 3 fans {reason} 2ca7f09c 7\nOil it.\n" }
@@ -1321,9 +1311,9 @@ test "a warning that's malformed or isn't a moderator's is refused, and changes 
     }
 
     expect mark_urgent(admin, "fan", 9, "Hot.") == 404 and mark_urgent(ana, "fan", 3, "Hot.") == 403
-    expect sync_from(ana, first_copies) == "{third_fan("routine")}end 0 500\n"
+    expect send_sync(ana, held: first_copies).body == "{third_fan("routine")}end 0 500\n"
     expect mark_urgent(admin, "fan", 3, "ñ".repeat(100)) == 204
-    expect sync_from(ana, first_copies, 1_000)
+    expect send_sync(ana, budget: 1_000, held: first_copies).body
       == "warn fan 3 {"ñ".repeat(100)}\n{third_fan("urgent")}end 0 1000\n"
   })
 }
@@ -1335,7 +1325,7 @@ test "a warning comes first for a member who lacks the version that was marked" 
   with_server(() => {
     (admin, ana) = club_with_tv_and_fan()
     expect mark_urgent(admin, "fan", 2, burns) == 204
-    expect sync_from(ana, first_copies) == """
+    expect send_sync(ana, held: first_copies).body == """
       warn fan 2 A 2 uF capacitor burns the motor.
       patch fan 1 2 fans urgent 037070ba 12
       [[22,1,"4"]]
@@ -1344,15 +1334,20 @@ test "a warning comes first for a member who lacks the version that was marked" 
       """
 
     whole = "whole fan 0 2 fans urgent 037070ba 37\nUnplug the fan. Fit a 4 uF capacitor.\n"
-    for held in [`{"tv":1}`, `{"tv":1,"fan":"2:00000000"}`] {
-      expect sync_from(ana, held) == "{fan_warning}{whole}end 0 500\n"
+    for reply in [
+      send_sync(ana, held: [("tv", :number(1))]),
+      send_sync(ana, held: [("tv", :number(1)), ("fan", :text("2:00000000"))]),
+    ] {
+      expect reply.body == "{fan_warning}{whole}end 0 500\n"
     }
 
-    expect sync_from(ana, `{"tv":1,"fan":2}`) == "end 0 500\n"
+    expect send_sync(ana, held: [("tv", :number(1)), ("fan", :number(2))]).body == "end 0 500\n"
 
     oil_fan(admin)
-    expect sync_from(ana, first_copies) == "{fan_warning}{third_fan("urgent")}end 0 500\n"
-    expect sync_from(ana, `{"tv":1,"fan":2}`) == "{third_fan("routine")}end 0 500\n"
+    expect send_sync(ana, held: first_copies).body
+      == "{fan_warning}{third_fan("urgent")}end 0 500\n"
+    expect send_sync(ana, held: [("tv", :number(1)), ("fan", :number(2))]).body
+      == "{third_fan("routine")}end 0 500\n"
   })
 }
 
@@ -1370,10 +1365,11 @@ test "warnings come in the order of their articles, out of the budget, and in ev
     (admin, ana) = club_with_tv_and_fan()
     warn_of_both(admin)
     ending = "stale fan 3 urgent\nend 2 500\n"
-    expect sync_from(ana, `{"fan":1}`) == "{both_warnings}{tv_piece("urgent", 0, 347)}{ending}"
+    expect send_sync(ana, held: only_fan).body
+      == "{both_warnings}{tv_piece("urgent", 0, 347)}{ending}"
 
-    lists = `"partial":{"tv":{"from":0,"version":1,"offset":347}},"noticed":{"fan":3}`
-    expect ana.post("/sync", `{"budget":500,"held":{"fan":1},IT}`.replace("IT", lists)).body
+    begun = begun_copy(:number(1), 347)
+    expect send_sync(ana, held: only_fan, partial: [("tv", begun)], noticed: [("fan", 3)]).body
       == "{both_warnings}{tv_piece("urgent", 347, 345)}{ending}"
   })
 }
@@ -1387,11 +1383,11 @@ test "warnings outlast a crash, and a bookmark ends them only with their correct
     start([])
 
     begun = "{both_warnings}{tv_piece("urgent", 0, 347)}stale fan 3 urgent\nend 2 517"
-    a = bookmark_after(sync_by(ana, none, `"held":{"fan":1}`, 517), begun)
+    a = bookmark_after(send_sync(ana, "phone", budget: 517, held: only_fan), begun)
     tv = "whole tv 0 1 tv urgent 9007ddb2 1000\n{"fix ".repeat(250)}\n"
     finished = "{both_warnings}{tv}{third_fan("urgent")}end 0 5000"
-    b = bookmark_after(sync_by(ana, a, budget: 5_000), finished)
-    _ = bookmark_after(sync_by(ana, b), "end 0 500")
+    b = bookmark_after(send_sync(ana, "phone", a, budget: 5_000), finished)
+    _ = bookmark_after(send_sync(ana, "phone", b), "end 0 500")
   })
 }
 
@@ -1402,15 +1398,15 @@ test "a warning is replaced and removed with its mark" with scenarios {
     urgent = "{third_fan("urgent")}end 0 500\n"
     for (version, warning) in [(2, `Use "4 uF".`), (1, "Old.")] {
       expect mark_urgent(admin, "fan", version, warning) == 204
-      expect sync_from(ana, first_copies) == "warn fan 2 Use \"4 uF\".\n{urgent}"
+      expect send_sync(ana, held: first_copies).body == "warn fan 2 Use \"4 uF\".\n{urgent}"
     }
 
     expect mark_urgent(admin, "fan", 3) == 204
-    expect sync_from(ana, first_copies) == urgent
+    expect send_sync(ana, held: first_copies).body == urgent
     expect mark_urgent(admin, "fan", 3, "Oil only.") == 204
-    expect sync_from(ana, first_copies) == "warn fan 3 Oil only.\n{urgent}"
+    expect send_sync(ana, held: first_copies).body == "warn fan 3 Oil only.\n{urgent}"
     expect admin.delete("/articles/fan/urgent").status() == 204
-    expect sync_from(ana, first_copies) == "{third_fan("routine")}end 0 500\n"
+    expect send_sync(ana, held: first_copies).body == "{third_fan("routine")}end 0 500\n"
   })
 }
 
@@ -1425,7 +1421,7 @@ test "a warning arrives just as it was written" with scenarios {
       "end 0 500",
     ] {
       expect mark_urgent(admin, "fan", 2, text) == 204
-      expect sync_from(ana, first_copies).starts_with("warn fan 2 {text}\npatch fan ")
+      expect send_sync(ana, held: first_copies).body.starts_with("warn fan 2 {text}\npatch fan ")
     }
   })
 }
@@ -1436,14 +1432,14 @@ test "a warning that would stop an article from arriving is left out, but not a 
     (admin, ana) = club_with_tv_and_fan()
     long = "!".repeat(200)
     expect mark_urgent(admin, "tv", 1, long) == 204 and mark_urgent(admin, "fan", 2, burns) == 204
-    expect sync_from(ana, `{"fan":1}`, 256)
+    expect send_sync(ana, budget: 256, held: only_fan).body
       == "{fan_warning}{tv_piece("urgent", 0, 130)}stale fan 2 urgent\nend 2 256\n"
 
     // Each of these is the least budget for its warnings.
     for (budget, lines) in [(296, "warn tv 1 {long}\n"), (341, "warn tv 1 {long}\n{fan_warning}")] {
-      expect sync_from(ana, `{"fan":1}`, budget)
+      expect send_sync(ana, budget: budget, held: only_fan).body
         == "{lines}{tv_piece("urgent", 0, 32)}end 2 {budget}\n"
-      expect not sync_from(ana, `{"fan":1}`, budget - 1).starts_with(lines)
+      expect not send_sync(ana, budget: budget - 1, held: only_fan).body.starts_with(lines)
     }
   })
 }
@@ -1456,19 +1452,22 @@ test "a warning is sent if the reply fits with it, to the byte" with scenarios {
     _ = mark_urgent(admin, "fan", 2, long)
     (line, patch) = ("warn fan 2 {long}\n", fan_patch.replace("routine", "urgent"))
     for budget in 273..=280 {
-      reply = sync_from(admin, `{"fan":1}`, budget)
+      reply = send_sync(admin, budget: budget, held: only_fan).body
       expect reply == "{line}{patch}end 0 {budget}\n" and reply.size == 273
     }
 
-    expect sync_from(admin, `{"fan":1}`, 272) == "{patch}end 0 272\n"
-    _ = bookmark_after(sync_by(admin, none, `"held":{"fan":1}`, 290), "{line}{patch}end 0 290")
-    _ = bookmark_after(sync_by(admin, none, `"held":{"fan":1}`, 289), "{patch}end 0 289")
+    expect send_sync(admin, budget: 272, held: only_fan).body == "{patch}end 0 272\n"
+    bookmarked = send_sync(admin, "phone", budget: 290, held: only_fan)
+    _ = bookmark_after(bookmarked, "{line}{patch}end 0 290")
+    _ = bookmark_after(send_sync(admin, "phone", budget: 289, held: only_fan), "{patch}end 0 289")
 
     _ = save(admin, "tv", 0, "fix ".repeat(250), topic: "tv")
     _ = mark_urgent(admin, "tv", 1, long)
-    fullest = sync_from(admin, `{"fan":2}`, 296)
+    fullest = send_sync(admin, budget: 296, held: [("fan", :number(2))]).body
     expect fullest == "warn tv 1 {long}\n{tv_piece("urgent", 0, 32)}end 1 296\n"
-    expect fullest.size == 296 and sync_from(admin, `{"fan":2}`, 295).starts_with("whole tv ")
+    expect fullest.size == 296
+    unwarned = send_sync(admin, budget: 295, held: [("fan", :number(2))]).body
+    expect unwarned.starts_with("whole tv ")
   })
 }
 
@@ -1491,7 +1490,7 @@ test "warnings leave most of the budget to their corrections" with scenarios {
   with_server(() => {
     (admin, lines) = club_with_cookers()
     notices = List.filled_by(6, i => "stale cooker-{i + 1} 1 urgent\n").join("")
-    expect admin.post("/sync", `{"budget":1000}`).body
+    expect send_sync(admin, budget: 1_000).body
       == "{lines[..3].join("")}{cooker_piece(0, 432)}{notices}end 8 1000\n"
 
     var phone = Device {}
@@ -1503,8 +1502,8 @@ test "warnings leave most of the budget to their corrections" with scenarios {
 test "warnings may take all that a finished first frame leaves" with scenarios {
   with_server(() => {
     (admin, lines) = club_with_cookers()
-    body = `{"budget":1100,"partial":{"cooker-0":{"from":0,"version":1,"offset":2550}}}`
-    expect admin.post("/sync", body).body.starts_with("{lines.join("")}{cooker_piece(2_550, 50)}")
+    reply = send_sync(admin, budget: 1_100, partial: [("cooker-0", begun_copy(:number(1), 2_550))])
+    expect reply.body.starts_with("{lines.join("")}{cooker_piece(2_550, 50)}")
   })
 }
 
@@ -1518,7 +1517,7 @@ test "whatever fails, a mark has its own warning, and an acknowledged one is kep
 
     power_loss()
     start([])
-    first_line = "{sync_from(ana, first_copies).cut('\n').0}\n"
+    first_line = "{send_sync(ana, held: first_copies).body.cut('\n').0}\n"
     expect first_line == "warn fan 3 Oil only.\n"
       or (reply.end is not :status(204) and first_line == fan_warning)
   })
@@ -1534,14 +1533,14 @@ test "of marks at the same time, the latest version's wins, and a sync never mix
       if i < 2 {
         "{mark_urgent(admin, "fan", 2 + i, "About {2 + i}")}"
       } else {
-        sync_from(ana, `{"tv":1}`)
+        send_sync(ana, held: [("tv", :number(1))]).body
       }
     }))
 
     rest = "{third_fan("urgent")}end 0 500\n"
     expect replies[..2] == ["204", "204"]
     expect [1, 2, 3].any(version => replies[2] == "warn fan {version} About {version}\n{rest}")
-    expect sync_from(ana, first_copies) == "warn fan 3 About 3\n{rest}"
+    expect send_sync(ana, held: first_copies).body == "warn fan 3 About 3\n{rest}"
   })
 }
 
@@ -1812,8 +1811,8 @@ test "neither a stranger nor a barred member can tell that an article exists" wi
       () => save(ana, "motor", 0, "Oil it."),
     )
     for outsider in [beto, anonymous()] {
-      _ = outsider.post("/sync", `{"budget":256}`)
-      _ = sync_by(outsider, none)
+      _ = send_sync(outsider, budget: 256)
+      _ = send_sync(outsider, "phone")
       _ = outsider.delete("/articles/motor/urgent")
     }
   })
