@@ -14,6 +14,10 @@ import ./club {
 }
 import ./device { Device, Frame, Given, Partial }
 import ./model { Model, without_lost }
+import ./samples {
+  Sample, club_with, fan_1, fan_2, fan_2_patch, fan_3, pump_1, save_sample, tv_1, tv_piece,
+  whole_fan_3, whole_tv,
+}
 
 fn with_server(scenario: fn()) { scenarios.run(main, settings: club.settings, scenario) }
 
@@ -844,7 +848,7 @@ fn headers_after(member: TestClient, offset: Int) -> List<Text> {
 test "a transfer of the text that an urgent rewrite corrects is dropped" with scenarios {
   with_server(() => {
     (admin, ana) = (log_in("admin"), sign_up("ana"))
-    _ = save(admin, "tv", 0, "fix ".repeat(250), topic: "tv")
+    _ = save_sample(admin, tv_1)
     _ = save(admin, "tv", 1, "b".repeat(1_000), topic: "tv")
     expect headers_after(ana, 400) == [
       "whole tv 0 1 tv routine 9007ddb2 400+600/1000 2",
@@ -863,7 +867,7 @@ test "a transfer of the text that an urgent rewrite corrects is dropped" with sc
 test "an uncorrected text is finished if that costs no more than starting again" with scenarios {
   with_server(() => {
     (admin, ana) = (log_in("admin"), sign_up("ana"))
-    _ = save(admin, "tv", 0, "fix ".repeat(250), topic: "tv")
+    _ = save_sample(admin, tv_1)
     _ = save(admin, "tv", 1, "Unplug. {"fix ".repeat(250)}", topic: "tv")
     _ = mark_urgent(admin, "tv", 2)
 
@@ -892,11 +896,9 @@ test "an urgent correction arrives though its article is rewritten before every 
 
 // A restore has lost another version 2, whose CRC was 74763446. Returns a member.
 fn member_of_restored_club() -> TestClient {
-  admin = log_in("admin")
-  _ = save(admin, "fan", 0, "Unplug the fan. Fit a 2 uF capacitor.")
-  _ = save(admin, "fan", 1, "Unplug the fan. Fit a 4 uF capacitor. Never 2 uF.")
+  (admin, ana) = club_with([fan_1, Sample { ..fan_2, text: "{fan_2.text} Never 2 uF." }])
   _ = mark_urgent(admin, "fan", 2)
-  sign_up("ana")
+  ana
 }
 
 const whole_fan = """
@@ -1023,23 +1025,11 @@ fn disk_writes() -> Int { scenarios.count_writes_containing("") }
 
 const first_fan = "whole fan 0 1 fans routine 218aa448 37\nUnplug the fan. Fit a 2 uF capacitor.\n"
 const first_pump = "whole pump 0 1 pumps routine 65b8c74f 15\nPrime the pump.\n"
-const fan_patch = "patch fan 1 2 fans routine 037070ba 12\n[[22,1,\"4\"]]\n"
-
-// Returns the admin and a member.
-fn club_with_fan_and_pump() -> (TestClient, TestClient) {
-  admin = log_in("admin")
-  _ = save(admin, "fan", 0, "Unplug the fan. Fit a 2 uF capacitor.")
-  _ = save(admin, "pump", 0, "Prime the pump.", topic: "pumps")
-  (admin, sign_up("ana"))
-}
-
-fn correct_fan(admin: TestClient) {
-  _ = save(admin, "fan", 1, "Unplug the fan. Fit a 4 uF capacitor.")
-}
+const fan_patch = fan_2_patch("routine")
 
 test "a bookmark stands for what a reply gave, and only a device gets one" with scenarios {
   with_server(() => {
-    (_, ana) = club_with_fan_and_pump()
+    (_, ana) = club_with([fan_1, pump_1])
     writes = disk_writes()
     expect send_sync(ana).body == "{first_fan}{first_pump}end 0 500\n"
     expect disk_writes() == writes
@@ -1053,10 +1043,10 @@ test "a bookmark stands for what a reply gave, and only a device gets one" with 
 
 test "a bookmark can be sent again after lost replies and a crash" with scenarios {
   with_server(() => {
-    (admin, ana) = club_with_fan_and_pump()
+    (admin, ana) = club_with([fan_1, pump_1])
     a = bookmark_of(send_sync(ana, "phone"))
     b = bookmark_of(send_sync(ana, "phone", a))
-    correct_fan(admin)
+    _ = save_sample(admin, fan_2)
     var c = bookmark_after(send_sync(ana, "phone", b), "{fan_patch}end 0 500")
 
     kill()
@@ -1075,7 +1065,7 @@ test "a bookmark can be sent again after lost replies and a crash" with scenario
 
 test "an entry in held replaces the bookmark's, and an edit changes no bookmark" with scenarios {
   with_server(() => {
-    (_, ana) = club_with_fan_and_pump()
+    (_, ana) = club_with([fan_1, pump_1])
     d = bookmark_of(send_sync(ana, "phone"))
     for dropped in [Given.number(0), :text("1:00000000")] {
       reply = send_sync(ana, "phone", d, held: [("pump", dropped)])
@@ -1112,24 +1102,19 @@ test "a version or a name that the server didn't have isn't remembered once it d
   })
 }
 
-fn tv_piece(reason: Str, offset: Int, count: Int) -> Text {
-  text = "fix ".repeat(250)
-  "whole tv 0 1 tv {reason} 9007ddb2 {offset}+{count}/1000\n{text[offset..offset + count]}\n"
-}
-
 // Returns the bookmark of a reply that has a piece of `tv`, and a notice of version 3 of `fan`.
 fn begin_tv(admin: TestClient, member: TestClient) -> Text {
-  correct_fan(admin)
+  _ = save_sample(admin, fan_2)
   f = bookmark_of(send_sync(member, "phone"))
-  _ = save(admin, "tv", 0, "fix ".repeat(250), topic: "tv")
-  _ = save(admin, "fan", 2, "Oil it.")
+  _ = save_sample(admin, tv_1)
+  _ = save_sample(admin, fan_3)
   front = "{tv_piece("routine", 0, 173)}stale fan 3 routine\nend 2 273"
   bookmark_after(send_sync(member, "phone", f, budget: 273), front)
 }
 
 test "a bookmark covers notices but not pieces, and an urgent notice is repeated" with scenarios {
   with_server(() => {
-    (admin, ana) = club_with_fan_and_pump()
+    (admin, ana) = club_with([fan_1, pump_1])
     g = begin_tv(admin, ana)
     begun = begun_copy(:text("1:9007ddb2"), 173)
     resumed = send_sync(ana, "phone", g, budget: 273, partial: [("tv", begun)])
@@ -1148,7 +1133,7 @@ test "a bookmark covers notices but not pieces, and an urgent notice is repeated
 test "a bookmark that's malformed or isn't the device's is refused, and changes nothing"
     with scenarios {
   with_server(() => {
-    (_, ana) = club_with_fan_and_pump()
+    (_, ana) = club_with([fan_1, pump_1])
     beto = sign_up("beto")
     g = bookmark_of(send_sync(ana, "phone"))
     _ = bookmark_of(send_sync(beto, "phone"))
@@ -1176,7 +1161,7 @@ test "a bookmark that's malformed or isn't the device's is refused, and changes 
 
 test "a fifth device replaces the one that has gone longest without a bookmark" with scenarios {
   with_server(() => {
-    (_, ana) = club_with_fan_and_pump()
+    (_, ana) = club_with([fan_1, pump_1])
     var given = Map<Text, Text>()
     for name in ["phone", "d1", "d2", "d3"] { given[name] = bookmark_of(send_sync(ana, name)) }
 
@@ -1192,7 +1177,7 @@ test "a fifth device replaces the one that has gone longest without a bookmark" 
 
 test "with the disk full, a sync is answered without a bookmark" with scenarios {
   with_server(() => {
-    (admin, ana) = club_with_fan_and_pump()
+    (admin, ana) = club_with([fan_1, pump_1])
     member = each(ana, admin)
     g = begin_tv(admin, member)
     expect mark_urgent(admin, "tv", 1) == 204 and mark_urgent(admin, "fan", 3) == 204
@@ -1200,8 +1185,7 @@ test "with the disk full, a sync is answered without a bookmark" with scenarios 
     set_disk_fault(:full)
     front = "{tv_piece("urgent", 0, 175)}stale fan 3 urgent\nend 2 273"
     expect send_sync(member, "phone", g, budget: 273).body.starts_with(front)
-    tv = "whole tv 0 1 tv urgent 9007ddb2 1000\n{"fix ".repeat(250)}\n"
-    fan = "whole fan 0 3 fans urgent 2ca7f09c 7\nOil it.\n"
+    (tv, fan) = (whole_tv("urgent"), whole_fan_3("urgent"))
     expect send_sync(member, "phone", g, budget: 5_000, held: [("pump", :number(0))]).body
       == "{tv}{fan}{first_pump}end 0 5000\n"
 
@@ -1214,9 +1198,9 @@ test "whatever fails, the bookmark that was sent still works, and so does one th
     with scenarios {
   set_time_limit(120s)
   with_server(() => {
-    (admin, ana) = club_with_fan_and_pump()
+    (admin, ana) = club_with([fan_1, pump_1])
     sent = bookmark_of(send_sync(ana, "phone"))
-    correct_fan(admin)
+    _ = save_sample(admin, fan_2)
     reply = simulate(() => send_sync(ana, "phone", sent))
 
     power_loss()
@@ -1234,7 +1218,7 @@ test "whatever fails, the bookmark that was sent still works, and so does one th
 test "of one device's syncs at the same time, one bookmark is kept, with its own meaning"
     with scenarios {
   with_server(() => {
-    (admin, ana) = club_with_fan_and_pump()
+    (admin, ana) = club_with([fan_1, pump_1])
     sent = bookmark_of(send_sync(ana, "phone"))
     for i in 0..3 { _ = save(admin, "a{i}", 0, steps(20)) }
 
@@ -1253,13 +1237,9 @@ test "of one device's syncs at the same time, one bookmark is kept, with its own
 
 test "devices that sync during an edit each get a bookmark for just what they have" with scenarios {
   with_server(() => {
-    (admin, ana) = club_with_fan_and_pump()
+    (admin, ana) = club_with([fan_1, pump_1])
     replies = simulate(only: [], () => tasks.map_index(6, i => {
-      if i < 5 {
-        send_sync(ana, "d{i}")
-      } else {
-        save(admin, "fan", 1, "Unplug the fan. Fit a 4 uF capacitor.")
-      }
+      if i < 5 { send_sync(ana, "d{i}") } else { save_sample(admin, fan_2) }
     }))
 
     next = List.filled_by(5, i => send_sync(ana, "d{i}", bookmark_of(replies[i])))
@@ -1273,26 +1253,14 @@ test "devices that sync during an edit each get a bookmark for just what they ha
 
 // ## Warnings
 
-// Returns the admin and a member. `fan` has two versions.
-fn club_with_tv_and_fan() -> (TestClient, TestClient) {
-  admin = log_in("admin")
-  _ = save(admin, "tv", 0, "fix ".repeat(250), topic: "tv")
-  _ = save(admin, "fan", 0, "Unplug the fan. Fit a 2 uF capacitor.")
-  correct_fan(admin)
-  (admin, sign_up("ana"))
-}
-
 const first_copies: List<(Text, Given)> = [("tv", :number(1)), ("fan", :number(1))]
 const only_fan: List<(Text, Given)> = [("fan", :number(1))]
-
-fn oil_fan(admin: TestClient) { _ = save(admin, "fan", 2, "Oil it.") }
-fn third_fan(reason: Str) -> Text { "whole fan 0 3 fans {reason} 2ca7f09c 7\nOil it.\n" }
 
 test "a warning that's malformed or isn't a moderator's is refused, and changes nothing"
     with scenarios {
   with_server(() => {
-    (admin, ana) = club_with_tv_and_fan()
-    oil_fan(admin)
+    (admin, ana) = club_with([tv_1, fan_1, fan_2])
+    _ = save_sample(admin, fan_3)
     for bad in [
       `""`,
       "null",
@@ -1311,10 +1279,10 @@ test "a warning that's malformed or isn't a moderator's is refused, and changes 
     }
 
     expect mark_urgent(admin, "fan", 9, "Hot.") == 404 and mark_urgent(ana, "fan", 3, "Hot.") == 403
-    expect send_sync(ana, held: first_copies).body == "{third_fan("routine")}end 0 500\n"
+    expect send_sync(ana, held: first_copies).body == "{whole_fan_3("routine")}end 0 500\n"
     expect mark_urgent(admin, "fan", 3, "ñ".repeat(100)) == 204
     expect send_sync(ana, budget: 1_000, held: first_copies).body
-      == "warn fan 3 {"ñ".repeat(100)}\n{third_fan("urgent")}end 0 1000\n"
+      == "warn fan 3 {"ñ".repeat(100)}\n{whole_fan_3("urgent")}end 0 1000\n"
   })
 }
 
@@ -1323,7 +1291,7 @@ const fan_warning = "warn fan 2 A 2 uF capacitor burns the motor.\n"
 
 test "a warning comes first for a member who lacks the version that was marked" with scenarios {
   with_server(() => {
-    (admin, ana) = club_with_tv_and_fan()
+    (admin, ana) = club_with([tv_1, fan_1, fan_2])
     expect mark_urgent(admin, "fan", 2, burns) == 204
     expect send_sync(ana, held: first_copies).body == """
       warn fan 2 A 2 uF capacitor burns the motor.
@@ -1343,11 +1311,11 @@ test "a warning comes first for a member who lacks the version that was marked" 
 
     expect send_sync(ana, held: [("tv", :number(1)), ("fan", :number(2))]).body == "end 0 500\n"
 
-    oil_fan(admin)
+    _ = save_sample(admin, fan_3)
     expect send_sync(ana, held: first_copies).body
-      == "{fan_warning}{third_fan("urgent")}end 0 500\n"
+      == "{fan_warning}{whole_fan_3("urgent")}end 0 500\n"
     expect send_sync(ana, held: [("tv", :number(1)), ("fan", :number(2))]).body
-      == "{third_fan("routine")}end 0 500\n"
+      == "{whole_fan_3("routine")}end 0 500\n"
   })
 }
 
@@ -1355,14 +1323,14 @@ const both_warnings = "warn tv 1 ¡Alta tensión!\n{fan_warning}"
 
 fn warn_of_both(admin: TestClient) {
   expect mark_urgent(admin, "fan", 2, burns) == 204
-  oil_fan(admin)
+  _ = save_sample(admin, fan_3)
   expect mark_urgent(admin, "tv", 1, "¡Alta tensión!") == 204
 }
 
 test "warnings come in the order of their articles, out of the budget, and in every sync"
     with scenarios {
   with_server(() => {
-    (admin, ana) = club_with_tv_and_fan()
+    (admin, ana) = club_with([tv_1, fan_1, fan_2])
     warn_of_both(admin)
     ending = "stale fan 3 urgent\nend 2 500\n"
     expect send_sync(ana, held: only_fan).body
@@ -1377,15 +1345,14 @@ test "warnings come in the order of their articles, out of the budget, and in ev
 test "warnings outlast a crash, and a bookmark ends them only with their corrections"
     with scenarios {
   with_server(() => {
-    (admin, ana) = club_with_tv_and_fan()
+    (admin, ana) = club_with([tv_1, fan_1, fan_2])
     warn_of_both(admin)
     if each(true, false) { kill() } else { power_loss() }
     start([])
 
     begun = "{both_warnings}{tv_piece("urgent", 0, 347)}stale fan 3 urgent\nend 2 517"
     a = bookmark_after(send_sync(ana, "phone", budget: 517, held: only_fan), begun)
-    tv = "whole tv 0 1 tv urgent 9007ddb2 1000\n{"fix ".repeat(250)}\n"
-    finished = "{both_warnings}{tv}{third_fan("urgent")}end 0 5000"
+    finished = "{both_warnings}{whole_tv("urgent")}{whole_fan_3("urgent")}end 0 5000"
     b = bookmark_after(send_sync(ana, "phone", a, budget: 5_000), finished)
     _ = bookmark_after(send_sync(ana, "phone", b), "end 0 500")
   })
@@ -1393,9 +1360,9 @@ test "warnings outlast a crash, and a bookmark ends them only with their correct
 
 test "a warning is replaced and removed with its mark" with scenarios {
   with_server(() => {
-    (admin, ana) = club_with_tv_and_fan()
+    (admin, ana) = club_with([tv_1, fan_1, fan_2])
     warn_of_both(admin)
-    urgent = "{third_fan("urgent")}end 0 500\n"
+    urgent = "{whole_fan_3("urgent")}end 0 500\n"
     for (version, warning) in [(2, `Use "4 uF".`), (1, "Old.")] {
       expect mark_urgent(admin, "fan", version, warning) == 204
       expect send_sync(ana, held: first_copies).body == "warn fan 2 Use \"4 uF\".\n{urgent}"
@@ -1406,13 +1373,13 @@ test "a warning is replaced and removed with its mark" with scenarios {
     expect mark_urgent(admin, "fan", 3, "Oil only.") == 204
     expect send_sync(ana, held: first_copies).body == "warn fan 3 Oil only.\n{urgent}"
     expect admin.delete("/articles/fan/urgent").status() == 204
-    expect send_sync(ana, held: first_copies).body == "{third_fan("routine")}end 0 500\n"
+    expect send_sync(ana, held: first_copies).body == "{whole_fan_3("routine")}end 0 500\n"
   })
 }
 
 test "a warning arrives just as it was written" with scenarios {
   with_server(() => {
-    (admin, ana) = club_with_tv_and_fan()
+    (admin, ana) = club_with([tv_1, fan_1, fan_2])
     for text in [
       " ",
       "  Hot.  ",
@@ -1429,7 +1396,7 @@ test "a warning arrives just as it was written" with scenarios {
 test "a warning that would stop an article from arriving is left out, but not a shorter one"
     with scenarios {
   with_server(() => {
-    (admin, ana) = club_with_tv_and_fan()
+    (admin, ana) = club_with([tv_1, fan_1, fan_2])
     long = "!".repeat(200)
     expect mark_urgent(admin, "tv", 1, long) == 204 and mark_urgent(admin, "fan", 2, burns) == 204
     expect send_sync(ana, budget: 256, held: only_fan).body
@@ -1446,11 +1413,10 @@ test "a warning that would stop an article from arriving is left out, but not a 
 
 test "a warning is sent if the reply fits with it, to the byte" with scenarios {
   with_server(() => {
-    (admin, long) = (log_in("admin"), "x".repeat(200))
-    _ = save(admin, "fan", 0, "Unplug the fan. Fit a 2 uF capacitor.")
-    correct_fan(admin)
+    (admin, _) = club_with([fan_1, fan_2])
+    long = "x".repeat(200)
     _ = mark_urgent(admin, "fan", 2, long)
-    (line, patch) = ("warn fan 2 {long}\n", fan_patch.replace("routine", "urgent"))
+    (line, patch) = ("warn fan 2 {long}\n", fan_2_patch("urgent"))
     for budget in 273..=280 {
       reply = send_sync(admin, budget: budget, held: only_fan).body
       expect reply == "{line}{patch}end 0 {budget}\n" and reply.size == 273
@@ -1461,7 +1427,7 @@ test "a warning is sent if the reply fits with it, to the byte" with scenarios {
     _ = bookmark_after(bookmarked, "{line}{patch}end 0 290")
     _ = bookmark_after(send_sync(admin, "phone", budget: 289, held: only_fan), "{patch}end 0 289")
 
-    _ = save(admin, "tv", 0, "fix ".repeat(250), topic: "tv")
+    _ = save_sample(admin, tv_1)
     _ = mark_urgent(admin, "tv", 1, long)
     fullest = send_sync(admin, budget: 296, held: [("fan", :number(2))]).body
     expect fullest == "warn tv 1 {long}\n{tv_piece("urgent", 0, 32)}end 1 296\n"
@@ -1510,9 +1476,9 @@ test "warnings may take all that a finished first frame leaves" with scenarios {
 test "whatever fails, a mark has its own warning, and an acknowledged one is kept" with scenarios {
   set_time_limit(120s)
   with_server(() => {
-    (admin, ana) = club_with_tv_and_fan()
+    (admin, ana) = club_with([tv_1, fan_1, fan_2])
     _ = mark_urgent(admin, "fan", 2, burns)
-    oil_fan(admin)
+    _ = save_sample(admin, fan_3)
     reply = simulate(() => admin.put("/articles/fan/urgent", `{"version":3,"warning":"Oil only."}`))
 
     power_loss()
@@ -1526,8 +1492,8 @@ test "whatever fails, a mark has its own warning, and an acknowledged one is kep
 test "of marks at the same time, the latest version's wins, and a sync never mixes two"
     with scenarios {
   with_server(() => {
-    (admin, ana) = club_with_tv_and_fan()
-    oil_fan(admin)
+    (admin, ana) = club_with([tv_1, fan_1, fan_2])
+    _ = save_sample(admin, fan_3)
     _ = mark_urgent(admin, "fan", 1, "About 1")
     replies = simulate(only: [], () => tasks.map_index(3, i => {
       if i < 2 {
@@ -1537,7 +1503,7 @@ test "of marks at the same time, the latest version's wins, and a sync never mix
       }
     }))
 
-    rest = "{third_fan("urgent")}end 0 500\n"
+    rest = "{whole_fan_3("urgent")}end 0 500\n"
     expect replies[..2] == ["204", "204"]
     expect [1, 2, 3].any(version => replies[2] == "warn fan {version} About {version}\n{rest}")
     expect send_sync(ana, held: first_copies).body == "warn fan 3 About 3\n{rest}"
