@@ -1611,25 +1611,6 @@ fn fresh_frame(member: TestClient, book: Model, name: Str, held: Int) -> Frame {
   sync_device(member, edit trial, 1 << 20).frames.filter(frame => frame.name == name)[0]
 }
 
-fn price(frame: Frame) -> Int { "{frame.from}{frame.total}".size + frame.total }
-
-// Leaves out the pieces of any version that's further from the latest than the device's copy is, if
-// starting afresh halves the payload, and those of an uncorrected text that would cost more in all.
-fn without_setbacks(member: TestClient, book: Model, phone: Device) -> Device {
-  var pieces = copy phone.pieces
-  pieces.retain((name, begun) => {
-    if begun.version == book.history(name).size { return true }
-    fresh = fresh_frame(member, book, name, phone.copies.get(name)?.version else 0)
-    following = fresh_frame(member, book, name, begun.version)
-    delays_correction = book.is_uncorrected(name, begun.version)
-      and fresh.size < book.size_of_rest(name, begun) + following.size
-    halves = 2 * fresh.total <= begun.total or fresh.total <= 2
-    (price(following) <= price(fresh) or not halves) and not delays_correction
-  })
-
-  Device { ..phone, pieces }
-}
-
 fn frames_and_notices(body: [u8]) -> [u8] { body[..body[..body.size - 1].find_last('\n') else 0] }
 
 // A budget under 256 is refused, and one of fewer digits leaves a byte more for warnings. So near
@@ -1646,14 +1627,16 @@ fn check_like_listing(member: TestClient, phone: Device, budget: Int, body: [u8]
 
 // Returns the reply's body.
 fn checked_sync(member: TestClient, book: Model, edit phone: Device, budget: Int) -> List<u8> {
-  before = without_setbacks(member, book, without_lost(phone))
+  before = book.without_restarts(without_lost(phone), (name, held) => {
+    fresh_frame(member, book, name, held)
+  })
+
   reply = member.post("/sync", phone.request(budget))
   expect reply.status() == 200
   body = reply.bytes()
   if phone.name is not none { check_like_listing(member, phone, budget, body) }
   received = phone.receive(body, budget)
-  unused = budget - body.size + "end {received.left} {budget}\n".size
-  book.check_sync(before, without_lost(phone), received, budget, unused)
+  book.check_sync(before, without_lost(phone), received, budget)
   body
 }
 

@@ -1,5 +1,5 @@
-// A slow, plain handbook, written from SPEC.md and NOTES.md. It says what one member's device
-// should get, and calls none of the server's code.
+// A slow, plain handbook, written from SPEC.md, README.md and NOTES.md. It says what one member's
+// device should get, and calls none of the server's code.
 import ./device { Device, Frame, Pieces, Received }
 
 pub data Edit { name: Text, topic: Text, text: Text }
@@ -56,12 +56,30 @@ pub fn Model.due(self, phone: Device) -> List<(Text, Text)> {
   due
 }
 
-pub fn Model.is_uncorrected(self, name: Str, version: Int) -> Bool {
-  lacks_one(@urgent, name, version)
+// Leaves out the pieces of each transfer that has to start again for an undo or a correction.
+// `check_progress` then allows no other restart but a shortcut. The model can't find patches, so it
+// asks `fresh_frame` for the frame that a device with just that version of an article would get.
+pub fn Model.without_restarts(self, phone: Device, fresh_frame: fn(Str, Int) -> Frame) -> Device {
+  var pieces = copy phone.pieces
+  pieces.retain((name, begun) => {
+    if begun.version == @history(name).size { return true }
+    fresh = fresh_frame(name, phone.copies.get(name)?.version else 0)
+    following = fresh_frame(name, begun.version)
+    for_undo =
+      price(fresh) < price(following) and (2 * fresh.total <= begun.total or fresh.total <= 2)
+    for_correction = lacks_one(@urgent, name, begun.version)
+      and fresh.size < @size_of_rest(name, begun) + following.size
+    not for_undo and not for_correction
+  })
+
+  Device { ..phone, pieces }
 }
 
+// The bytes that tell two frames of one version apart, but for the REASON that each device got.
+fn price(frame: Frame) -> Int { "{frame.from}{frame.total}".size + frame.total }
+
 // The size of the frame that finishes a transfer of an uncorrected text.
-pub fn Model.size_of_rest(self, name: Str, begun: Pieces) -> Int {
+fn Model.size_of_rest(self, name: Str, begun: Pieces) -> Int {
   history = @history(name)
   left = begun.total - begun.bytes.size
   range = if left == begun.total { "{left}" } else { "{begun.bytes.size}+{left}/{begun.total}" }
@@ -73,16 +91,8 @@ fn lacks_one(versions: [(Text, Int)], name: Str, held: Int) -> Bool {
   versions.any(((of, version)) => of == name and version > held)
 }
 
-// Checks one sync, given the device as it was before and after. `unused` is what the warnings, the
-// frames and the notices left of the budget.
-pub fn Model.check_sync(
-  self,
-  before: Device,
-  after: Device,
-  received: Received,
-  budget: Int,
-  unused: Int,
-) {
+// Checks one sync, given the device as it was before and after.
+pub fn Model.check_sync(self, before: Device, after: Device, received: Received, budget: Int) {
   due = @due(before)
   var served = received.frames.map(frame => (frame.name, frame.reason))
   served.dedup()
@@ -97,10 +107,11 @@ pub fn Model.check_sync(
 
   for frame in received.frames { expect frame.latest == @history(frame.name).size }
 
+  max_size = if before.name is none { budget } else { budget - 17 }  // A bookmark takes 17 bytes.
   @check_copies(after)
-  check_warnings(@warnings_owed(due), received, due.size, budget, unused)
+  check_warnings(@warnings_owed(due), received, due.size, budget, max_size)
   check_progress(before, received)
-  check_notices(@notices_owed(before, due[served.size..]), received, unused)
+  check_notices(@notices_owed(before, due[served.size..]), received, max_size)
 }
 
 pub fn Model.check_copies(self, phone: Device) {
@@ -132,28 +143,25 @@ fn Model.warnings_owed(self, due: [(Text, Text)]) -> List<Text> {
 
 // Each warning is sent in its turn, unless it would leave the first frame too little room, or would
 // take the later lines past a quarter of the budget while that frame is unfinished.
-fn check_warnings(owed: [Text], received: Received, due: Int, budget: Int, unused: Int) {
+fn check_warnings(owed: [Text], received: Received, due: Int, budget: Int, max_size: Int) {
   first = received.frames.first() else {
     expect received.warnings.is_empty()
     return
   }
 
-  spent = received.warnings.sum(line => line.size)
-    + received.frames.sum(frame => frame.size)
-    + received.stale.sum(notice => "stale {notice}\n".size)
-  (space, rest) = (unused + spent, first.total - first.start)
+  rest = first.total - first.start
   var expected = List<Text>()
   for line in owed {
     tried = expected + [line]
-    room = space - tried.sum(each => each.size)
+    room = max_size - tried.sum(each => each.size)
     finishes = size_alone(first, rest, due, budget) <= room
     advances = size_alone(first, min(rest, 32), due, budget) <= room
-    if finishes or (advances and tried[1..].sum(each => each.size) <= space / 4) {
+    if finishes or (advances and tried[1..].sum(each => each.size) <= max_size / 4) {
       expected.push(line)
     }
   }
 
-  if expected.sum(line => line.size) - (expected.first()?.size else 0) > space / 4 {
+  if expected.sum(line => line.size) - (expected.first()?.size else 0) > max_size / 4 {
     expect first.count == rest
   }
 
@@ -186,12 +194,13 @@ fn Model.notices_owed(self, phone: Device, waiting: [(Text, Text)]) -> List<Text
 }
 
 // The notices are the first of those that are owed, and as many as there was room for.
-fn check_notices(owed: [Text], received: Received, unused: Int) {
+fn check_notices(owed: [Text], received: Received, max_size: Int) {
   used = received.stale.sum(notice => "stale {notice}\n".size)
   room = if received.frames.last() is some(piece) and piece.start + piece.count < piece.total {
     min((piece.count + used) / 4, piece.count + used - 32)
   } else {
-    used + unused - "end 5000 1048576\n".size
+    front = received.warnings.sum(line => line.size) + received.frames.sum(frame => frame.size)
+    max_size - front - "end 5000 1048576\n".size
   }
 
   var expected = copy owed
