@@ -9,8 +9,7 @@ import server/scenarios {
 }
 import server/two_worlds
 import ./club {
-  begun_copy, invite, join, log_in, mark_urgent, save, send_sync, set_standing, sign_up, steps,
-  sync_device, try_log_in,
+  begun_copy, log_in, mark_urgent, save, send_sync, set_standing, sign_up, steps, sync_device,
 }
 import ./device { Device, Frame, Given, Partial }
 import ./model { Model, without_lost }
@@ -19,154 +18,7 @@ import ./samples {
   whole_fan_3, whole_tv,
 }
 
-fn with_server(scenario: fn()) { scenarios.run(main, settings: club.settings, scenario) }
-
-// ## Members
-
-test "an invitation lets in one member, even if several use it at once" with scenarios {
-  with_server(() => {
-    expect join("eva", "guessed").status() == 403 and join("admin", "guessed").status() == 403
-    code = invite(log_in("admin"))
-    statuses = simulate(only: [], () => tasks.map_index(2, i => join("ana{i}", code).status()))
-    expect statuses.sorted() == [201, 403]
-  })
-}
-
-test "an invitation ends after 30 days, or when its maker is no longer a moderator" with scenarios {
-  with_server(() => {
-    (admin, ana) = (log_in("admin"), sign_up("ana"))
-    expect ana.post("/invitations", "").status() == 403
-    expect set_standing(admin, "ana", "moderator") == 204
-    (from_ana, early, late) = (invite(ana), invite(admin), invite(admin))
-
-    expect set_standing(admin, "ana", "member") == 204
-    expect join("beto", from_ana).status() == 403
-    wait(29 * day)
-    expect join("beto", early).status() == 201
-    wait(day)
-    expect join("cary", late).status() == 403
-  })
-}
-
-test "a moderator can bar a member and let them back, but can't bar the admin" with scenarios {
-  with_server(() => {
-    (ana, beto) = (sign_up("ana"), sign_up("beto"))
-    expect set_standing(beto, "beto", "moderator") == 403
-    expect set_standing(log_in("admin"), "ana", "moderator") == 204
-    expect set_standing(ana, "admin", "barred") == 403
-
-    expect set_standing(ana, "beto", "barred") == 204
-    expect save(beto, "motor", 0, "Kick it.").status() == 401
-    expect set_standing(ana, "beto", "member") == 204
-    expect save(log_in("beto"), "motor", 0, "Oil it.").status() == 200
-  })
-}
-
-test "only the admin can make a moderator" with scenarios {
-  with_server(() => {
-    (admin, ana, beto) = (log_in("admin"), sign_up("ana"), sign_up("beto"))
-    expect set_standing(admin, "ana", "moderator") == 204
-    for name in ["beto", "ana", "admin", "nobody"] {
-      expect set_standing(ana, name, "moderator") == 403
-    }
-
-    expect beto.post("/invitations", "").status() == 403
-
-    expect set_standing(ana, "beto", "barred") == 204
-    expect set_standing(ana, "beto", "moderator") == 403
-    expect anonymous().post("/login", "name=beto&password=beto+password", :form).status() == 403
-    expect set_standing(ana, "beto", "member") == 204
-    expect log_in("beto").post("/invitations", "").status() == 403
-
-    expect set_standing(admin, "beto", "moderator") == 204
-    expect log_in("beto").post("/invitations", "").status() == 201
-  })
-}
-
-test "a barred moderator whom another reinstates is an ordinary member" with scenarios {
-  with_server(() => {
-    (admin, ana, _) = (log_in("admin"), sign_up("ana"), sign_up("beto"))
-    for name in ["ana", "beto"] { expect set_standing(admin, name, "moderator") == 204 }
-    expect set_standing(admin, "beto", "barred") == 204
-
-    expect set_standing(ana, "beto", "moderator") == 403
-    expect set_standing(ana, "beto", "member") == 204
-    expect log_in("beto").post("/invitations", "").status() == 403
-  })
-}
-
-test "a member whose name looks like an address can be barred" with scenarios {
-  with_server(() => {
-    (admin, luis) = (log_in("admin"), sign_up("luis"))
-    earlier = [("m@rio", sign_up("m@rio")), ("an@", sign_up("an@"))]
-    expect set_standing(admin, "luis", "moderator") == 204
-    start([])
-
-    ana = sign_up("ana@club.example")
-    for body in [`{"standing":"moderator"}`, `{"standing":"barred"}`] {
-      expect admin.put("/members/ana@club.example", body).status() == 204
-    }
-
-    expect save(ana, "motor", 0, "Kick it.").status() == 401
-    expect try_log_in("ana@club.example").status() == 403
-    for (name, member) in earlier {
-      expect set_standing(luis, name, "barred") == 204
-      expect save(member, "motor", 0, "Kick it.").status() == 401
-    }
-
-    expect set_standing(admin, "nobody@club.example", "barred") == 404
-  })
-}
-
-test "every name that can join can be given every standing" with scenarios {
-  set_time_limit(120s)
-  with_server(() => {
-    admin = log_in("admin")
-    marks = " !\"#$%&'()*+,-./:;<=>?@[\\]^_`\{|}~Ñİß＠\u{ff0f}\u{301}".char_list()
-    names = marks.map(mark => "a{mark}b")
-      + marks.map(mark => "c{mark}d@club.example")
-      + [".", "..", "...", "%2e%2e", "%2F", "@", "@ana", "ñ".repeat(32), "@".repeat(64)]
-    for name in names {
-      joined = join(name, invite(admin), password: "a long password")
-      if name.has('/') or name is "." | ".." {
-        expect joined.text_at("error") == "bad_name"
-        continue
-      }
-
-      member = scenarios.as_user(name).with_login(joined)
-      for (standing, status) in [("moderator", 201), ("member", 403), ("barred", 401)] {
-        expect set_standing(admin, name, standing) == 204
-        expect member.post("/invitations", "").status() == status
-      }
-    }
-  })
-}
-
-fn start_with_admin(name: Str) {
-  start(["ADMIN_NAME={name}", "ADMIN_PASSWORD={name} password"])
-}
-
-test "a later admin can bar an earlier one, who stays barred" with scenarios {
-  with_server(() => {
-    (admin, ana) = (log_in("admin"), sign_up("ana"))
-    expect set_standing(admin, "ana", "moderator") == 204
-    start_with_admin("rosa")
-    rosa = log_in("rosa")
-    expect set_standing(admin, "rosa", "barred") == 403
-    expect set_standing(ana, "admin", "barred") == 403
-    expect set_standing(rosa, "admin", "barred") == 204
-    for _ in 0..2 {
-      expect admin.post("/invitations", "").status() == 401 and try_log_in("admin").status() == 403
-      start_with_admin("admin")
-    }
-
-    start_with_admin("pepe")
-    pepe = log_in("pepe")
-    expect set_standing(rosa, "pepe", "barred") == 403
-    expect set_standing(pepe, "rosa", "barred") == 204
-    expect set_standing(pepe, "ana", "moderator") == 204
-  })
-}
+pub fn with_server(scenario: fn()) { scenarios.run(main, settings: club.settings, scenario) }
 
 // Earlier releases gave every admin the same role.
 fn add_old_admin() {
@@ -180,179 +32,9 @@ fn main_after_old_admin() -> u8 {
   main()
 }
 
-test "a new admin can bar each of those from an earlier release" with scenarios {
-  scenarios.run(main_after_old_admin, autostart: false, () => {
-    for name in ["admin", "rosa"] { start(["OLD_NAME={name}", "OLD_PASSWORD={name} password"]) }
-    expect set_standing(log_in("admin"), "rosa", "barred") == 403
-
-    start_with_admin("pepe")
-    for name in ["admin", "rosa"] {
-      expect set_standing(log_in(name), "pepe", "barred") == 403
-      expect set_standing(log_in("pepe"), name, "barred") == 204
-    }
-  })
-}
-
-const candidates: List<Text> = ["admin", "rosa", "pepe@club.example", "luis", "ana"]
-
-type Candidate = Int where 0 <= it <= 4
-type Standing = moderator | member | barred
-type ClubEvent = restart(admin: Candidate) | set(by: Candidate, of: Candidate, Standing)
-type ClubEvents = List<ClubEvent> where it.size <= 20
-
-// `admins` has those who still are, from the earliest. `standings` has everyone else.
-data Roster { admins: List<Text>, standings: Map<Text, Standing> }
-
-fn Roster.has(self, name: Str) -> Bool { @admins.has(name) or @standings.has(name) }
-
-fn Roster.may_set(self, by: Str, of: Str, standing: Standing) -> Bool {
-  if @admins.find(by) is some(place) { return not @admins[place..].has(of) }
-  @standings[by] is :moderator
-    and standing is not :moderator
-    and @standings.get(of) is some(:member | :barred)
-}
-
-fn take_event(event: ClubEvent, edit roster: Roster) {
-  match event {
-    :restart(admin) => {
-      start_with_admin(candidates[admin])
-      if not roster.has(candidates[admin]) { roster.admins.push(candidates[admin]) }
-    }
-    :set(caller, target, standing) => {
-      (by, of) = (candidates[caller], candidates[target])
-      if not roster.has(by) or not roster.has(of) { return }
-      if roster.standings.get(by) is some(:barred) {
-        expect try_log_in(by).status() == 403
-      } else if roster.may_set(by, of, standing) {
-        expect set_standing(log_in(by), of, standing.name) == 204
-        roster.admins.retain(name => name != of)
-        roster.standings[of] = standing
-      } else {
-        expect set_standing(log_in(by), of, standing.name) == 403
-      }
-    }
-  }
-}
-
-test "whatever has gone before, the newest admin can bar everyone else" (events: ClubEvents)
-    with scenarios {
-  set_time_limit(120s)
-  with_server(() => {
-    _ = sign_up("ana")
-    var roster = Roster { admins: ["admin"], standings: Map.of_pairs([("ana", Standing.member)]) }
-    for event in events { take_event(event, edit roster) }
-
-    newest = copy roster.admins[roster.admins.size - 1]
-    for by in 0..candidates.size {
-      take_event(:set(by, candidates.find(newest) else panic("a candidate"), :barred), edit roster)
-    }
-
-    for name in candidates.filter(name => roster.has(name) and name != newest) {
-      expect set_standing(log_in(newest), name, "barred") == 204
-      expect try_log_in(name).status() == 403
-    }
-  })
-}
-
-// ## Editing
-
-test "an edit has to start from the latest version" with scenarios {
-  with_server(() => {
-    (ana, beto) = (sign_up("ana"), sign_up("beto"))
-    expect save(ana, "motor", 0, "Oil it.").int_at("version") == 1
-    expect save(beto, "motor", 0, "Kick it.").status() == 409
-
-    kill()
-    start([])
-    expect save(beto, "motor", 1, "Oil it well.").int_at("version") == 2
-  })
-}
-
-test "of edits to one version at the same time, only one is saved" with scenarios {
-  with_server(() => {
-    people = [sign_up("ana"), sign_up("beto"), sign_up("cary")]
-    statuses = simulate(only: [], () => tasks.map_index(3, i => {
-      save(people[i], "motor", 0, "Text {i}").status()
-    }))
-
-    expect statuses.sorted() == [200, 409, 409]
-  })
-}
-
-test "each version can be read, with its author and topic" with scenarios {
-  with_server(() => {
-    (ana, beto) = (sign_up("ana"), sign_up("beto"))
-    _ = save(ana, "motor", 0, "Oil it.")
-    _ = save(beto, "motor", 1, "Oil it well.", topic: "pumps")
-
-    expect ana.get("/articles/motor").body
-      == `{"version":2,"topic":"pumps","author":"beto","text":"Oil it well."}`
-    expect ana.get("/articles/motor?version=1").body
-      == `{"version":1,"topic":"fans","author":"ana","text":"Oil it."}`
-    for missing in ["motor?version=0", "motor?version=3", "radio", "Motor"] {
-      expect ana.get("/articles/{missing}").status() == 404
-    }
-  })
-}
-
-test "whatever fails, an acknowledged edit is kept and a retry doesn't save it twice"
-    with scenarios {
-  with_server(() => {
-    ana = sign_up("ana")
-    replies = simulate(() => tasks.map_index(2, i => save(ana, "a{i}", 0, "Text {i}")))
-    for i, reply in replies {
-      if reply.end is :status(200) { expect ana.get("/articles/a{i}").status() == 200 }
-      expect save(ana, "a{i}", 0, "Text {i}").int_at("version") == 1
-      saved = ana.get("/articles/a{i}")
-      expect saved.int_at("version") == 1 and saved.text_at("text") == "Text {i}"
-    }
-  })
-}
-
-test "an edit is a repeat only if its author, topic and text are the same" with scenarios {
-  with_server(() => {
-    (ana, beto) = (sign_up("ana"), sign_up("beto"))
-    _ = save(ana, "motor", 0, "Oil it.")
-    _ = save(beto, "motor", 1, "Oil it well.")
-
-    expect save(ana, "motor", 0, "Oil it.").int_at("version") == 1
-    expect save(beto, "motor", 0, "Oil it.").status() == 409
-    expect save(ana, "motor", 0, "Oil it.", topic: "pumps").status() == 409
-    expect save(ana, "motor", 0, "Oil it!").status() == 409
-  })
-}
-
-test "an edit can be a patch, and keeps its topic unless it names one" with scenarios {
-  with_server(() => {
-    ana = sign_up("ana")
-    _ = save(ana, "motor", 0, "Oil it.")
-    for _ in 0..2 {
-      expect ana.put("/articles/motor", `{"base":1,"patch":[[6,0," well"]]}`).int_at("version") == 2
-    }
-
-    saved = ana.get("/articles/motor")
-    expect saved.text_at("text") == "Oil it well." and saved.text_at("topic") == "fans"
-  })
-}
-
-test "an edit that makes no sense is refused, and saves nothing" with scenarios {
-  with_server(() => {
-    ana = sign_up("ana")
-    _ = save(ana, "motor", 0, "a".repeat(256 << 10))
-    for body in [
-      `{"base":1}`,
-      `{"base":1,"text":"a","patch":[]}`,
-      `{"base":1,"patch":[[262144,1,""]]}`,
-      `{"base":1,"patch":[[-1,1,""]]}`,
-      `{"base":1,"patch":[[0,0,"one too many"]]}`,
-    ] {
-      expect ana.put("/articles/motor", body).status() == 400
-    }
-
-    expect ana.put("/articles/radio", `{"base":0,"text":"a"}`).text_at("field") == "topic"
-    expect save(ana, "motor", 2, "Oil it.").text_at("error") == "unknown_base"
-    expect ana.get("/articles/motor").int_at("version") == 1
-  })
+// The scene starts this server itself, with an OLD_NAME and an OLD_PASSWORD for each such admin.
+pub fn with_old_admins(scenario: fn()) {
+  scenarios.run(main_after_old_admin, autostart: false, scenario)
 }
 
 // ## Syncing
