@@ -75,3 +75,16 @@ pub fn mark_urgent(moderator: TestClient, name: Str, version: Int, warning: Str?
   if warning is some(text) { body = body.put("warning", text) }
   moderator.put("/articles/{name}/urgent", body.finish()).status()
 }
+
+pub fn bookmark_of(reply: Reply) -> Text {
+  digits = reply.body.last_bytes(17).trim_end()
+  expect reply.status() == 200 and reply.body.ends_with(" {digits}\n")
+  expect digits.size == 16 and digits.bytes.all(digit => "0123456789abcdef".has(digit))
+  digits
+}
+
+// Expects a body of just `front` and a bookmark, which it returns.
+pub fn bookmark_after(reply: Reply, front: Str) -> Text {
+  expect reply.body == "{front} {bookmark_of(reply)}\n"
+  bookmark_of(reply)
+}
