@@ -42,6 +42,7 @@ pub fn send_sync(
   bookmark: Str? = none,
   budget: Int = 500,
   held: List<(Text, Given)> = [],
+  topics: List<Text> = [],
   editing: List<Text> = [],
   partial: List<(Text, Partial)> = [],
   noticed: List<(Text, Int)> = [],
@@ -50,6 +51,7 @@ pub fn send_sync(
   if device_name is some(name) { body = body.put("device", name) }
   if bookmark is some(digits) { body = body.put("bookmark", digits) }
   if not held.is_empty() { body = body.put("held", Map.of_pairs(held)) }
+  if not topics.is_empty() { body = body.put("topics", topics) }
   if not editing.is_empty() { body = body.put("editing", editing) }
   if not partial.is_empty() { body = body.put("partial", Map.of_pairs(partial)) }
   if not noticed.is_empty() { body = body.put("noticed", Map.of_pairs(noticed)) }

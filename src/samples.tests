@@ -1,6 +1,7 @@
 // The articles that several files of scenes share, and the frames in which they're sent.
 import server/scenarios { Reply, TestClient }
 import ./club { log_in, save, sign_up }
+import ./device { Given }
 
 // One version of an article.
 pub data Sample { name: Text, version: Int, topic: Text, text: Text }
@@ -12,6 +13,9 @@ pub const fan_2 = fan(2, "Unplug the fan. Fit a 4 uF capacitor.")
 pub const fan_3 = fan(3, "Oil it.")
 pub const pump_1 = Sample { name: "pump", version: 1, topic: "pumps", text: "Prime the pump." }
 pub const tv_1 = Sample { name: "tv", version: 1, topic: "tv", text: "fix ".repeat(250) }
+
+// The `held` of a device that has just `fan_1`.
+pub const only_fan: List<(Text, Given)> = [("fan", :number(1))]
 
 pub fn save_sample(member: TestClient, sample: Sample) -> Reply {
   save(member, sample.name, sample.version - 1, sample.text, sample.topic)

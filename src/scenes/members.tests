@@ -1,8 +1,10 @@
 // Invitations, tokens, and who can change whose standing.
 import tasks
-import server/scenarios { anonymous, day, start, wait }
-import /src/club { invite, join, log_in, save, set_standing, sign_up, try_log_in }
+import server/scenarios { anonymous, as_user, day, start, wait }
+import /src/club { invite, join, log_in, save, send_sync, set_standing, sign_up, try_log_in }
 import /src/main { with_old_admins, with_server }
+
+// ## Invitations and tokens
 
 test "an invitation lets in one member, even if several use it at once" with scenarios {
   with_server(() => {
@@ -28,6 +30,42 @@ test "an invitation ends after 30 days, or when its maker is no longer a moderat
     expect join("cary", late).status() == 403
   })
 }
+
+test "a taken name doesn't use up an invitation, and a repeated join is refused" with scenarios {
+  with_server(() => {
+    code = invite(log_in("admin"))
+    expect join("admin", code).status() == 409
+    expect join("ana", code).status() == 201
+    repeated = join("ana", code)
+    expect repeated.status() == 403 and repeated.text_at("error") == "bad_invitation"
+    expect send_sync(log_in("ana")).status() == 200
+  })
+}
+
+test "a moderator may make 200 invitations, and a restart clears the count" with scenarios {
+  with_server(() => {
+    admin = log_in("admin")
+    for _ in 0..200 { expect admin.post("/invitations", "").status() == 201 }
+    expect admin.post("/invitations", "").status() == 429
+
+    start([])
+    expect admin.post("/invitations", "").status() == 201
+  })
+}
+
+test "logging out ends just one token, and a member keeps their newest 20" with scenarios {
+  with_server(() => {
+    (first, second) = (sign_up("ana"), log_in("ana"))
+    expect second.post("/logout", "").status() == 204
+    expect send_sync(second).status() == 401 and send_sync(first).status() == 200
+
+    newer = List.filled_by(20, _ => log_in("ana"))
+    expect send_sync(first).status() == 401
+    for ana in newer { expect send_sync(ana).status() == 200 }
+  })
+}
+
+// ## Standing
 
 test "a moderator can bar a member and let them back, but can't bar the admin" with scenarios {
   with_server(() => {
@@ -114,7 +152,7 @@ test "every name that can join can be given every standing" with scenarios {
         continue
       }
 
-      member = scenarios.as_user(name).with_login(joined)
+      member = as_user(name).with_login(joined)
       for (standing, status) in [("moderator", 201), ("member", 403), ("barred", 401)] {
         expect set_standing(admin, name, standing) == 204
         expect member.post("/invitations", "").status() == status

@@ -4,6 +4,7 @@ import server/scenarios { TestClient, anonymous, kill, start }
 import /src/club { log_in, mark_urgent, save, send_sync, set_standing, sign_up, steps, sync_device }
 import /src/device { Device }
 import /src/main { with_server }
+import /src/samples { club_with, fan_1, only_fan }
 
 // ## Syncing
 
@@ -33,6 +34,21 @@ test "wanted topics come first, and another edit doesn't cost an article its pla
     _ = save(ana, "z", 1, "Second")
     var phone = Device { topics: ["pumps", "radios", "pumps", "unknown"] }
     expect sync_device(ana, edit phone, 1_000).summary() == "whole w, whole x, whole z, whole y"
+  })
+}
+
+test "an edit that only changes the topic, or empties the text, is an update" with scenarios {
+  with_server(() => {
+    (admin, _) = club_with([fan_1])
+    expect admin.put("/articles/fan", `{"base":1,"topic":"motors","patch":[]}`).status() == 200
+    for (topic, reason) in [("motors", "wanted"), ("fans", "routine")] {
+      expect send_sync(admin, held: only_fan, topics: [topic]).body
+        == "patch fan 1 2 motors {reason} 218aa448 2\n[]\nend 0 500\n"
+    }
+
+    expect admin.put("/articles/fan", `{"base":2,"text":""}`).status() == 200
+    expect send_sync(admin, held: only_fan).body
+      == "whole fan 0 3 motors routine 00000000 0\n\nend 0 500\n"
   })
 }
 

@@ -1,15 +1,18 @@
 // Giving a warning, and which replies have it.
 import tasks
 import server/scenarios { TestClient, kill, power_loss, start }
-import /src/club { begun_copy, bookmark_after, log_in, mark_urgent, save, send_sync, sync_device }
+import /src/club {
+  begun_copy, bookmark_after, invite, join, log_in, mark_urgent, save, send_sync, set_standing,
+  sign_up, sync_device,
+}
 import /src/device { Device, Given }
 import /src/main { with_server }
 import /src/samples {
-  club_with, fan_1, fan_2, fan_2_patch, fan_3, save_sample, tv_1, tv_piece, whole_fan_3, whole_tv,
+  Sample, club_with, fan_1, fan_2, fan_2_patch, fan_3, only_fan, save_sample, tv_1, tv_piece,
+  whole_fan_3, whole_tv,
 }
 
 const first_copies: List<(Text, Given)> = [("tv", :number(1)), ("fan", :number(1))]
-const only_fan: List<(Text, Given)> = [("fan", :number(1))]
 
 test "a warning that's malformed or isn't a moderator's is refused, and changes nothing"
     with scenarios {
@@ -132,6 +135,42 @@ test "a warning is replaced and removed with its mark" with scenarios {
   })
 }
 
+test "a barred moderator's correction stays, and their invitation waits for their standing"
+    with scenarios {
+  with_server(() => {
+    (admin, _) = club_with([fan_1])
+    luis = sign_up("luis")
+    expect set_standing(admin, "luis", "moderator") == 204
+    code = invite(luis)
+    _ = save_sample(luis, fan_2)
+    expect mark_urgent(luis, "fan", 2, "Burns.") == 204
+    expect set_standing(admin, "luis", "barred") == 204
+
+    expect send_sync(admin, held: only_fan).body
+      == "warn fan 2 Burns.\n{fan_2_patch("urgent")}end 0 500\n"
+    expect admin.get("/articles/fan").text_at("author") == "luis"
+    expect join("beto", code).status() == 403
+    for (standing, status) in [("member", 403), ("moderator", 201)] {
+      expect set_standing(admin, "luis", standing) == 204
+      expect join("beto", code).status() == status
+    }
+  })
+}
+
+test "an edit that undoes a correction is urgent only for those who lack the marked version"
+    with scenarios {
+  with_server(() => {
+    (admin, ana) = club_with([fan_1, fan_2])
+    expect mark_urgent(admin, "fan", 2, "Burns.") == 204
+    _ = save_sample(ana, Sample { ..fan_1, version: 3 })
+
+    expect send_sync(admin, held: only_fan).body
+      == "warn fan 2 Burns.\npatch fan 1 3 fans urgent 218aa448 2\n[]\nend 0 500\n"
+    expect send_sync(admin, held: [("fan", :number(2))]).body
+      == "patch fan 2 3 fans routine 218aa448 12\n[[22,1,\"2\"]]\nend 0 500\n"
+  })
+}
+
 test "a warning arrives just as it was written" with scenarios {
   with_server(() => {
     (admin, ana) = club_with([tv_1, fan_1, fan_2])
@@ -189,6 +228,29 @@ test "a warning is sent if the reply fits with it, to the byte" with scenarios {
     expect fullest.size == 296
     unwarned = send_sync(admin, budget: 295, held: [("fan", :number(2))]).body
     expect unwarned.starts_with("whole tv ")
+  })
+}
+
+test "a budget's extra digit can leave out a warning beside a bookmark" with scenarios {
+  with_server(() => {
+    admin = log_in("admin")
+    var lines = List<Text>()
+    for (name, size) in [("a", 200), ("b", 200), ("c", 200), ("d", 200), ("e", 89)] {
+      _ = save(admin, name, 0, "x", topic: "t")
+      _ = mark_urgent(admin, name, 1, "w".repeat(size))
+      lines.push("warn {name} 1 {"w".repeat(size)}\n")
+    }
+
+    all_five = "{lines.join("")}whole a 0 1 t urgent 8cdc1683 1\nx\n"
+    first_four = "{lines[..4].join("")}whole a "
+    listed = send_sync(admin, budget: 983).body
+    expect listed == "{all_five}end 4 983\n" and listed.size == 983
+    expect send_sync(admin, budget: 982).body.starts_with(first_four)
+
+    expect send_sync(admin, "phone", budget: 1_000).body.starts_with(first_four)
+    bookmarked = send_sync(admin, "phone", budget: 1_001)
+    _ = bookmark_after(bookmarked, "{all_five}end 4 1001")
+    expect bookmarked.body.size == 1_001
   })
 }
 
