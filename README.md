@@ -131,7 +131,7 @@ Nothing is new, so the second reply is one line, such as `end 0 500 5c1e07a9b3d2
 ## What's proved, and what's tested
 The proofs assume that the store and the other libraries work as they say, and that your text of a version is this server's if the number and any CRC that you give match. A restore can break that for a bare number. With a CRC, two texts match by chance about once in four billion. They also assume that you send a bookmark only once you've taken all of its reply, and list what has changed since.
 
-**Proved of every sync that's answered,** from the fields of its request to the bytes of its body. src/promises.stet has the exact terms.
+**Proved of every sync that's answered,** from the fields of its request to the bytes of its body. src/sync_promises.stet has the exact terms for what's sent, and src/budget_promises.stet those for the layout and for which warnings fit.
 - The body, with any bookmark, is no larger than the accepted budget, which is no larger than the one requested. It's warnings, frames, notices and a last line, as described above, and nothing else.
 - It starts from the copies and notices that are saved for your bookmark, under your name and that device's, with each entry in `held` or `noticed` replacing the bookmark's. All that follows holds in the same way whether they were listed or remembered.
 - The reply's bookmark is saved as standing for just those, the versions whose payloads the body finishes, and the body's notices. Saving it keeps the bookmark that you sent.

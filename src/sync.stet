@@ -14,7 +14,7 @@ import ./state { database, State }
 import ./terms { Bookmark, Name, Version }
 import ./transfers { Edition, Transfer }
 
-part promises
+part sync_promises
 
 pub fn add_routes(edit router: http.Router<Text>) {
   options = http.Options {
