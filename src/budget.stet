@@ -1,4 +1,8 @@
 // Fits a sync's reply into the member's byte budget.
+//
+// Room is measured in two ways. Warnings are fitted against the exact size of the rest of the
+// reply, so that none is left out needlessly. Frames and notices are fitted within an allowance,
+// which assumes the longest last line and piece header, since those depend on what's sent.
 import ./priority { Update }
 import ./terms { Bookmark, Name, Version, Warning, max_articles }
 import ./transfers { Transfer }
@@ -80,42 +84,38 @@ pub fn pack(
     4 * later_bytes(result.1.warned) <= budget - reserved
   }
 
-  space = budget - reserved
-  (finishing, least) = shortest_replies(queue, due, budget)
-  (front, warned, must_finish) = warnings(owed, space, finishing, least)
-  var body = front.into_bytes(), sent = 0
+  max_size = budget - reserved
+  needs = exact_needs(queue, due, budget)
+  warnings = fit_warnings(owed, max_size, needs)
+  finishes_first = must_finish_first(queue, warnings, max_size, needs)
 
-  // The frames below allow for the longest last line and header, which warnings may not have left.
-  room = space - max_last_line
-  if queue.first() is some(first) and body.size + room_for(first, must_finish) > room {
-    finishes = body.size + finishing <= space
-    count = if finishes { first.remaining() } else { min_piece }
-    body.extend(first.frame(count))
-    body.extend(last_line(left_after(first, count, due), budget))
-    (whole, piece) = if finishes { (1, 0) } else { (0, count) }
-    return (body, Layout { warned, sent: whole, piece, told: [] })
-  }
-
+  Warnings { lines: warned, text, .. } = take warnings
+  var body = text.into_bytes(), sent = 0
   for at, transfer in queue {
     invariant sent == at and body == warning_lines(warned) + whole_frames(queue[..at])
+    invariant at == 0 or (at == 1 and finishes_first) or body.size + max_last_line <= max_size
 
-    if body.size + transfer.frame_size() > room { break }
+    fits = transfer.frame_size() <= allowance(max_size - body.size) or (at == 0 and finishes_first)
+    if not fits { break }
     body.extend(transfer.frame(transfer.remaining()))
     sent += 1
   }
 
-  spare = room - body.size
-  layout = if queue.get(sent) is some(next) and spare - next.piece_overhead() >= min_piece {
+  // The warnings left room for the least piece of the first transfer, whatever its allowance.
+  free_bytes = max_size - body.size
+  layout = if queue.get(sent) is some(next)
+      and (sent == 0 or piece_allowance(next, free_bytes) >= min_piece) {
     // Notices get at most a quarter, so that they can't keep the article from arriving.
-    shared = spare - next.piece_overhead()
-    (lines, told) = notices(stale, queue[..sent + 1], min(shared / 4, shared - min_piece))
-    body.extend(next.frame(shared - lines.size))
-    body.extend(lines)
-    Layout { warned, sent, piece: shared - lines.size, told }
+    max_piece = max(piece_allowance(next, free_bytes), min_piece)
+    notices = fit_notices(stale, queue[..sent + 1], min(max_piece / 4, max_piece - min_piece))
+    piece = max_piece - notices.text.size
+    body.extend(next.frame(piece))
+    body.extend(notices.text)
+    Layout { warned, sent, piece, told: notices.updates }
   } else {
-    (lines, told) = notices(stale, queue[..sent], spare)
-    body.extend(lines)
-    Layout { warned, sent, piece: 0, told }
+    notices = fit_notices(stale, queue[..sent], allowance(free_bytes))
+    body.extend(notices.text)
+    Layout { warned, sent, piece: 0, told: notices.updates }
   }
 
   left = due - queue[..sent].count(transfer => transfer.is_latest())
@@ -125,86 +125,115 @@ pub fn pack(
   (body, layout)
 }
 
-// How many articles a member lacks after a reply whose one frame has `count` bytes of `first`.
-fn left_after(first: Transfer, count: Size, due: Count) -> Count {
-  require due > 0
-
-  if count == first.remaining() and first.is_latest() { due - 1 } else { due }
+// A first frame that's over its allowance may still fit exactly. It's then finished if the warnings
+// have passed their quarter, or if the allowance has no room for a piece either.
+fn must_finish_first(
+  queue: [Transfer],
+  warnings: Warnings,
+  max_size: Size,
+  needs: ExactNeeds,
+) -> Bool {
+  first = queue.first() else return false
+  free_bytes = max_size - warnings.text.size
+  needs.to_finish <= free_bytes
+    and (warnings.are_over_quarter or piece_allowance(first, free_bytes) < min_piece)
 }
 
-// The size of that reply, apart from its warnings and bookmark.
-fn size_alone(first: Transfer, count: Size, due: Count, budget: Budget) -> Int {
+// ## Room by allowance
+
+// How many of a body's free bytes the frames and notices may take, whatever its last line is.
+fn allowance(free_bytes: Size) -> Size { max(free_bytes - max_last_line, 0) }
+
+// How many of those are left for a piece's payload and the notices, whatever its header is.
+fn piece_allowance(transfer: Transfer, free_bytes: Size) -> Int {
+  allowance(free_bytes) - transfer.piece_overhead()
+}
+
+// ## Exact room
+
+// The bytes that a reply needs, apart from its warnings and bookmark, to finish its first frame,
+// and to either finish it or carry the least piece of it.
+data ExactNeeds { to_finish: Int, to_advance: Int }
+
+fn exact_needs(queue: [Transfer], due: Count, budget: Budget) -> ExactNeeds {
+  require queue.size <= 2 * due
+  claim result.to_finish == finishing_reply(queue, due, budget)
+  claim result.to_advance == least_reply(queue, due, budget)
+    and result.to_advance <= min_budget - bookmark_bytes
+
+  first = queue.first()
+    else return ExactNeeds { to_finish: max_last_line, to_advance: max_last_line }
+  to_finish = exact_size(first, first.remaining(), due, budget)
+  with_piece = exact_size(first, min(first.remaining(), min_piece), due, budget)
+  ExactNeeds { to_finish, to_advance: min(to_finish, with_piece) }
+}
+
+// The size of a reply that has just a frame with `count` bytes of `first`, and its last line.
+fn exact_size(first: Transfer, count: Size, due: Count, budget: Budget) -> Int {
   require count <= first.remaining() and due > 0
   claim result == bare_reply(first, count, due, budget)
 
   first.size_with(count) + last_line(left_after(first, count, due), budget).size
 }
 
-// The sizes of the shortest reply that finishes its first frame, and of the shortest there can be.
-fn shortest_replies(queue: [Transfer], due: Count, budget: Budget) -> (Int, Int) {
-  require queue.size <= 2 * due
-  claim result.0 == finishing_reply(queue, due, budget)
-  claim result.1 == least_reply(queue, due, budget) and result.1 <= min_budget - bookmark_bytes
+// How many articles a member lacks after that reply.
+fn left_after(first: Transfer, count: Size, due: Count) -> Count {
+  require due > 0
 
-  first = queue.first() else return (max_last_line, max_last_line)
-  finishing = size_alone(first, first.remaining(), due, budget)
-  (finishing, min(finishing, size_alone(first, min(first.remaining(), min_piece), due, budget)))
+  if count == first.remaining() and first.is_latest() { due - 1 } else { due }
 }
 
-// The room that's enough to finish a transfer, or else to send some of it with any header.
-fn room_for(transfer: Transfer, must_finish: Bool) -> Int {
-  if must_finish { return transfer.frame_size() }
-  min(transfer.frame_size(), transfer.piece_overhead() + min_piece)
-}
+// ## Warnings and notices
+
+// `are_over_quarter` says that the lines after the first take over a quarter of the body's limit.
+data Warnings { lines: List<WarningLine>, text: Text, are_over_quarter: Bool }
 
 // Part of a warning could mislead, so one that doesn't fit is left out whole. It doesn't hold back
 // a shorter one, since it may be too long in every sync until its article has arrived. Lines are
-// repeated in each of those syncs, so all but the first share a quarter of the space. The Bool says
-// that they took more, which they may only if the first frame is then finished.
-fn warnings(
-  owed: [WarningLine],
-  space: Size,
-  finishing: Int,
-  least: Int,
-) -> (Text, List<WarningLine>, Bool) {
-  require 0 <= least <= finishing and least <= space
-  claim result.0.size + least <= space and result.0.bytes == warning_lines(result.1)
-  claim result.1 == fitting(owed, space, finishing, least)
-  claim result.2 == (4 * later_bytes(result.1) > space)
-  claim if result.2 { result.0.size + finishing <= space }
+// repeated in each of those syncs, so all but the first share a quarter of `max_size`, unless the
+// first frame can be finished beside them.
+fn fit_warnings(owed: [WarningLine], max_size: Size, needs: ExactNeeds) -> Warnings {
+  require 0 <= needs.to_advance <= needs.to_finish and needs.to_advance <= max_size
+  claim result.text.size + needs.to_advance <= max_size
+    and result.text.bytes == warning_lines(result.lines)
+  claim result.lines == fitting(owed, max_size, needs.to_finish, needs.to_advance)
+  claim result.are_over_quarter == (4 * later_bytes(result.lines) > max_size)
+  claim if result.are_over_quarter { result.text.size + needs.to_finish <= max_size }
 
-  var lines = "", warned = List<WarningLine>(), later = 0
+  var text = "", lines = List<WarningLine>(), later_size = 0
   for at, warning in owed {
-    invariant warned == fitting(owed[..at], space, finishing, least)
-    invariant lines.bytes == warning_lines(warned) and later == later_bytes(warned)
+    invariant lines == fitting(owed[..at], max_size, needs.to_finish, needs.to_advance)
+    invariant text.bytes == warning_lines(lines) and later_size == later_bytes(lines)
 
     line = "warn {warning.name} {warning.version} {warning.text}\n"
-    with_line = if warned.is_empty() { 0 } else { later + line.size }
-    needed = if with_line > space / 4 { finishing } else { least }
-    if lines.size + line.size > space - needed { continue }
-    lines.add(line)
-    warned.push(warning)
-    later = with_line
+    with_line = if lines.is_empty() { 0 } else { later_size + line.size }
+    needed = if with_line > max_size / 4 { needs.to_finish } else { needs.to_advance }
+    if text.size + line.size > max_size - needed { continue }
+    text.add(line)
+    lines.push(warning)
+    later_size = with_line
   }
 
-  (lines, warned, later > space / 4)
+  Warnings { lines, text, are_over_quarter: later_size > max_size / 4 }
 }
 
-fn notices(stale: [Update], framed: [Transfer], room: Size) -> (Text, List<Update>) {
-  claim result.0.size <= room and result.0.bytes == notice_lines(result.1)
-  claim result.1.is_prefix_of(without_frames(stale, framed))
+data Notices { updates: List<Update>, text: Text }
+
+fn fit_notices(stale: [Update], framed: [Transfer], max_bytes: Size) -> Notices {
+  claim result.text.size <= max_bytes and result.text.bytes == notice_lines(result.updates)
+  claim result.updates.is_prefix_of(without_frames(stale, framed))
 
   has_frame = Set.of(framed.map(transfer => transfer.update.name))
-  var lines = "", told = List<Update>()
+  var text = "", updates = List<Update>()
   for at, update in stale {
-    invariant told == without_frames(stale[..at], framed) and lines.bytes == notice_lines(told)
+    invariant updates == without_frames(stale[..at], framed) and text.bytes == notice_lines(updates)
 
     if has_frame.has(update.name) { continue }
     line = "stale {update.name} {update.latest} {update.reason.name}\n"
-    if lines.size + line.size > room { break }
-    lines.add(line)
-    told.push(update)
+    if text.size + line.size > max_bytes { break }
+    text.add(line)
+    updates.push(update)
   }
 
-  (lines, told)
+  Notices { updates, text }
 }

@@ -88,19 +88,19 @@ spec fn later_bytes(warned: [WarningLine]) -> Int {
   if warned.is_empty() { 0 } else { warning_lines(warned[1..]).size }
 }
 
-// The lines that are sent in `space`, if each is taken in its turn. Beside them, the rest of the
-// reply needs `finishing` to finish its first frame, and `least` to bring the member closer.
-spec fn fitting(owed: [WarningLine], space: Int, finishing: Int, least: Int) -> [WarningLine] {
+// The lines that a body of at most `max_size` gets, if each is taken in its turn. Beside them, it
+// needs `finishing` bytes to finish its first frame, and `least` to bring the member closer.
+spec fn fitting(owed: [WarningLine], max_size: Int, finishing: Int, least: Int) -> [WarningLine] {
   claim every line in result { owed.has(line) }
-  claim if warning_lines(owed).size + least <= space and 4 * later_bytes(owed) <= space {
+  claim if warning_lines(owed).size + least <= max_size and 4 * later_bytes(owed) <= max_size {
     result == owed
   }
 
   last = owed.last() else return []
-  earlier = fitting(owed[..owed.size - 1], space, finishing, least)
+  earlier = fitting(owed[..owed.size - 1], max_size, finishing, least)
   tried = earlier + [last]
-  left = space - warning_lines(tried).size
-  if least <= left and (4 * later_bytes(tried) <= space or finishing <= left) {
+  left = max_size - warning_lines(tried).size
+  if least <= left and (4 * later_bytes(tried) <= max_size or finishing <= left) {
     tried
   } else {
     earlier
