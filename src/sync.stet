@@ -261,35 +261,50 @@ fn first_transfers(
 }
 
 // A transfer that has begun is finished even if its version is no longer the latest, and another
-// follows it. Otherwise a large article that's often edited might never arrive. But it's dropped if
-// the member's own copy is nearer to the latest version, as it is when an edit has been undone, so
-// long as that can't go on for ever. And the text that an urgent correction replaces is finished
-// only if that costs no more in all.
+// follows it. Otherwise a large article that's often edited might never arrive. It starts again
+// only for README.md's three reasons, each of which has a function below.
 fn transfers_for(state: State, update: Update, partial: Partial?) -> List<Transfer> {
   require update.held < update.latest
-  claim 1 <= result.size <= 2 and may_begin(result[0], state, partial)
   claim catches_up(result, update, state, partial)
 
   fresh = to_latest(state, update, update.held)
-  begun = resume(state, update, partial else return [fresh]) else return [fresh]
-  if begun.remaining() >= fresh.remaining() { return [fresh] }
-  if begun.is_latest() { return [begun] }
-
-  rest = to_latest(state, update, begun.version)
-  if rest.frame_size() > fresh.frame_size() and is_much_smaller(fresh, begun) { return [fresh] }
-  if state.urgent.get(update.name) is some(mark)
-      and begun.version < mark.version
-      and fresh.frame_size() < begun.frame_size() + rest.frame_size() {
-    return [fresh]
+  if partial is some(listed)
+      and resume(state, update, listed) is some(begun)
+      and not restarts_for_shortcut(fresh, begun) {
+    if begun.is_latest() { return [begun] }
+    following = to_latest(state, update, begun.version)
+    if not restarts_for_undo(fresh, begun, following)
+        and not restarts_for_correction(fresh, begun, following, state) {
+      return [begun, following]
+    }
   }
 
-  [begun, rest]
+  [fresh]
 }
 
-// A payload can only be halved so many times. The empty patch always counts, as it's all that an
-// undone edit needs.
-fn is_much_smaller(fresh: Transfer, begun: Transfer) -> Bool {
-  fresh.payload.size <= max(begun.payload.size / 2, "[]".size)
+// Starting again costs nothing, as the fresh payload is no larger than what's left to fetch.
+fn restarts_for_shortcut(fresh: Transfer, begun: Transfer) -> Bool {
+  fresh.remaining() <= begun.remaining()
+}
+
+// The member's own copy is nearer to the latest version than the begun one is. That can't keep
+// restarting a transfer for ever, since a payload can only be halved so many times, and any frame
+// finishes the empty patch.
+fn restarts_for_undo(fresh: Transfer, begun: Transfer, following: Transfer) -> Bool {
+  fresh.frame_size() < following.frame_size()
+    and (fresh.payload.size <= begun.payload.size / 2 or fresh.payload.size <= "[]".size)
+}
+
+// Finishing a text that's older than its article's urgent mark would make the correction cost more.
+fn restarts_for_correction(
+  fresh: Transfer,
+  begun: Transfer,
+  following: Transfer,
+  state: State,
+) -> Bool {
+  state.urgent.get(begun.update.name) is some(mark)
+    and begun.version < mark.version
+    and fresh.frame_size() < begun.frame_size() + following.frame_size()
 }
 
 fn to_latest(state: State, update: Update, held: Version) -> Transfer {

@@ -125,9 +125,15 @@ spec fn is_fresh(transfer: Transfer, state: State, held: Version) -> Bool {
     and costs_at_least(price_of(transfer), transfer.update, state, held)
 }
 
+// Cost is measured in two ways. A price compares two complete frames of the same version. It leaves
+// out what their headers share, so it can be given for a bare payload that no transfer was made
+// for. `frame_bytes` counts everything, as it must when one frame is compared with two.
 spec fn price_of(transfer: Transfer) -> Int {
   transfers.price(transfer.from, transfer.payload.size)
 }
+
+// The bytes of a frame that has all that's left of a transfer, with its header and its newline.
+spec fn frame_bytes(transfer: Transfer) -> Int { transfer.framed(transfer.remaining()).size }
 
 // Whether there's no way from `held` to the latest version for less than `price`.
 spec fn costs_at_least(price: Int, update: Update, state: State, held: Version) -> Bool {
@@ -141,28 +147,12 @@ spec fn costs_at_least(price: Int, update: Update, state: State, held: Version) 
   }
 }
 
-// The bytes of a frame that has all that's left of a transfer, with its header and its newline.
-spec fn frame_bytes(transfer: Transfer) -> Int { transfer.framed(transfer.remaining()).size }
-
 // Whether a transfer is all of some way from `held` to an update's latest version.
 spec fn is_direct(transfer: Transfer, update: Update, state: State, held: Version) -> Bool {
   transfer.update == update
     and transfer.start == 0
     and transfer.version == update.latest
     and fits(transfer, state, held)
-}
-
-spec fn is_uncorrected(state: State, name: Name, version: Version) -> Bool {
-  version < (state.urgent.row(name)?.version else 0)
-}
-
-// Whether these two take no more bytes than any one frame that could have been sent instead.
-spec fn is_worth_finishing(begun: Transfer, rest: Transfer, state: State) -> Bool {
-  every fresh: Transfer {
-    if is_direct(fresh, rest.update, state, rest.update.held) {
-      frame_bytes(begun) + frame_bytes(rest) <= frame_bytes(fresh)
-    }
-  }
 }
 
 spec fn resumes(transfer: Transfer, partial: Partial?, state: State) -> Bool {
@@ -183,46 +173,82 @@ spec fn can_finish(begun: Partial, payload: [u8], update: Update, state: State) 
     and begun.offset < payload.size
 }
 
-// Whether `fresh` takes fewer bytes than finishing `partial` and going on from there, in any way.
-spec fn beats_finishing(fresh: Transfer, partial: Partial, state: State) -> Bool {
-  every begun: Transfer {
-    every rest: Transfer {
+// ## When a transfer starts again
+// README.md gives three reasons: a shortcut, an undo and a correction. Each has a `may_restart_for`
+// function. The last two are also duties, so each has an `owes_no_restart_for` function.
+
+// Whether a member who could have finished `partial` gets its rest, unless there's such a reason.
+spec fn restarts_only_for_a_reason(transfer: Transfer, state: State, partial: Partial?) -> Bool {
+  begun = partial else return true
+  every payload: List<u8> {
+    if can_finish(begun, payload, transfer.update, state) {
+      may_restart_for_shortcut(transfer, begun, payload)
+        or may_restart_for_undo(transfer, begun, payload, state)
+        or may_restart_for_correction(transfer, begun, state)
+    }
+  }
+}
+
+// Whether there's no more to fetch than was left of the begun payload. That's also true of a
+// transfer that simply goes on with it.
+spec fn may_restart_for_shortcut(transfer: Transfer, begun: Partial, payload: [u8]) -> Bool {
+  transfer.payload.size - transfer.start <= payload.size - begun.offset
+}
+
+// Whether a payload is at most half the size of a begun one, or is as small as the empty patch.
+spec fn is_half_or_tiny(fresh: Transfer, begun: [u8]) -> Bool {
+  2 * fresh.payload.size <= begun.size or fresh.payload.size <= 2
+}
+
+// Whether `fresh` is that small, and the latest version would cost more after the begun one.
+spec fn may_restart_for_undo(fresh: Transfer, begun: Partial, payload: [u8], state: State) -> Bool {
+  begun.version.number() < fresh.version
+    and is_half_or_tiny(fresh, payload)
+    and costs_at_least(price_of(fresh) + 1, fresh.update, state, begun.version.number())
+}
+
+// Whether the latest version costs no more after `begun` than from the member's own copy, or the
+// fresh payload would have been too large to replace the begun one.
+spec fn owes_no_restart_for_undo(begun: Transfer, following: Transfer, state: State) -> Bool {
+  costs_at_least(price_of(following), following.update, state, following.update.held)
+    or any fresh: Transfer {
+      is_direct(fresh, begun.update, state, begun.update.held)
+        and is_fresh(fresh, state, begun.update.held)
+        and not is_half_or_tiny(fresh, begun.payload)
+    }
+}
+
+spec fn is_uncorrected(state: State, name: Name, version: Version) -> Bool {
+  version < (state.urgent.row(name)?.version else 0)
+}
+
+// Whether `partial` is of an uncorrected text, and `fresh` takes fewer bytes than finishing it and
+// going on from there, in any way.
+spec fn may_restart_for_correction(fresh: Transfer, partial: Partial, state: State) -> Bool {
+  is_uncorrected(state, fresh.update.name, partial.version.number()) and every begun: Transfer {
+    every following: Transfer {
       if begun.update == fresh.update
           and fits(begun, state, fresh.update.held)
           and resumes(begun, partial, state)
-          and is_direct(rest, fresh.update, state, begun.version) {
-        frame_bytes(fresh) < frame_bytes(begun) + frame_bytes(rest)
+          and is_direct(following, fresh.update, state, begun.version) {
+        frame_bytes(fresh) < frame_bytes(begun) + frame_bytes(following)
       }
     }
   }
 }
 
-// Whether a payload is at most half the size of a begun one, or is as small as the empty patch.
-spec fn halves(fresh: Transfer, begun: [u8]) -> Bool {
-  2 * fresh.payload.size <= begun.size or fresh.payload.size <= 2
-}
-
-// Whether the member has no more to fetch than was left of the payload that they'd begun, unless
-// this halves it and finishing it would have left them more to fetch than this, or finishing it
-// would have made a correction cost more.
-spec fn loses_nothing(transfer: Transfer, state: State, partial: Partial?) -> Bool {
-  begun = partial else return true
-  every payload: List<u8> {
-    if can_finish(begun, payload, transfer.update, state) {
-      transfer.payload.size - transfer.start <= payload.size - begun.offset
-        or (begun.version.number() < transfer.version
-          and halves(transfer, payload)
-          and costs_at_least(
-            price_of(transfer) + 1,
-            transfer.update,
-            state,
-            begun.version.number(),
-          ))
-        or (is_uncorrected(state, transfer.update.name, begun.version.number())
-          and beats_finishing(transfer, begun, state))
+// Whether `begun` lacks no correction, or these two take no more bytes than any one frame that
+// could have been sent instead.
+spec fn owes_no_restart_for_correction(begun: Transfer, following: Transfer, state: State) -> Bool {
+  not is_uncorrected(state, following.update.name, begun.version) or every fresh: Transfer {
+    if is_direct(fresh, following.update, state, following.update.held) {
+      frame_bytes(begun) + frame_bytes(following) <= frame_bytes(fresh)
     }
   }
 }
+
+// ## No edit sets a member back
+// This isn't a reason to start again. It limits the harm that those reasons can do.
 
 // The most of an article that a member may still have to fetch before they have a newer version,
 // however it's edited: the rest of a payload, and as much as all of it again for fresh starts.
@@ -243,37 +269,27 @@ spec fn is_no_setback(transfer: Transfer, state: State, partial: Partial?) -> Bo
   }
 }
 
+// ## The transfers for one update
+
 // Whether this can be the first transfer for its update.
 spec fn may_begin(transfer: Transfer, state: State, partial: Partial?) -> Bool {
   opaque
 
   fits(transfer, state, transfer.update.held)
     and (resumes(transfer, partial, state) or is_fresh(transfer, state, transfer.update.held))
-    and loses_nothing(transfer, state, partial)
+    and restarts_only_for_a_reason(transfer, state, partial)
     and is_no_setback(transfer, state, partial)
 }
 
-// Whether the fresh transfer that could have been sent instead is too large to replace `begun`.
-spec fn is_too_large_to_replace(begun: Transfer, state: State) -> Bool {
-  any fresh: Transfer {
-    is_direct(fresh, begun.update, state, begun.update.held)
-      and is_fresh(fresh, state, begun.update.held)
-      and not halves(fresh, begun.payload)
-  }
-}
-
-// Whether this brings a member up to date once they've finished `earlier`, and costs no more than
-// it would have from the copy that `earlier` replaced, if that would have halved the payload. If
-// `earlier` is a text that an urgent correction replaces, the two together never cost more.
+// Whether this brings a member up to date once they've finished `earlier`, and it was right to
+// finish that.
 spec fn may_follow(transfer: Transfer, earlier: Transfer, state: State) -> Bool {
   opaque
 
   fits(transfer, state, earlier.version)
     and is_fresh(transfer, state, earlier.version)
-    and (costs_at_least(price_of(transfer), transfer.update, state, transfer.update.held)
-      or is_too_large_to_replace(earlier, state))
-    and (not is_uncorrected(state, transfer.update.name, earlier.version)
-      or is_worth_finishing(earlier, transfer, state))
+    and owes_no_restart_for_undo(earlier, transfer, state)
+    and owes_no_restart_for_correction(earlier, transfer, state)
 }
 
 // Whether these are one or two transfers that end at an update's latest version.
