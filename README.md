@@ -93,7 +93,7 @@ The reply is warnings, then frames, then notices, and then one last line:
 - A transfer starts again if the latest version would cost more after it than from your own copy, **but only if the fresh payload is at most half the size of the begun one,** or at most 2 bytes, like the empty patch. So an edit that's simply undone never costs you your copy, and these restarts at most double what you fetch before a newer version arrives. The limit is an undo that comes with a larger edit. You then finish the version that was undone, and pay to get back from it, which can cost the whole article.
 - A transfer of a version that's older than the article's urgent mark starts again if one fresh frame is smaller than its rest and that next frame together. Each frame counts whole, with its header and newline, as if the budget were ample. A tie finishes the transfer.
 
-test/club.py has a small client.
+test/client.py has a small client.
 
 ## Warnings
 A `warning` is 1 to 200 bytes of UTF-8, with no character below U+0020 and no U+007F. Any other value, including null, gets 400. It belongs to its mark, so marking the same version or a later one replaces it, or removes it if none is given. Marking an earlier version changes nothing.

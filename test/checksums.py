@@ -7,6 +7,7 @@ import sys
 import time
 from concurrent.futures import ThreadPoolExecutor
 
+import client
 import club
 
 LARGEST = 256 << 10
@@ -24,12 +25,12 @@ prose = "".join(random.choices("abcdefgh  " * 20 + "\n", k=LARGEST - 48))
 def save(token, name, base, text):
     """Returns the new version, with its CRC."""
     saved = club.ok("PUT", "/articles/" + name, token, {"base": base, "topic": "t", "text": text})
-    return club.with_crc(saved["version"], text.encode())
+    return client.with_crc(saved["version"], text.encode())
 
 
 def articles_left(label, token, held, **wishes):
     began = time.monotonic()
-    status, body = club.call("POST", "/sync", token, {"budget": 1 << 20, "held": held, **wishes})
+    status, body = client.call("POST", "/sync", token, {"budget": 1 << 20, "held": held, **wishes})
     print(f"{label}: {time.monotonic() - began:.2f} s")
     assert status == 200, (status, body)
     return int(body.splitlines()[-1].split()[1])

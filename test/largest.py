@@ -4,6 +4,7 @@ import random
 import time
 from concurrent.futures import ThreadPoolExecutor
 
+import client
 import club
 
 LARGEST = 256 << 10
@@ -22,7 +23,7 @@ def catch_up(label, device, texts, **wishes):
         size, left = device.sync(1 << 20, **wishes)
         syncs, sent, slowest = syncs + 1, sent + size, max(slowest, time.monotonic() - began)
     print(f"{label}: {syncs} syncs, {sent} bytes, slowest {slowest:.2f} s")
-    assert {name: text.decode() for name, (_, text) in device.copies.items()} == texts
+    assert {name: kept.text.decode() for name, kept in device.copies.items()} == texts
     return sent
 
 
@@ -45,10 +46,10 @@ try:
     texts = {name: prose if i < 140 else f"Article {i}\n" for i, name in enumerate(names)}
     with ThreadPoolExecutor(8) as pool:
         list(pool.map(lambda name: save(ana, name, 0, texts[name]), names))
-    assert club.call("PUT", "/articles/more", beto, {"base": 0, "topic": "t", "text": ""})[0] == 409
-    assert club.call("PUT", "/articles/" + names[0], ana, {"base": 1, "text": ""})[0] == 429
+    assert client.call("PUT", "/articles/more", beto, {"base": 0, "topic": "t", "text": ""})[0] == 409
+    assert client.call("PUT", "/articles/" + names[0], ana, {"base": 1, "text": ""})[0] == 429
 
-    device = club.Device(beto)
+    device = client.Device(beto)
     catch_up("everything", device, texts)
 
     # Each list in the request is as long as the handbook.
@@ -58,7 +59,7 @@ try:
     for name in names[:140]:
         texts[name] = prose[:1000] + "x" + prose[1001:]
         save(beto, name, 1, texts[name])
-    assert device.sync(1 << 20)[1] == 12
+    assert device.sync(1 << 20).left == 12
     catch_up("one typo", device, texts, **wishes)
 
     line, dump = scramble("ab ."), scramble("0123456789abcdef")

@@ -3,6 +3,7 @@
 import time
 from concurrent.futures import ThreadPoolExecutor
 
+import client
 import club
 
 names = [f"{i:048}" for i in range(5_000)]
@@ -14,7 +15,7 @@ def save(token, name, base, text):
 
 def check_nothing_is_new(device):
     request = {"budget": 256, "device": "phone", "bookmark": device.bookmark}
-    status, body = club.call("POST", "/sync", device.token, request)
+    status, body = client.call("POST", "/sync", device.token, request)
     assert status == 200 and len(body) == 27 and body.startswith(b"end 0 256 "), body
     device.bookmark = body.split()[-1].decode()
 
@@ -25,8 +26,8 @@ try:
     with ThreadPoolExecutor(8) as pool:
         list(pool.map(lambda name: save(ana, name, 0, name), names))
 
-    device = club.Device(beto, "phone")
-    device.copies = {name: (1, name.encode()) for name in names}
+    device = client.Device(beto, "phone")
+    device.copies = {name: client.Copy(1, name.encode()) for name in names}
     assert device.sync(256, noticed=dict.fromkeys(names, 999_999_999)) == (27, 0)
     check_nothing_is_new(device)
 
@@ -41,10 +42,10 @@ try:
     began, syncs, arrived, left = time.monotonic(), 0, 0, 1
     while left:
         _, left = device.sync(256)
-        assert len(device.last_line[3]) == 16
+        assert len(device.given_bookmark) == 16
         syncs += 1
         if left:
-            before, arrived = arrived, len(device.pieces[name][2])
+            before, arrived = arrived, len(device.pieces[name].received)
             assert arrived >= before + 32
     print(f"{syncs} syncs in {time.monotonic() - began:.1f} s")
     assert device.copies[name] == (2, text.encode())

@@ -3,6 +3,7 @@
 import time
 from concurrent.futures import ThreadPoolExecutor
 
+import client
 import club
 
 names = [f"{i:048}" for i in range(5_000)]
@@ -43,14 +44,14 @@ try:
     # The rest of a reply needs a frame, the last line and a bookmark.
     frame = f"whole {names[0]} 0 1 {'t' * 48} urgent 00000000 10\nUnplug it.\n"
     rest = len(frame + "end 4999 999\n") + 17
-    device = club.Device(ana, "phone")
+    device = client.Device(ana, "phone")
     check_sync(device, 256, 0)
     check_sync(device, rest + LINE_BYTES - 1, 0)
     check_sync(device, rest + LINE_BYTES, 1)
     check_sync(device, 1 << 20, ((1 << 20) - len(frame + "end 4999 1048576\n") - 17) // LINE_BYTES)
 
     # With fewer articles to fetch, every warning fits.
-    device.copies.update({name: (1, b"Unplug it.") for name in names[:2_500]})
+    device.copies.update({name: client.Copy(1, b"Unplug it.") for name in names[:2_500]})
     device.bookmark = None
     assert check_sync(device, 1 << 20, 2_500) == 0
     assert device.sync(256) == (27, 0)
@@ -58,10 +59,10 @@ try:
     # The largest article comes first, so the later lines get a quarter of the budget.
     largest = {"base": 1, "text": "x" * (256 << 10)}
     club.ok("PUT", "/articles/" + names[0], admin, largest)
-    device = club.Device(ana, "tablet")
+    device = client.Device(ana, "tablet")
     device.sync(200_000)
     later = (200_000 - 17) // 4 // LINE_BYTES
     assert device.warnings == [(name, 1, warning_for(name)) for name in names[:1 + later]]
-    assert len(device.pieces[names[0]][2]) > 100_000
+    assert len(device.pieces[names[0]].received) > 100_000
 finally:
     server.kill()

@@ -2,6 +2,7 @@
 """A member who holds a version that a restore has lost is corrected, and can't garble the article."""
 import json
 
+import client
 import club
 
 
@@ -12,17 +13,17 @@ try:
     server = club.while_stopped(server, club.back_up)
 
     club.ok("PUT", "/articles/fan", admin, {"base": 1, "text": "Oil it. Unplug the fan."})
-    device = club.Device(ana)
+    device = client.Device(ana)
     device.sync(500)
-    lost = club.with_crc(*device.copies["fan"])
+    lost = client.with_crc(*device.copies["fan"])
 
     server = club.while_stopped(server, club.restore)
     club.ok("PUT", "/articles/fan", admin, {"base": 1, "text": "Unplug the fan."})
     club.ok("PUT", "/articles/fan/urgent", admin, {"version": 2})
 
-    status, body = club.call("PUT", "/articles/fan", ana, {"base": lost, "patch": [[0, 3, "Grease"]]})
+    status, body = client.call("PUT", "/articles/fan", ana, {"base": lost, "patch": [[0, 3, "Grease"]]})
     assert (status, json.loads(body)["error"]) == (409, "unknown_base"), body
-    assert device.sync(500)[1] == 0
+    assert device.sync(500).left == 0
     assert device.copies["fan"] == (2, b"Unplug the fan.")
 finally:
     server.kill()

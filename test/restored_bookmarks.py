@@ -2,6 +2,7 @@
 """A bookmark that a restore has lost stays unknown, and an older one keeps its meaning."""
 import json
 
+import client
 import club
 
 CORRECTED = "Unplug the fan. Fit a 4 uF capacitor."
@@ -12,7 +13,7 @@ def save(base, text):
 
 
 def sync(bookmark):
-    return club.call("POST", "/sync", ana, {"budget": 500, "device": "phone", "bookmark": bookmark})
+    return client.call("POST", "/sync", ana, {"budget": 500, "device": "phone", "bookmark": bookmark})
 
 
 def is_unknown(bookmark):
@@ -23,7 +24,7 @@ def is_unknown(bookmark):
 server = club.start()
 try:
     admin, ana = club.log_in_admin(), club.sign_up("ana")
-    device = club.Device(ana, "phone")
+    device = client.Device(ana, "phone")
     save(0, "Unplug the fan. Fit a 2 uF capacitor.")
     device.sync(500)
     backed_up = device.bookmark
@@ -43,7 +44,7 @@ try:
 
     # The device recovers by sending its full lists.
     device.bookmark = None
-    assert device.sync(500)[1] == 0
+    assert device.sync(500).left == 0
     assert device.copies["fan"] == (2, CORRECTED.encode())
 finally:
     server.kill()

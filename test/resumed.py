@@ -2,6 +2,7 @@
 """A sync is answered however many large transfers it lists as begun."""
 import random
 
+import client
 import club
 
 LARGEST = 256 << 10
@@ -21,7 +22,7 @@ def sync_last_bytes(token, names, texts):
             club.ok("PUT", "/articles/" + name, token, {"base": base, "topic": "t", "text": text})
 
     begun = {"from": 0, "version": 2, "offset": len(texts[1]) - 1}
-    status, body = club.call("POST", "/sync", token, {
+    status, body = client.call("POST", "/sync", token, {
         "budget": 50_000,
         "held": dict.fromkeys(names, 1),
         "editing": names,
