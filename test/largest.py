@@ -2,18 +2,12 @@
 """Syncs a full handbook, and the largest articles with edits that are slow to compare."""
 import random
 import time
-from concurrent.futures import ThreadPoolExecutor
 
 import client
 import club
+from club import LARGEST, LONGEST_TOPIC, NAMES
 
-LARGEST = 256 << 10
-MOST_ARTICLES = 5_000
 random.seed(1)
-
-
-def save(token, name, base, text):
-    club.ok("PUT", "/articles/" + name, token, {"base": base, "topic": "t" * 48, "text": text})
 
 
 def catch_up(label, device, texts, **wishes):
@@ -38,27 +32,24 @@ def with_typos(text, count):
     return "".join(letters)
 
 
-server = club.start()
-try:
+with club.Server():
     ana, beto = club.sign_up("ana"), club.sign_up("beto")
-    names = [f"{i:048}" for i in range(MOST_ARTICLES)]
     prose = scramble("abcdefgh  " * 20 + "\n")
-    texts = {name: prose if i < 140 else f"Article {i}\n" for i, name in enumerate(names)}
-    with ThreadPoolExecutor(8) as pool:
-        list(pool.map(lambda name: save(ana, name, 0, texts[name]), names))
+    texts = {name: prose if i < 140 else f"Article {i}\n" for i, name in enumerate(NAMES)}
+    club.for_every_name(lambda name: club.save(ana, name, 0, texts[name], LONGEST_TOPIC))
     assert client.call("PUT", "/articles/more", beto, {"base": 0, "topic": "t", "text": ""})[0] == 409
-    assert client.call("PUT", "/articles/" + names[0], ana, {"base": 1, "text": ""})[0] == 429
+    assert client.call("PUT", "/articles/" + NAMES[0], ana, {"base": 1, "text": ""})[0] == 429
 
     device = client.Device(beto)
     catch_up("everything", device, texts)
 
     # Each list in the request is as long as the handbook.
-    wishes = {"topics": names, "editing": names, "noticed": dict.fromkeys(names, 999_999_999)}
+    wishes = {"topics": NAMES, "editing": NAMES, "noticed": dict.fromkeys(NAMES, 999_999_999)}
 
     # These patches would all fit one reply, but that's more text than one sync compares.
-    for name in names[:140]:
+    for name in NAMES[:140]:
         texts[name] = prose[:1000] + "x" + prose[1001:]
-        save(beto, name, 1, texts[name])
+        club.save(beto, name, 1, texts[name])
     assert device.sync(1 << 20).left == 12
     catch_up("one typo", device, texts, **wishes)
 
@@ -74,9 +65,7 @@ try:
         ("other short lines", scramble("ab\n"), LARGEST + 1_000),
         ("control characters", scramble("\x01\x02"), LARGEST + 1_000),
     ], start=2):
-        for name in names[:8]:
-            save(beto, name, version, text)
+        for name in NAMES[:8]:
+            club.save(beto, name, version, text)
             texts[name] = text
         assert catch_up(label, device, texts, **wishes) <= 8 * most_bytes
-finally:
-    server.kill()

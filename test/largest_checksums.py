@@ -5,12 +5,11 @@ import random
 import shutil
 import sys
 import time
-from concurrent.futures import ThreadPoolExecutor
 
 import client
 import club
+from club import LARGEST, NAMES
 
-LARGEST = 256 << 10
 random.seed(1)
 
 if shutil.disk_usage(".").free < 4 << 30:
@@ -18,14 +17,13 @@ if shutil.disk_usage(".").free < 4 << 30:
         reason.write("the largest handbook needs 4 GB of free disk")
     sys.exit()
 
-names = [f"{i:048}" for i in range(5_000)]
 prose = "".join(random.choices("abcdefgh  " * 20 + "\n", k=LARGEST - 48))
 
 
-def save(token, name, base, text):
-    """Returns the new version, with its CRC."""
-    saved = club.ok("PUT", "/articles/" + name, token, {"base": base, "topic": "t", "text": text})
-    return client.with_crc(saved["version"], text.encode())
+def add_article(token, name):
+    """Returns its version, with its CRC."""
+    text = name + prose
+    return client.with_crc(club.save(token, name, 0, text, "t"), text.encode())
 
 
 def articles_left(label, token, held, **wishes):
@@ -36,20 +34,16 @@ def articles_left(label, token, held, **wishes):
     return int(body.splitlines()[-1].split()[1])
 
 
-server = club.start()
-try:
+with club.Server():
     ana, beto = club.sign_up("ana"), club.sign_up("beto")
-    with ThreadPoolExecutor(8) as pool:
-        held = dict(zip(names, pool.map(lambda name: save(ana, name, 0, name + prose), names)))
+    held = club.for_every_name(lambda name: add_article(ana, name))
     assert articles_left("up to date", beto, held) == 0
     assert articles_left("for a bookmark", beto, held, device="phone") == 0
 
     # Three whole copies fit the largest budget.
-    assert articles_left("all lost", beto, dict.fromkeys(names, "1:00000000")) == 4_997
+    assert articles_left("all lost", beto, dict.fromkeys(NAMES, "1:00000000")) == 4_997
 
     # This sync also compares as much text as one may.
-    for name in names[:140]:
-        save(beto, name, held[name], name + "x" + prose[1:])
+    for name in NAMES[:140]:
+        club.save(beto, name, held[name], name + "x" + prose[1:])
     assert articles_left("one typo", beto, held) == 12
-finally:
-    server.kill()

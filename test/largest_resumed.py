@@ -4,8 +4,8 @@ import random
 
 import client
 import club
+from club import LARGEST
 
-LARGEST = 256 << 10
 random.seed(1)
 
 
@@ -19,7 +19,7 @@ def sync_last_bytes(token, names, texts):
     Returns how many of the articles the reply serves."""
     for name in names:
         for base, text in enumerate(texts):
-            club.ok("PUT", "/articles/" + name, token, {"base": base, "topic": "t", "text": text})
+            club.save(token, name, base, text, "t")
 
     begun = {"from": 0, "version": 2, "offset": len(texts[1]) - 1}
     status, body = client.call("POST", "/sync", token, {
@@ -32,8 +32,7 @@ def sync_last_bytes(token, names, texts):
     return sum(f"whole {name} 0 2 ".encode() in body for name in names)
 
 
-server = club.start()
-try:
+with club.Server():
     ana = club.sign_up("ana")
     names = [f"slow-{i}" for i in range(130)]
     assert sync_last_bytes(ana, names, [slow_to_compare(), slow_to_compare()]) > 0
@@ -41,5 +40,3 @@ try:
     # Only the versions in transit are large, and they're more text than one sync compares.
     names = [f"large-{i}" for i in range(300)]
     assert 0 < sync_last_bytes(ana, names, ["First", "a" * LARGEST, "Third"]) < 300
-finally:
-    server.kill()

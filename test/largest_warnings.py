@@ -1,13 +1,12 @@
 #!/usr/bin/env python3
 """Every article of a full handbook has the longest warning, which is more than any reply holds."""
 import time
-from concurrent.futures import ThreadPoolExecutor
 
 import client
 import club
+from club import LARGEST, LONGEST_TOPIC, NAMES
 
-names = [f"{i:048}" for i in range(5_000)]
-LINE_BYTES = len(f"warn {names[0]} 1 \n") + 200
+LINE_BYTES = len(f"warn {NAMES[0]} 1 \n") + 200
 
 
 def warning_for(name):
@@ -20,7 +19,7 @@ def mark(name):
 
 def check_sync(device, budget, count):
     """The reply has the first `count` warnings that are owed, and brings the device closer."""
-    owed = [(name, 1, warning_for(name)) for name in names if name not in device.copies]
+    owed = [(name, 1, warning_for(name)) for name in NAMES if name not in device.copies]
     began = time.monotonic()
     size, left = device.sync(budget)
     print(f"{len(device.warnings)} warnings in {size} bytes, {time.monotonic() - began:.3f} s")
@@ -29,20 +28,16 @@ def check_sync(device, budget, count):
     return left
 
 
-server = club.start()
-try:
+with club.Server() as server:
     admin, ana = club.log_in_admin(), club.sign_up("ana")
-    for name in names:
-        club.ok("PUT", "/articles/" + name, ana, {"base": 0, "topic": "t" * 48, "text": "Unplug it."})
-    with ThreadPoolExecutor(8) as pool:
-        list(pool.map(mark, names))
+    for name in NAMES:
+        club.save(ana, name, 0, "Unplug it.", LONGEST_TOPIC)
+    club.for_every_name(mark)
 
-    server.kill()
-    server.wait()
-    server = club.start()
+    server.kill_and_restart()
 
     # The rest of a reply needs a frame, the last line and a bookmark.
-    frame = f"whole {names[0]} 0 1 {'t' * 48} urgent 00000000 10\nUnplug it.\n"
+    frame = f"whole {NAMES[0]} 0 1 {LONGEST_TOPIC} urgent 00000000 10\nUnplug it.\n"
     rest = len(frame + "end 4999 999\n") + 17
     device = client.Device(ana, "phone")
     check_sync(device, 256, 0)
@@ -51,18 +46,15 @@ try:
     check_sync(device, 1 << 20, ((1 << 20) - len(frame + "end 4999 1048576\n") - 17) // LINE_BYTES)
 
     # With fewer articles to fetch, every warning fits.
-    device.copies.update({name: client.Copy(1, b"Unplug it.") for name in names[:2_500]})
+    device.copies.update({name: client.Copy(1, b"Unplug it.") for name in NAMES[:2_500]})
     device.bookmark = None
     assert check_sync(device, 1 << 20, 2_500) == 0
     assert device.sync(256) == (27, 0)
 
     # The largest article comes first, so the later lines get a quarter of the budget.
-    largest = {"base": 1, "text": "x" * (256 << 10)}
-    club.ok("PUT", "/articles/" + names[0], admin, largest)
+    club.save(admin, NAMES[0], 1, "x" * LARGEST)
     device = client.Device(ana, "tablet")
     device.sync(200_000)
     later = (200_000 - 17) // 4 // LINE_BYTES
-    assert device.warnings == [(name, 1, warning_for(name)) for name in names[:1 + later]]
-    assert len(device.pieces[names[0]].received) > 100_000
-finally:
-    server.kill()
+    assert device.warnings == [(name, 1, warning_for(name)) for name in NAMES[:1 + later]]
+    assert len(device.pieces[NAMES[0]].received) > 100_000

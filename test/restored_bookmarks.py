@@ -8,10 +8,6 @@ import club
 CORRECTED = "Unplug the fan. Fit a 4 uF capacitor."
 
 
-def save(base, text):
-    club.ok("PUT", "/articles/fan", admin, {"base": base, "topic": "fans", "text": text})
-
-
 def sync(bookmark):
     return client.call("POST", "/sync", ana, {"budget": 500, "device": "phone", "bookmark": bookmark})
 
@@ -21,22 +17,21 @@ def is_unknown(bookmark):
     return status == 409 and json.loads(body)["error"] == "unknown_bookmark"
 
 
-server = club.start()
-try:
+with club.Server() as server:
     admin, ana = club.log_in_admin(), club.sign_up("ana")
     device = client.Device(ana, "phone")
-    save(0, "Unplug the fan. Fit a 2 uF capacitor.")
+    club.save(admin, "fan", 0, "Unplug the fan. Fit a 2 uF capacitor.", "fans")
     device.sync(500)
     backed_up = device.bookmark
-    server = club.while_stopped(server, club.back_up)
+    server.back_up()
 
-    save(1, "Oil it.")
+    club.save(admin, "fan", 1, "Oil it.")
     device.sync(500)
     assert device.copies["fan"] == (2, b"Oil it.")
     lost = device.bookmark
 
-    server = club.while_stopped(server, club.restore)
-    save(1, CORRECTED)
+    server.restore()
+    club.save(admin, "fan", 1, CORRECTED)
     assert is_unknown(lost)
     front, _, given = sync(backed_up)[1].decode().rstrip().rpartition(" ")
     assert front == 'patch fan 1 2 fans routine 037070ba 12\n[[22,1,"4"]]\nend 0 500', front
@@ -46,5 +41,3 @@ try:
     device.bookmark = None
     assert device.sync(500).left == 0
     assert device.copies["fan"] == (2, CORRECTED.encode())
-finally:
-    server.kill()
