@@ -119,7 +119,7 @@ fn set_standing(caller: Staff<Text>, request: Request, name: Str, sent: NewStand
 }
 
 fn give_role(edit tx: saved_state.Tx, id: Str, role: Int, permission: members.Permission) {
-  // Nobody becomes a moderator unless the admin makes them one.
+  // Nobody becomes a moderator unless an admin makes them one.
   proved require role < moderator_role or tx.role >= admin_role
 
   members.set_role(edit tx, id, role, permission, database)

@@ -94,7 +94,7 @@ test "a mark that an earlier release saved has no warning" {
   expect bytes.read_row<Mark>(row) == Mark { version, warning: none }
 }
 
-test "only the admin makes a moderator" {
+test "only an admin makes a moderator" {
   (role, given) = (each(0..=admin_role), each(0..=admin_role))
   var tx = saved_state.fake_tx("ana", Moment.epoch(), role)
   beto = members.add_account(edit tx, "beto", members.no_password(), database).to_member()

@@ -67,7 +67,7 @@ test "logging out ends just one token, and a member keeps their newest 20" with 
 
 // ## Standing
 
-test "a moderator can bar a member and let them back, but can't bar the admin" with scenarios {
+test "a moderator can bar a member and let them back, but can't bar an admin" with scenarios {
   with_server(() => {
     (ana, beto) = (sign_up("ana"), sign_up("beto"))
     expect set_standing(beto, "beto", "moderator") == 403
@@ -81,7 +81,7 @@ test "a moderator can bar a member and let them back, but can't bar the admin" w
   })
 }
 
-test "only the admin can make a moderator" with scenarios {
+test "only an admin can make a moderator" with scenarios {
   with_server(() => {
     (admin, ana, beto) = (log_in("admin"), sign_up("ana"), sign_up("beto"))
     expect set_standing(admin, "ana", "moderator") == 204
