@@ -3,7 +3,7 @@ import server/scenarios { Reply, TestClient }
 import /src/club { begun_copy, log_in, mark_urgent, save, send_sync, sign_up, steps, sync_device }
 import /src/device { Device }
 import /src/main { with_server }
-import /src/samples { save_sample, tv_1 }
+import /src/samples { club_with, fan_1, fan_2, only_fan, save_sample, tv_1 }
 
 test "an article that's edited on the way is finished, and then patched" with scenarios {
   with_server(() => {
@@ -36,6 +36,17 @@ test "a large patch arrives in pieces, unless starting again has become cheaper"
     _ = save(ana, "motor", 2, steps(51))
     expect sync_device(ana, edit phone, 256).frames.map(frame => (frame.version, frame.start))
       == [(3, 0)]
+  })
+}
+
+test "a transfer starts again for a shortcut that's no larger than its rest" with scenarios {
+  with_server(() => {
+    (_, ana) = club_with([fan_1, fan_2])
+
+    // The text has 37 bytes, and the patch has 12.
+    (offset, start) = each((25, "patch fan 1 2 "), (26, "whole fan 0 2 "))
+    reply = send_sync(ana, held: only_fan, partial: [("fan", begun_copy(:number(2), offset))])
+    expect reply.body.starts_with(start)
   })
 }
 
