@@ -35,11 +35,11 @@
 
 ### Edits
 - Edits are never merged for me. A refused edit isn't kept, so I merge it on my device and send it again.
+- A later edit that builds on my saved one isn't a conflict.
 - An article can be emptied, though it can't be deleted.
 
 ### Members
 - A member may send 5,000 edits a day, and a moderator may make 200 invitations a day. Refused edits count, and a restart of the server clears both counts.
-- A token lasts 30 days.
 - Barring a moderator ends their standing, so only an admin can make them one again.
 - An admin whose standing is changed is never an admin again under that name. No admin can change their own standing.
 - An invitation works only while its maker is a moderator, and works again if they're made one again.
